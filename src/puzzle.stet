@@ -1,0 +1,58 @@
+// A level's beach and its tide, as the designer draws them.
+import json { Json }
+
+const max_side = 32
+const max_crates = 16
+
+pub data Cell { x: Int, y: Int }
+
+pub table Direction | dx: Int | dy: Int {
+  up                | 0       | -1
+  down              | 0       | 1
+  left              | -1      | 0
+  right             | 1       | 0
+}
+
+pub fn Cell.next(self, direction: Direction) -> Cell {
+  Cell { x: @x + direction.dx, y: @y + direction.dy }
+}
+
+// A goal is sand too.
+pub type Ground = sand | low_wall | rock
+
+pub type TidePeriod = Int where 2 <= it <= 20
+
+// The tide comes in after each `period` moves, and runs up the beach in the direction `toward`.
+pub data Tide { period: TidePeriod, toward: Direction }
+
+// These are Sokoban's usual symbols, with = for a low wall.
+const symbols = ascii_set("#=-.$*@+")
+const crate_symbols = ascii_set("$*")
+const goal_symbols = ascii_set(".*+")
+const player_symbols = ascii_set("@+")
+
+pub type Row = Text
+  where 1 <= it.size <= max_side and it.bytes.all(symbol => symbols.has(symbol)),
+    "must have 1 to 32 of the symbols # = - . $ * @ +"
+
+pub type Rows = List<Row>
+  where 1 <= it.size <= max_side, "must have 1 to 32 rows",
+    it.all(row => row.size == it[0].size), "must all be as long as the first",
+    cells_with(it, player_symbols).size == 1, "must have one player",
+    cells_with(it, crate_symbols).size <= max_crates, "must have at most 16 crates",
+    cells_with(it, crate_symbols).size == cells_with(it, goal_symbols).size,
+    "must have as many goals as crates",
+    it.any(row => row.has('$')), "must have a crate that isn't on a goal"
+
+pub data Puzzle is Json { rows: Rows, tide: Tide }
+
+fn cells_with(rows: [Row], wanted: AsciiSet) -> List<Cell> {
+  var cells = List<Cell>()
+  for y, row in rows {
+    for x, symbol in row.bytes {
+      if wanted.has(symbol) { cells.push(Cell { x, y }) }
+    }
+  }
+
+  cells
+}
