@@ -46,6 +46,25 @@ pub type Rows = List<Row>
 
 pub data Puzzle is Json { rows: Rows, tide: Tide }
 
+fn Puzzle.symbol_at(self, cell: Cell) -> u8? { (try @rows.get(cell.y)).get(cell.x) }
+
+// There's rock all around the beach.
+pub fn Puzzle.ground_at(self, cell: Cell) -> Ground {
+  match @symbol_at(cell) {
+    none | some('#') => :rock
+    some('=') => :low_wall
+    some(_) => :sand
+  }
+}
+
+pub fn Puzzle.is_goal(self, cell: Cell) -> Bool {
+  @symbol_at(cell) is some(symbol) and goal_symbols.has(symbol)
+}
+
+pub fn Puzzle.player(self) -> Cell { cells_with(@rows, player_symbols)[0] }
+
+pub fn Puzzle.crates(self) -> List<Cell> { cells_with(@rows, crate_symbols) }
+
 fn cells_with(rows: [Row], wanted: AsciiSet) -> List<Cell> {
   var cells = List<Cell>()
   for y, row in rows {
