@@ -60,12 +60,12 @@ fn Position.step(
   direction: Direction,
   edit tricks: List<Trick>,
 ) -> Bool {
-  ahead = @player.next(direction)
+  ahead = @player.next(direction) else return false
   match puzzle.ground_at(ahead) {
     :rock => return false
     :low_wall => tricks.push_unique(:climb)
     :sand => if @crates.find(ahead) is some(pushed) {
-      beyond = ahead.next(direction)
+      beyond = ahead.next(direction) else return false
       if puzzle.ground_at(beyond) is not :sand or @crates.has(beyond) { return false }
       @crates[pushed] = beyond
       tricks.push_unique(:push)
@@ -80,9 +80,9 @@ type Drift = stays | is_blocked | floats_to(Cell)
 
 // What the next tide does to the crate in this cell.
 fn Position.drift(self, puzzle: Puzzle, crate: Cell) -> Drift {
-  wall = crate.next(puzzle.tide.toward)
+  wall = crate.next(puzzle.tide.toward) else return :stays
   if puzzle.ground_at(wall) is not :low_wall { return :stays }
-  landing = wall.next(puzzle.tide.toward)
+  landing = wall.next(puzzle.tide.toward) else return :stays
   if puzzle.ground_at(landing) is not :sand { return :stays }
   if @player == wall or @player == landing or @crates.has(landing) { return :is_blocked }
   :floats_to(landing)

@@ -1,18 +1,56 @@
 // The routes for levels.
+import error
 import json { Json }
 import server/http { Request, Response, Staff }
 import server/verbs { Verbs }
+import ./design { Design, Draft }
+import ./game { Trick }
 import ./puzzle { Puzzle }
-import ./state { database, Level, Slug, Title }
+import ./state { database, Level, Slug }
 
-pub fn add_routes(edit router: http.Router<Text>) { router.write("PUT /levels/:id", save) }
+pub fn add_routes(edit router: http.Router<Text>) {
+  router.write("PUT /levels/:id", save)
+  router.read("GET /levels/:id", show)
+  router.read("GET /levels/:id/design", show_design)
+}
 
-data Draft is Json { title: Title, puzzle: Puzzle }
+// A level as it's played. This never has the solution.
+data LevelView is Json { id: Text, title: Text, puzzle: Puzzle, par: Int, requires: List<Trick> }
+
+fn view_of(id: Str, level: Level) -> LevelView {
+  current = level.design
+  LevelView {
+    id,
+    title: current.title,
+    puzzle: current.puzzle,
+    par: current.win.length,
+    requires: current.intended,
+  }
+}
+
+fn show(_: Staff<Text>, request: Request, id: Slug) -> LevelView {
+  database.read(request, state => view_of(id, error.found(state.levels.get(id))))
+}
+
+data DesignView is Json { level: LevelView, solution: Text, uses: List<Trick> }
+
+fn design_view_of(id: Str, level: Level) -> DesignView {
+  DesignView {
+    level: view_of(id, level),
+    solution: level.design.solution,
+    uses: level.design.win.tricks,
+  }
+}
+
+fn show_design(_: Staff<Text>, request: Request, id: Slug) -> DesignView {
+  database.read(request, state => design_view_of(id, error.found(state.levels.get(id))))
+}
 
 fn save(designer: Staff<Text>, request: Request, id: Slug, draft: Draft) -> Response {
+  level = Level { design: Design(draft) }
   database.write(request, designer, (state, _) => {
     is_new = not state.levels.has(id)
-    state.levels.put(id, Level { title: draft.title, puzzle: draft.puzzle })
-    http.json_of(if is_new { 201 } else { 200 }, draft)
+    state.levels.put(id, level)
+    http.json_of(if is_new { 201 } else { 200 }, design_view_of(id, level))
   })
 }

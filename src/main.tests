@@ -1,30 +1,40 @@
 // These tests run the real server on a simulated network, disk and clock.
-import server/scenarios { TestClient, anonymous, as_user, kill, start }
+import server/scenarios { anonymous, kill, start }
+import ./helpers { designer_settings, draft, log_in, refusal, sign_up }
 
-const designer_settings: List<Text> = ["DESIGNER_NAME=dee", "DESIGNER_PASSWORD=dee password"]
+with scenarios
 
 fn with_server(scene: fn()) { scenarios.run(main, settings: designer_settings, scene) }
 
-fn sign_up(name: Str) -> TestClient {
-  as_user(name).with_login(anonymous().post("/join", "name={name}&password={name}+password", :form))
-}
-
-fn log_in(name: Str) -> TestClient {
-  as_user(name)
-    .with_login(anonymous().post("/login", "name={name}&password={name}+password", :form))
-}
-
-test "only the designer drafts a level, and it survives a crash" with scenarios {
+test "only the designer drafts a level, and it survives a crash" {
   with_server(() => {
-    draft = `{"title":"Shove","puzzle":{"rows":["@$."],"tide":{"period":3,"toward":"up"}}}`
-    dee = log_in("dee")
-    expect anonymous().put("/levels/shove", draft).status() == 401
-    expect sign_up("ann").put("/levels/shove", draft).status() == 403
-    expect dee.put("/levels/shove", draft.replace("@", "-")).status() == 400
-    expect dee.put("/levels/shove", draft).status() == 201
+    (dee, shove) = (log_in("dee"), draft("@$.", "r"))
+    expect anonymous().put("/levels/shove", shove).status() == 401
+    expect sign_up("ann").put("/levels/shove", shove).status() == 403
+    expect dee.put("/levels/shove", draft("-$.", "r")).status() == 400
+    expect dee.put("/levels/shove", shove).status() == 201
 
     kill()
     start([])
-    expect dee.put("/levels/shove", draft).status() == 200
+    expect dee.put("/levels/shove", shove).status() == 200
+  })
+}
+
+test "a level is saved only with a solution that wins, and uses the tricks that it requires" {
+  with_server(() => {
+    dee = log_in("dee")
+    expect refusal(dee.put("/levels/a", draft("@$-=.", "r"))) == "422 not_a_win"
+    expect dee.put("/levels/a", draft("@$-=.", "rr")).text_at("message") == "Move 2 is blocked."
+    expect refusal(dee.put("/levels/a", draft("@$-=.", "rww", "float climb")))
+      == "422 trick_not_used"
+    expect dee.put("/levels/a", draft("@$-=.", "rww", "float float")).status() == 400
+    expect dee.put("/levels/a", draft("@$-=.", each("", "rwx"))).status() == 400
+    expect dee.get("/levels/a").status() == 404
+
+    expect dee.put("/levels/a", draft("@$-=.", "rwwl", "float")).status() == 201
+    expect dee.get("/levels/a/design").json_at("uses") == `["push","float"]`
+    level = dee.get("/levels/a")
+    expect level.json_at("requires") == `["float"]` and level.int_at("par") == 3
+    expect not level.contains("rww")
   })
 }

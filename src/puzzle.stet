@@ -4,7 +4,8 @@ import json { Json }
 const max_side = 32
 const max_crates = 16
 
-pub data Cell { x: Int, y: Int }
+pub type Coordinate = Int where 0 <= it < max_side
+pub data Cell { x: Coordinate, y: Coordinate }
 
 pub table Direction | dx: Int | dy: Int {
   up                | 0       | -1
@@ -13,8 +14,9 @@ pub table Direction | dx: Int | dy: Int {
   right             | 1       | 0
 }
 
-pub fn Cell.next(self, direction: Direction) -> Cell {
-  Cell { x: @x + direction.dx, y: @y + direction.dy }
+// Returns none past the edge of the largest beach.
+pub fn Cell.next(self, direction: Direction) -> Cell? {
+  Cell { x: try Coordinate.of(@x + direction.dx), y: try Coordinate.of(@y + direction.dy) }
 }
 
 // A goal is sand too.
@@ -66,6 +68,8 @@ pub fn Puzzle.player(self) -> Cell { cells_with(@rows, player_symbols)[0] }
 pub fn Puzzle.crates(self) -> List<Cell> { cells_with(@rows, crate_symbols) }
 
 fn cells_with(rows: [Row], wanted: AsciiSet) -> List<Cell> {
+  require rows.size <= max_side
+
   var cells = List<Cell>()
   for y, row in rows {
     for x, symbol in row.bytes {

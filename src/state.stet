@@ -2,7 +2,7 @@
 import server/saved_state { Tx }
 import server/store
 import ./access
-import ./puzzle { Puzzle }
+import ./design { Design }
 
 const slug_symbols = ascii_set_where(c => c is 'a'..='z' | '0'..='9' | '-')
 
@@ -11,10 +11,7 @@ pub type Slug = Text
   where 1 <= it.size <= 40 and it.bytes.all(c => slug_symbols.has(c)),
     "must have 1 to 40 lower-case letters, digits and hyphens"
 
-pub type Title = Text
-  where not it.is_blank() and it.char_count() <= 80, "must have 1 to 80 characters"
-
-pub data Level { title: Title, puzzle: Puzzle }
+pub data Level { design: Design }
 
 pub type State { pub levels: store.Table<Text, Level> = store.Table() }
 pub State is store.Tables

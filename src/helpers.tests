@@ -1,0 +1,28 @@
+// What the scenes share.
+import json
+import server/scenarios { Reply, TestClient, anonymous, as_user }
+
+pub const designer_settings: List<Text> = ["DESIGNER_NAME=dee", "DESIGNER_PASSWORD=dee password"]
+
+pub fn sign_up(name: Str) -> TestClient {
+  as_user(name).with_login(anonymous().post("/join", "name={name}&password={name}+password", :form))
+}
+
+pub fn log_in(name: Str) -> TestClient {
+  as_user(name)
+    .with_login(anonymous().post("/login", "name={name}&password={name}+password", :form))
+}
+
+// The rows and the tricks are separated by spaces. The tide runs to the right, every third move.
+pub fn draft(rows: Str, solution: Str, requires: Str = "") -> Text {
+  tide = json.object().put("period", 3).put("toward", "right")
+  json.object()
+    .put("title", "A beach")
+    .object("puzzle", json.object().put("rows", rows.words().list()).object("tide", tide))
+    .put("solution", solution)
+    .put("requires", requires.words().list())
+    .finish()
+}
+
+// A refusal's status and code, as in "409 shortcut".
+pub fn refusal(reply: Reply) -> Text { "{reply.status()} {reply.text_at("error")}" }
