@@ -1,2 +1,18 @@
 // Who may do what. The designer is the server's staff, so her routes take an `http.Staff`.
+import error
+import ./state { Level, State }
+
+pub const player_role = 0
+pub const tester_role = 1
 pub const designer_role = 2
+
+fn sees_drafts(role: Int) -> Bool { role >= tester_role }
+
+pub fn can_see_level(role: Int, _level: Level) -> Bool { sees_drafts(role) }
+
+// A level that's hidden from this role gets 404, as if it didn't exist.
+pub fn level(state: State, role: Int, id: Str) -> Level {
+  found = error.found(state.levels.get(id))
+  if not can_see_level(role, found) { fail error.not_found() }
+  found
+}

@@ -1,11 +1,15 @@
-// Signing up and logging in.
-import server/http { Anyone, NoLimit, Request, Response, SignedIn }
+// Signing up, logging in and choosing testers.
+import error
+import server/http { Anyone, NoLimit, Request, Response, SignedIn, Staff }
 import server/members
 import server/verbs { Verbs }
+import ./access
 import ./state { database }
 
 pub fn add_routes(edit router: http.Router<Text>) {
   router.write("POST /logout", log_out)
+  router.write("PUT /testers/:name", add_tester)
+  router.write("DELETE /testers/:name", remove_tester)
 
   // These hash a password, so they get a longer time limit.
   router.with(members.slow, group => {
@@ -25,4 +29,20 @@ fn log_in(_: Anyone<NoLimit>, request: Request) -> Response {
 
 fn log_out(caller: SignedIn<Text>, request: Request) -> Response {
   members.log_out(request, caller, database)
+}
+
+fn add_tester(designer: Staff<Text>, request: Request, name: Str) -> Response {
+  set_role(designer, request, name, access.tester_role)
+}
+
+fn remove_tester(designer: Staff<Text>, request: Request, name: Str) -> Response {
+  set_role(designer, request, name, access.player_role)
+}
+
+fn set_role(designer: Staff<Text>, request: Request, name: Str, role: Int) -> Response {
+  database.write(request, designer, (_, tx) => {
+    member = error.found(tx.members.by_name(name))
+    members.set_role(edit tx, member.id, role, members.as_staff(designer), database)
+    http.empty(204)
+  })
 }

@@ -26,3 +26,9 @@ pub fn draft(rows: Str, solution: Str, requires: Str = "") -> Text {
 
 // A refusal's status and code, as in "409 shortcut".
 pub fn refusal(reply: Reply) -> Text { "{reply.status()} {reply.text_at("error")}" }
+
+pub fn new_tester(designer: TestClient, name: Str) -> TestClient {
+  tester = sign_up(name)
+  expect designer.put("/testers/{name}", "").status() == 204
+  tester
+}

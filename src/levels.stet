@@ -1,15 +1,18 @@
 // The routes for levels.
 import error
 import json { Json }
-import server/http { Request, Response, Staff }
+import server/http { Request, Response, SignedIn, Staff }
 import server/verbs { Verbs }
+import ./access
 import ./design { Design, Draft }
 import ./game { Trick }
+import ./paging { Listing, Wanted }
 import ./puzzle { Puzzle }
 import ./state { database, Level, Slug }
 
 pub fn add_routes(edit router: http.Router<Text>) {
   router.write("PUT /levels/:id", save)
+  router.read("GET /levels", list)
   router.read("GET /levels/:id", show)
   router.read("GET /levels/:id/design", show_design)
 }
@@ -28,8 +31,16 @@ fn view_of(id: Str, level: Level) -> LevelView {
   }
 }
 
-fn show(_: Staff<Text>, request: Request, id: Slug) -> LevelView {
-  database.read(request, state => view_of(id, error.found(state.levels.get(id))))
+fn list(caller: SignedIn<Text>, request: Request, wanted: Wanted) -> Listing<LevelView> {
+  database.read(request, state => {
+    paging.listing(state.levels.all().page(wanted.from, wanted.limit, (id, level) => {
+      if access.can_see_level(caller.role, level) { view_of(id, level) } else { none }
+    }))
+  })
+}
+
+fn show(caller: SignedIn<Text>, request: Request, id: Slug) -> LevelView {
+  database.read(request, state => view_of(id, access.level(state, caller.role, id)))
 }
 
 data DesignView is Json { level: LevelView, solution: Text, uses: List<Trick> }

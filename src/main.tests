@@ -1,6 +1,6 @@
 // These tests run the real server on a simulated network, disk and clock.
 import server/scenarios { anonymous, kill, start }
-import ./helpers { designer_settings, draft, log_in, refusal, sign_up }
+import ./helpers { designer_settings, draft, log_in, new_tester, refusal, sign_up }
 
 with scenarios
 
@@ -36,5 +36,37 @@ test "a level is saved only with a solution that wins, and uses the tricks that 
     level = dee.get("/levels/a")
     expect level.json_at("requires") == `["float"]` and level.int_at("par") == 3
     expect not level.contains("rww")
+  })
+}
+
+test "a member sees drafts only while they're a tester, and never their solutions" {
+  with_server(() => {
+    (dee, ann) = (log_in("dee"), sign_up("ann"))
+    _ = dee.put("/levels/shove", draft("@$.", "r"))
+    expect ann.get("/levels/shove").status() == 404
+    expect ann.put("/testers/ann", "").status() == 403
+    expect dee.put("/testers/nobody", "").status() == 404
+    expect refusal(dee.delete("/testers/dee")) == "403 outranked"
+
+    expect dee.put("/testers/ann", "").status() == 204
+    expect ann.get("/levels/shove").text_at("puzzle.rows.0") == "@$."
+    expect ann.get("/levels/shove/design").status() == 403
+    expect ann.put("/levels/shove", draft("@$.", "r")).status() == 403
+
+    expect dee.delete("/testers/ann").status() == 204
+    expect ann.get("/levels/shove").status() == 404
+    expect ann.get("/levels").int_at("items.size") == 0
+  })
+}
+
+test "levels are listed a page at a time" {
+  with_server(() => {
+    dee = log_in("dee")
+    for id in ["c", "a", "b"] { _ = dee.put("/levels/{id}", draft("@$.", "r")) }
+    tess = new_tester(dee, "tess")
+    first = tess.get("/levels?limit=2")
+    expect first.int_at("items.size") == 2 and first.text_at("items.1.id") == "b"
+    second = tess.get("/levels?limit=2&from={first.text_at("next")}")
+    expect second.text_at("items.0.id") == "c" and second.json_at("next") == "null"
   })
 }
