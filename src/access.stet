@@ -1,6 +1,8 @@
 // Who may do what. The designer is the server's staff, so her routes take an `http.Staff`.
 import error
-import ./state { Level, State }
+import server/http
+import server/store
+import ./state { Level, Solution, SolutionKey, State }
 
 pub const player_role = 0
 pub const tester_role = 1
@@ -15,4 +17,18 @@ pub fn level(state: State, role: Int, id: Str) -> Level {
   found = error.found(state.levels.get(id))
   if not can_see_level(role, found) { fail error.not_found() }
   found
+}
+
+// The designer sees everyone's solutions to a level, and anyone else sees only their own.
+pub fn solutions(
+  state: State,
+  caller: http.SignedIn<Text>,
+  level_id: Str,
+) -> store.Iter<SolutionKey, Solution> {
+  rows = state.solutions.all()
+  if caller.role >= designer_role {
+    rows.under(level_id)
+  } else {
+    rows.under((level_id, caller.id))
+  }
 }

@@ -46,3 +46,7 @@ fn set_role(designer: Staff<Text>, request: Request, name: Str, role: Int) -> Re
     http.empty(204)
   })
 }
+
+pub fn name_of(everyone: members.Members, member_id: Str) -> Text {
+  everyone.get(member_id)?.name else panic("a member is never removed")
+}

@@ -22,6 +22,10 @@ pub data Win { length: Int, tricks: List<Trick> }
 // `blocked` has the number of the move that can't be made, counting from 1.
 pub type Outcome = won(Win) | blocked(Int) | unfinished
 
+pub fn Outcome.win(self) -> Win? {
+  if self is :won(win) { win } else { none }
+}
+
 // The game ends as soon as it's won. Later moves are ignored, so a trick that's tacked on at the
 // end can't hide a shortcut.
 pub fn replay(puzzle: Puzzle, moves: Moves) -> Outcome {

@@ -32,3 +32,14 @@ pub fn new_tester(designer: TestClient, name: Str) -> TestClient {
   expect designer.put("/testers/{name}", "").status() == 204
   tester
 }
+
+pub fn submit(member: TestClient, level: Str, moves: Str) -> Reply {
+  member.post("/levels/{level}/solutions", json.object().put("moves", moves).finish())
+}
+
+// The crate is meant to float over the wall, as in "www", but `around` pushes it around.
+pub const leaky_beach = "-@--- -$=.- ----- -----"
+pub const around = "dldrrdru"
+
+// The same beach, with a rock in the way of that.
+pub const sealed_beach = "-@--- -$=.- --#-- -----"

@@ -8,7 +8,8 @@ import ./design { Design, Draft }
 import ./game { Trick }
 import ./paging { Listing, Wanted }
 import ./puzzle { Puzzle }
-import ./state { database, Level, Slug }
+import ./revising
+import ./state { database, new_solution_key, Level, Slug }
 
 pub fn add_routes(edit router: http.Router<Text>) {
   router.write("PUT /levels/:id", save)
@@ -18,16 +19,24 @@ pub fn add_routes(edit router: http.Router<Text>) {
 }
 
 // A level as it's played. This never has the solution.
-data LevelView is Json { id: Text, title: Text, puzzle: Puzzle, par: Int, requires: List<Trick> }
+data LevelView is Json {
+  id: Text,
+  revision: Int,
+  title: Text,
+  puzzle: Puzzle,
+  par: Int,
+  requires: List<Trick>,
+}
 
 fn view_of(id: Str, level: Level) -> LevelView {
   current = level.design
   LevelView {
     id,
+    revision: level.revision,
     title: current.title,
     puzzle: current.puzzle,
     par: current.win.length,
-    requires: current.intended,
+    requires: level.requires,
   }
 }
 
@@ -43,13 +52,19 @@ fn show(caller: SignedIn<Text>, request: Request, id: Slug) -> LevelView {
   database.read(request, state => view_of(id, access.level(state, caller.role, id)))
 }
 
-data DesignView is Json { level: LevelView, solution: Text, uses: List<Trick> }
+data DesignView is Json {
+  level: LevelView,
+  solution: Text,
+  uses: List<Trick>,
+  bypassed: List<Trick>,
+}
 
 fn design_view_of(id: Str, level: Level) -> DesignView {
   DesignView {
     level: view_of(id, level),
     solution: level.design.solution,
     uses: level.design.win.tricks,
+    bypassed: level.design.intended.filter(trick => not level.requires.has(trick)),
   }
 }
 
@@ -58,10 +73,10 @@ fn show_design(_: Staff<Text>, request: Request, id: Slug) -> DesignView {
 }
 
 fn save(designer: Staff<Text>, request: Request, id: Slug, draft: Draft) -> Response {
-  level = Level { design: Design(draft) }
-  database.write(request, designer, (state, _) => {
+  checked = Design(draft)
+  database.write(request, designer, (state, tx) => {
     is_new = not state.levels.has(id)
-    state.levels.put(id, level)
+    level = revising.save(edit state, new_solution_key(edit tx, id), checked)
     http.json_of(if is_new { 201 } else { 200 }, design_view_of(id, level))
   })
 }

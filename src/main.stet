@@ -10,11 +10,13 @@ import server/saved_state
 import ./access
 import ./accounts
 import ./levels
+import ./solutions
 import ./state { database }
 
 fn add_routes(edit router: http.Router<Text>) {
   accounts.add_routes(edit router)
   levels.add_routes(edit router)
+  solutions.add_routes(edit router)
   router.health("/healthz", () => true)
 }
 

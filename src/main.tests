@@ -1,6 +1,9 @@
 // These tests run the real server on a simulated network, disk and clock.
 import server/scenarios { anonymous, kill, start }
-import ./helpers { designer_settings, draft, log_in, new_tester, refusal, sign_up }
+import ./helpers {
+  around, designer_settings, draft, leaky_beach, log_in, new_tester, refusal, sealed_beach, sign_up,
+  submit,
+}
 
 with scenarios
 
@@ -68,5 +71,70 @@ test "levels are listed a page at a time" {
     expect first.int_at("items.size") == 2 and first.text_at("items.1.id") == "b"
     second = tess.get("/levels?limit=2&from={first.text_at("next")}")
     expect second.text_at("items.0.id") == "c" and second.json_at("next") == "null"
+  })
+}
+
+test "a solution is kept once, if it wins, and only its author and the designer see it" {
+  with_server(() => {
+    dee = log_in("dee")
+    (tess, tom) = (new_tester(dee, "tess"), new_tester(dee, "tom"))
+    _ = dee.put("/levels/a", draft(leaky_beach, "www"))
+    expect submit(sign_up("ann"), "a", "www").status() == 404
+    expect refusal(submit(tess, "a", "ww")) == "422 not_a_win"
+    expect submit(tess, "a", "rdu").status() == 201 and submit(tess, "a", "rdu").status() == 200
+
+    own = tess.get("/levels/a/solutions")
+    expect own.int_at("items.size") == 1
+    expect own.json_at("items.0.win") == `{"length":3,"tricks":["climb","float"]}`
+    expect tom.get("/levels/a/solutions").int_at("items.size") == 0
+    expect dee.get("/levels/a/solutions").int_at("items.size") == 2
+  })
+}
+
+test "a shortcut withdraws a level's claim, until a revision closes it" {
+  with_server(() => {
+    dee = log_in("dee")
+    tess = new_tester(dee, "tess")
+    _ = dee.put("/levels/a", draft(leaky_beach, "www", "float"))
+    expect submit(tess, "a", "rdu").json_at("bypassed") == "[]"
+    expect submit(tess, "a", around).json_at("bypassed") == `["float"]`
+    expect tess.get("/levels/a").json_at("requires") == "[]"
+    expect dee.get("/levels/a/design").json_at("bypassed") == `["float"]`
+
+    shortcuts = dee.get("/levels/a/solutions?without=float")
+    expect shortcuts.int_at("items.size") == 1 and shortcuts.text_at("items.0.by") == "tess"
+    expect refusal(dee.put("/levels/a", draft(leaky_beach, "www", "float"))) == "409 shortcut"
+
+    for _ in 0..2 {
+      expect dee.put("/levels/a", draft(sealed_beach, "www", "float")).int_at("level.revision") == 2
+    }
+
+    expect tess.get("/levels/a").json_at("requires") == `["float"]`
+    expect tess.get("/levels/a/solutions").json_at("items.1.win_now") == "null"
+
+    // The shortcut is remembered, though it doesn't work on the current revision.
+    expect refusal(dee.put("/levels/a", draft(leaky_beach, "www", "float"))) == "409 shortcut"
+  })
+}
+
+test "the designer's own earlier solution can be a shortcut" {
+  with_server(() => {
+    dee = log_in("dee")
+    _ = dee.put("/levels/a", draft(leaky_beach, around))
+    expect refusal(dee.put("/levels/a", draft(leaky_beach, "www", "float"))) == "409 shortcut"
+  })
+}
+
+test "a member has up to 100 solutions to a level, but can always show a shortcut" {
+  with_server(() => {
+    dee = log_in("dee")
+    tess = new_tester(dee, "tess")
+    _ = dee.put("/levels/a", draft(leaky_beach, "www", "float"))
+    for extra in 0..100 {
+      expect submit(tess, "a", "w".repeat(3 + extra)).status() == 201
+    }
+
+    expect refusal(submit(tess, "a", "rdu")) == "409 too_many_solutions"
+    expect submit(tess, "a", around).status() == 201
   })
 }

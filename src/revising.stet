@@ -1,0 +1,29 @@
+// Saving a level's design, which replays every solution that was ever submitted for it.
+import error
+import ./design { Design }
+import ./game
+import ./state { Level, Solution, SolutionKey, State }
+
+// `key` names the level, and is where the designer's solution is filed, so that later revisions
+// replay it too. Saving the current design again makes no new revision.
+pub fn save(edit state: State, key: SolutionKey, new: Design) -> Level {
+  id = key.0
+  refuse_shortcuts(state, id, new)
+  current = state.levels.get(id)
+  if current is some(same) and same.design == new { return same }
+
+  revision = (current?.revision else 0) + 1
+  level = Level { design: new, revision, requires: new.intended }
+  state.levels.put(id, level)
+  state.solutions.insert(key, Solution { moves: new.solution, revision, win: new.win })
+  level
+}
+
+fn refuse_shortcuts(state: State, id: Str, new: Design) {
+  for row in state.solutions.all().under(id) {
+    :won(win) = game.replay(new.puzzle, row.value().moves) else continue
+    if new.intended.first_where(trick => not win.tricks.has(trick)) is some(bypassed) {
+      fail error.conflict("A submitted solution wins without {bypassed}.", code: "shortcut")
+    }
+  }
+}
