@@ -2,7 +2,7 @@
 import error
 import server/http
 import server/store
-import ./state { Level, Solution, SolutionKey, State }
+import ./state { Level, Pack, Solution, SolutionKey, State }
 
 pub const player_role = 0
 pub const tester_role = 1
@@ -10,12 +10,25 @@ pub const designer_role = 2
 
 fn sees_drafts(role: Int) -> Bool { role >= tester_role }
 
-pub fn can_see_level(role: Int, _level: Level) -> Bool { sees_drafts(role) }
+// Someone who hasn't signed in sees what a player does.
+pub fn role_of(visitor: http.IfSignedIn<Text>) -> Int { visitor.caller?.role else player_role }
+
+pub fn can_see_level(role: Int, shown: Level) -> Bool {
+  shown.release is not none or sees_drafts(role)
+}
+
+pub fn can_see_pack(role: Int, shown: Pack) -> Bool { shown.is_released or sees_drafts(role) }
 
 // A level that's hidden from this role gets 404, as if it didn't exist.
 pub fn level(state: State, role: Int, id: Str) -> Level {
   found = error.found(state.levels.get(id))
   if not can_see_level(role, found) { fail error.not_found() }
+  found
+}
+
+pub fn pack(state: State, role: Int, id: Str) -> Pack {
+  found = error.found(state.packs.get(id))
+  if not can_see_pack(role, found) { fail error.not_found() }
   found
 }
 

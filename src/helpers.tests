@@ -43,3 +43,25 @@ pub const around = "dldrrdru"
 
 // The same beach, with a rock in the way of that.
 pub const sealed_beach = "-@--- -$=.- --#-- -----"
+
+// Each list is separated by spaces.
+pub fn pack(levels: Str, teaches: Str = "", assumes: Str = "") -> Text {
+  json.object()
+    .put("title", "A pack")
+    .put("levels", levels.words().list())
+    .put("teaches", teaches.words().list())
+    .put("assumes", assumes.words().list())
+    .finish()
+}
+
+// Drafts the pack "bay", whose level "shove" teaches push, and whose "drift" then teaches float.
+pub fn draft_bay(designer: TestClient) {
+  expect designer.put("/levels/shove", draft("@$.", "r", "push")).status() == 201
+  expect designer.put("/levels/drift", draft(leaky_beach, "www", "float")).status() == 201
+  expect designer.put("/packs/bay", pack("shove drift", "push float")).status() == 201
+}
+
+pub fn release_bay(designer: TestClient) {
+  draft_bay(designer)
+  expect designer.post("/packs/bay/release", "").status() == 200
+}

@@ -1,7 +1,7 @@
 // The routes for levels.
 import error
 import json { Json }
-import server/http { Request, Response, SignedIn, Staff }
+import server/http { IfSignedIn, Request, Response, Staff }
 import server/verbs { Verbs }
 import ./access
 import ./design { Design, Draft }
@@ -19,7 +19,7 @@ pub fn add_routes(edit router: http.Router<Text>) {
 }
 
 // A level as it's played. This never has the solution.
-data LevelView is Json {
+pub data LevelView is Json {
   id: Text,
   revision: Int,
   title: Text,
@@ -28,7 +28,7 @@ data LevelView is Json {
   requires: List<Trick>,
 }
 
-fn view_of(id: Str, level: Level) -> LevelView {
+pub fn view_of(id: Str, level: Level) -> LevelView {
   current = level.design
   LevelView {
     id,
@@ -40,16 +40,16 @@ fn view_of(id: Str, level: Level) -> LevelView {
   }
 }
 
-fn list(caller: SignedIn<Text>, request: Request, wanted: Wanted) -> Listing<LevelView> {
+fn list(visitor: IfSignedIn<Text>, request: Request, wanted: Wanted) -> Listing<LevelView> {
   database.read(request, state => {
     paging.listing(state.levels.all().page(wanted.from, wanted.limit, (id, level) => {
-      if access.can_see_level(caller.role, level) { view_of(id, level) } else { none }
+      if access.can_see_level(access.role_of(visitor), level) { view_of(id, level) } else { none }
     }))
   })
 }
 
-fn show(caller: SignedIn<Text>, request: Request, id: Slug) -> LevelView {
-  database.read(request, state => view_of(id, access.level(state, caller.role, id)))
+fn show(visitor: IfSignedIn<Text>, request: Request, id: Slug) -> LevelView {
+  database.read(request, state => view_of(id, access.level(state, access.role_of(visitor), id)))
 }
 
 data DesignView is Json {

@@ -10,12 +10,14 @@ import server/saved_state
 import ./access
 import ./accounts
 import ./levels
+import ./packs
 import ./solutions
 import ./state { database }
 
 fn add_routes(edit router: http.Router<Text>) {
   accounts.add_routes(edit router)
   levels.add_routes(edit router)
+  packs.add_routes(edit router)
   solutions.add_routes(edit router)
   router.health("/healthz", () => true)
 }

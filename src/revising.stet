@@ -2,6 +2,7 @@
 import error
 import ./design { Design }
 import ./game
+import ./releasing
 import ./state { Level, Solution, SolutionKey, State }
 
 // `key` names the level, and is where the designer's solution is filed, so that later revisions
@@ -13,7 +14,8 @@ pub fn save(edit state: State, key: SolutionKey, new: Design) -> Level {
   if current is some(same) and same.design == new { return same }
 
   revision = (current?.revision else 0) + 1
-  level = Level { design: new, revision, requires: new.intended }
+  level = Level { design: new, revision, requires: new.intended, release: current?.release }
+  if level.release is some(release) { releasing.check_revision(state, release.pack, id, level) }
   state.levels.put(id, level)
   state.solutions.insert(key, Solution { moves: new.solution, revision, win: new.win })
   level

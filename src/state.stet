@@ -2,8 +2,9 @@
 import server/saved_state { Tx }
 import server/store
 import ./access
-import ./design { Design }
+import ./design { Design, Title }
 import ./game { Moves, Trick, Win }
+import ./teaching { Syllabus }
 
 const slug_symbols = ascii_set_where(c => c is 'a'..='z' | '0'..='9' | '-')
 
@@ -13,7 +14,16 @@ pub type Slug = Text
     "must have 1 to 40 lower-case letters, digits and hyphens"
 
 // `requires` is the design's intended tricks, less those that a solution has bypassed.
-pub data Level { design: Design, revision: Int, requires: List<Trick> }
+pub data Level { design: Design, revision: Int, requires: List<Trick>, release: Release? = none }
+
+// The pack that a level was released in, and the first revision that players saw.
+pub data Release { pack: Text, revision: Int }
+
+pub type LevelIds = List<Slug>
+  where 1 <= it.size <= 200, "must have 1 to 200 levels",
+    Set.of(it).size == it.size, "can't have a level twice"
+
+pub data Pack { title: Title, levels: LevelIds, syllabus: Syllabus, is_released: Bool = false }
 
 // `win` is how the moves won the revision that they were played on.
 pub data Solution { moves: Moves, revision: Int, win: Win }
@@ -29,6 +39,7 @@ pub fn new_solution_key(edit tx: Tx, level_id: Str) -> SolutionKey {
 pub type State {
   pub levels: store.Table<Text, Level> = store.Table(),
   pub solutions: store.Table<SolutionKey, Solution> = store.Table(),
+  pub packs: store.Table<Text, Pack> = store.Table(),
 }
 
 pub State is store.Tables
@@ -40,13 +51,20 @@ pub State is saved_state.Stored {
 
   fn rules(before: State, after: State, edit tx: Tx) {
     // A new table won't compile until it's listed here.
-    State { levels, solutions } = after
+    State { levels, solutions, packs } = after
 
     // Anyone's shortcut can change what a level requires, but not its design.
     by_designer = tx.role >= access.designer_role
     designs_are_safe =
       levels.all_changes(before.levels, (_, was, now) => by_designer or was?.design == now?.design)
     tx.guard_rule("only the designer changes a level's design", designs_are_safe)
+
+    packs_are_safe = packs.all_changes(before.packs, (_, _, _) => by_designer)
+    tx.guard_rule("only the designer changes a pack", packs_are_safe)
+    tx.guard_rule(
+      "a released pack never changes",
+      packs.all_old_rows(before.packs, pack => not pack.is_released),
+    )
 
     are_own =
       solutions.all_changes(before.solutions, ((_, member, _), _, _) => member == tx.user_id)

@@ -1,0 +1,101 @@
+// The routes for packs.
+import error
+import json { Json }
+import server/http { IfSignedIn, Request, Response, Staff }
+import server/verbs { Verbs }
+import ./access
+import ./design { Title, Tricks }
+import ./game { Trick }
+import ./levels { LevelView }
+import ./paging { Listing, Wanted }
+import ./releasing
+import ./state { database, LevelIds, Pack, Slug, State }
+import ./teaching { Problem, Syllabus }
+
+pub fn add_routes(edit router: http.Router<Text>) {
+  router.write("PUT /packs/:id", save)
+  router.write("POST /packs/:id/release", release)
+  router.read("GET /packs", list)
+  router.read("GET /packs/:id", show)
+  router.read("GET /packs/:id/check", check)
+}
+
+data PackDraft is Json {
+  title: Title,
+  levels: LevelIds,
+  assumes: Tricks = [],
+  teaches: Tricks = [],
+} where not teaches.any(trick => assumes.has(trick)), "can't both assume and teach a trick"
+
+data CheckView is Json { is_released: Bool, problems: List<Problem> }
+
+fn check_view_of(state: State, id: Str) -> CheckView {
+  pack = error.found(state.packs.get(id))
+  CheckView { is_released: pack.is_released, problems: releasing.problems_of(state, pack) }
+}
+
+fn save(designer: Staff<Text>, request: Request, id: Slug, draft: PackDraft) -> Response {
+  syllabus = Syllabus { assumes: draft.assumes, teaches: draft.teaches }
+  database.write(request, designer, (state, _) => {
+    is_new = not state.packs.has(id)
+    releasing.save_draft(edit state, id, Pack {
+      title: draft.title,
+      levels: draft.levels,
+      syllabus,
+    })
+
+    http.json_of(if is_new { 201 } else { 200 }, check_view_of(state, id))
+  })
+}
+
+fn release(designer: Staff<Text>, request: Request, id: Slug) -> Response {
+  database.write(request, designer, (state, _) => {
+    releasing.release(edit state, id)
+    http.json_of(200, check_view_of(state, id))
+  })
+}
+
+fn check(_: Staff<Text>, request: Request, id: Slug) -> CheckView {
+  database.read(request, state => check_view_of(state, id))
+}
+
+data PackSummary is Json { id: Text, title: Text, is_released: Bool, level_count: Int }
+
+fn list(visitor: IfSignedIn<Text>, request: Request, wanted: Wanted) -> Listing<PackSummary> {
+  database.read(request, state => {
+    paging.listing(state.packs.all().page(wanted.from, wanted.limit, (id, pack) => {
+      if not access.can_see_pack(access.role_of(visitor), pack) { return none }
+      PackSummary {
+        id,
+        title: pack.title,
+        is_released: pack.is_released,
+        level_count: pack.levels.size,
+      }
+    }))
+  })
+}
+
+data PackView is Json {
+  id: Text,
+  title: Text,
+  is_released: Bool,
+  assumes: List<Trick>,
+  teaches: List<Trick>,
+  levels: List<LevelView>,
+}
+
+fn show(visitor: IfSignedIn<Text>, request: Request, id: Slug) -> PackView {
+  database.read(request, state => {
+    pack = access.pack(state, access.role_of(visitor), id)
+    PackView {
+      id,
+      title: pack.title,
+      is_released: pack.is_released,
+      assumes: pack.syllabus.assumes,
+      teaches: pack.syllabus.teaches,
+      levels: pack.levels.map(
+        level_id => levels.view_of(level_id, releasing.listed_level(state, level_id))
+      ),
+    }
+  })
+}

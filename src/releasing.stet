@@ -1,0 +1,76 @@
+// Drafting and releasing a pack, and keeping it in order afterward.
+import error
+import ./state { Level, Pack, Release, State }
+import ./teaching { Lesson, Problem }
+
+// A draft may have any problems, and may share its levels with other drafts.
+pub fn save_draft(edit state: State, id: Str, draft: Pack) {
+  require not draft.is_released
+
+  if state.packs.get(id)?.is_released == true {
+    fail error.conflict("A released pack can't be changed.", code: "released")
+  }
+
+  if draft.levels.find_where(level_id => not state.levels.has(level_id)) is some(position) {
+    fail error.new(
+      422,
+      "There's no such level as the one at position {position}.",
+      code: "unknown_level",
+    )
+  }
+
+  state.packs.put(id, draft)
+}
+
+// Releasing a pack again does nothing.
+pub fn release(edit state: State, id: Str) {
+  pack = error.found(state.packs.get(id))
+  if pack.is_released { return }
+  if pack.levels.find_where(level_id => listed_level(state, level_id).release is not none)
+      is some(position) {
+    fail error.conflict(
+      "The level at position {position} is in another released pack.",
+      code: "level_taken",
+    )
+  }
+
+  refuse_any(problems_of(state, pack))
+  for level_id in pack.levels {
+    _ = state.levels.update(level_id, level => {
+      level.release = Release { pack: id, revision: level.revision }
+    })
+  }
+
+  state.packs.put(id, Pack { ..pack, is_released: true })
+}
+
+// Fails if the revised level would give its released pack a new problem. Shortcuts may already have
+// made some lessons skippable, and the designer has to be able to mend those one at a time.
+pub fn check_revision(state: State, pack_id: Str, level_id: Str, revised: Level) {
+  pack = state.packs.get(pack_id) else panic("a pack is never removed")
+  lessons =
+    pack.levels.map(id => lesson_of(if id == level_id { revised } else { listed_level(state, id) }))
+  refuse_any(teaching.order_problems(pack.syllabus, lessons))
+  known = problems_of(state, pack)
+  refuse_any(teaching.problems(pack.syllabus, lessons).filter(problem => not known.has(problem)))
+}
+
+pub fn problems_of(state: State, pack: Pack) -> List<Problem> {
+  teaching.problems(pack.syllabus, pack.levels.map(id => lesson_of(listed_level(state, id))))
+}
+
+pub fn listed_level(state: State, id: Str) -> Level {
+  state.levels.get(id) else panic("a level is never removed")
+}
+
+fn lesson_of(level: Level) -> Lesson {
+  Lesson { uses: level.design.win.tricks, requires: level.requires }
+}
+
+fn refuse_any(problems: [Problem]) {
+  Problem { flaw, trick, .. } = problems.first() else return
+  fail error.conflict(
+    "The trick {trick} is out of place: {flaw.explanation}.",
+    code: "out_of_order",
+  )
+}
