@@ -65,3 +65,16 @@ pub fn release_bay(designer: TestClient) {
   draft_bay(designer)
   expect designer.post("/packs/bay/release", "").status() == 200
 }
+
+// Some fields of each item of a list, as in "1 ann 3, 2 bo 4".
+pub fn rows(reply: Reply, fields: Str) -> Text {
+  List
+    .filled_by(reply.int_at("items.size"), i => {
+      fields.words().map(field => reply.json_at("items.{i}.{field}").replace(`"`, "")).join(" ")
+    })
+    .join(", ")
+}
+
+pub fn ranking(level: Str) -> Text {
+  rows(anonymous().get("/levels/{level}/ranking"), "rank player length")
+}

@@ -11,6 +11,7 @@ import ./access
 import ./accounts
 import ./levels
 import ./packs
+import ./records
 import ./solutions
 import ./state { database }
 
@@ -18,6 +19,7 @@ fn add_routes(edit router: http.Router<Text>) {
   accounts.add_routes(edit router)
   levels.add_routes(edit router)
   packs.add_routes(edit router)
+  records.add_routes(edit router)
   solutions.add_routes(edit router)
   router.health("/healthz", () => true)
 }

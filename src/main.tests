@@ -1,8 +1,8 @@
 // These tests run the real server on a simulated network, disk and clock.
 import server/scenarios { anonymous, kill, start }
 import ./helpers {
-  around, designer_settings, draft, draft_bay, pack, release_bay, leaky_beach, log_in, new_tester,
-  refusal, sealed_beach, sign_up, submit,
+  around, designer_settings, draft, draft_bay, pack, ranking, rows, release_bay, leaky_beach,
+  log_in, new_tester, refusal, sealed_beach, sign_up, submit,
 }
 
 with scenarios
@@ -209,5 +209,71 @@ test "players' shortcuts leave a pack released, and its levels can be mended one
 
     expect dee.put("/levels/drift", draft(sealed_beach, "www", "float")).status() == 200
     expect dee.get("/packs/bay/check").int_at("problems.size") == 1
+  })
+}
+
+test "a ranking has each player's shortest solution, and equals share a rank, earliest first" {
+  with_server(() => {
+    release_bay(log_in("dee"))
+    (ann, bo, cy) = (sign_up("ann"), sign_up("bo"), sign_up("cy"))
+    _ = submit(ann, "shove", "wwr")
+    _ = submit(bo, "shove", "wwwr")
+    _ = submit(cy, "shove", "wr")
+    expect submit(bo, "shove", "wr").json_at("is_record") == "true"
+    expect submit(cy, "shove", each("wrw", "wwr")).json_at("is_record") == "false"
+    _ = submit(ann, "drift", "www")
+    expect ranking("shove") == "1 cy 2, 1 bo 2, 3 ann 3"
+    expect rows(ann.get("/me/records"), "level rank length") == "drift 1 3, shove 3 3"
+
+    next = ann.get("/levels/shove/ranking?limit=2").text_at("next")
+    expect rows(ann.get("/levels/shove/ranking?from={next}"), "rank player") == "3 ann"
+  })
+}
+
+test "a solution from before the release earns nothing until it's submitted again" {
+  with_server(() => {
+    dee = log_in("dee")
+    tess = new_tester(dee, "tess")
+    draft_bay(dee)
+    _ = submit(tess, "shove", "r")
+    _ = dee.post("/packs/bay/release", "")
+    _ = submit(tess, "shove", "wr")
+    _ = dee.put("/levels/shove", draft("@$.-", "r", "push"))
+    expect ranking("shove") == "1 tess 2"
+    expect submit(tess, "shove", "r").status() == 201
+    expect ranking("shove") == "1 tess 1"
+  })
+}
+
+test "a revision keeps everyone's credit, but ranks only the solutions that still work" {
+  with_server(() => {
+    (dee, ann, bo) = (log_in("dee"), sign_up("ann"), sign_up("bo"))
+    release_bay(dee)
+    _ = submit(ann, "shove", "r")
+    _ = submit(bo, "shove", "r")
+    _ = submit(bo, "shove", "wrr")
+    credit = ann.get("/me/records").json_at("items.0.completed")
+
+    expect dee.put("/levels/shove", draft("@$-.", "rr", "push")).status() == 200
+    expect ranking("shove") == "1 bo 3"
+    expect rows(ann.get("/me/records"), "level rank length") == "shove null null"
+
+    // Undoing the revision brings the records back.
+    expect dee.put("/levels/shove", draft("@$.", "r", "push")).status() == 200
+    expect ranking("shove") == "1 ann 1, 1 bo 1"
+    expect ann.get("/me/records").json_at("items.0.completed") == credit
+  })
+}
+
+test "the quota doesn't keep out a player's new record" {
+  with_server(() => {
+    release_bay(log_in("dee"))
+    ann = sign_up("ann")
+    for waits in 1..=100 {
+      expect submit(ann, "shove", "w".repeat(waits) + "r").status() == 201
+    }
+
+    expect refusal(submit(ann, "shove", "wrw")) == "409 too_many_solutions"
+    expect submit(ann, "shove", "r").status() == 201
   })
 }

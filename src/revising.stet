@@ -2,8 +2,9 @@
 import error
 import ./design { Design }
 import ./game
+import ./puzzle { Puzzle }
 import ./releasing
-import ./state { Level, Solution, SolutionKey, State }
+import ./state { beats, Best, Level, RecordKey, Solution, SolutionKey, State }
 
 // `key` names the level, and is where the designer's solution is filed, so that later revisions
 // replay it too. Saving the current design again makes no new revision.
@@ -17,7 +18,14 @@ pub fn save(edit state: State, key: SolutionKey, new: Design) -> Level {
   level = Level { design: new, revision, requires: new.intended, release: current?.release }
   if level.release is some(release) { releasing.check_revision(state, release.pack, id, level) }
   state.levels.put(id, level)
-  state.solutions.insert(key, Solution { moves: new.solution, revision, win: new.win })
+  state.solutions.insert(key, Solution {
+    moves: new.solution,
+    revision,
+    win: new.win,
+    is_ranked: false,
+  })
+
+  rank_again(edit state, id, new.puzzle)
   level
 }
 
@@ -28,4 +36,22 @@ fn refuse_shortcuts(state: State, id: Str, new: Design) {
       fail error.conflict("A submitted solution wins without {bypassed}.", code: "shortcut")
     }
   }
+}
+
+fn rank_again(edit state: State, id: Str, puzzle: Puzzle) {
+  for key in state.records.all().under(id).keys() {
+    best = best_of(state, key, puzzle)
+    _ = state.records.update(key, record => { record.best = best })
+  }
+}
+
+fn best_of(state: State, key: RecordKey, puzzle: Puzzle) -> Best? {
+  var best: Best? = none
+  for ((_, _, solution_id), solution) in state.solutions.all().under(key).to_list() {
+    if not solution.is_ranked { continue }
+    :won(win) = game.replay(puzzle, solution.moves) else continue
+    if beats(win, best) { best = Best { solution_id, length: win.length } }
+  }
+
+  best
 }

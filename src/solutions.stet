@@ -15,13 +15,18 @@ pub fn add_routes(edit router: http.Router<Text>) {
 }
 
 data Attempt is Json { moves: Moves }
-data ReceiptView is Json { win: Win, bypassed: List<Trick> }
+data ReceiptView is Json { win: Win, bypassed: List<Trick>, is_record: Bool }
 
 fn submit(caller: SignedIn<Text>, request: Request, id: Slug, attempt: Attempt) -> Response {
   database.write(request, caller, (state, tx) => {
     _ = access.level(state, tx.role, id)
-    receipt = submitting.submit(edit state, new_solution_key(edit tx, id), attempt.moves)
-    view = ReceiptView { win: receipt.win, bypassed: receipt.bypassed }
+    receipt = submitting.submit(edit state, new_solution_key(edit tx, id), attempt.moves, tx.now)
+    view = ReceiptView {
+      win: receipt.win,
+      bypassed: receipt.bypassed,
+      is_record: receipt.is_record,
+    }
+
     http.json_of(if receipt.is_new { 201 } else { 200 }, view)
   })
 }

@@ -25,8 +25,9 @@ pub type LevelIds = List<Slug>
 
 pub data Pack { title: Title, levels: LevelIds, syllabus: Syllabus, is_released: Bool = false }
 
-// `win` is how the moves won the revision that they were played on.
-pub data Solution { moves: Moves, revision: Int, win: Win }
+// `win` is how the moves won the revision that they were played on. A solution isn't ranked if it
+// came with a design, or before the level was released.
+pub data Solution { moves: Moves, revision: Int, win: Win, is_ranked: Bool }
 
 // A level's id, a member's id and the solution's own id. Those are in the order of submission.
 pub type SolutionKey = (Text, Text, Text)
@@ -36,10 +37,34 @@ pub fn new_solution_key(edit tx: Tx, level_id: Str) -> SolutionKey {
   (level_id, tx.user_id, solution_id)
 }
 
+// A player's credit for a level. `best` is none while none of their solutions wins it.
+pub data Record { completed: Completion, best: Best? }
+
+pub data Completion { at: Moment, revision: Int }
+
+// A player's shortest solution on the level's current revision. Of equals, it's the earliest.
+pub data Best { solution_id: Text, length: Int }
+
+pub fn beats(win: Win, best: Best?) -> Bool { best is not some(held) or win.length < held.length }
+
+// A level's id and a member's id.
+pub type RecordKey = (Text, Text)
+
+pub data RecordIndexes { member: store.Index<Text>, ranking: store.Index<(Text, Int, Text)> }
+
+pub RecordIndexes is store.Indexes<RecordKey, Record> {
+  fn add_keys(edit self, key: RecordKey, record: Record) {
+    (level_id, member_id) = key
+    @member.add(member_id)
+    if record.best is some(best) { @ranking.add((level_id, best.length, best.solution_id)) }
+  }
+}
+
 pub type State {
   pub levels: store.Table<Text, Level> = store.Table(),
   pub solutions: store.Table<SolutionKey, Solution> = store.Table(),
   pub packs: store.Table<Text, Pack> = store.Table(),
+  pub records: store.Table<RecordKey, Record, store.InMemory, RecordIndexes> = store.Table(),
 }
 
 pub State is store.Tables
@@ -51,7 +76,7 @@ pub State is saved_state.Stored {
 
   fn rules(before: State, after: State, edit tx: Tx) {
     // A new table won't compile until it's listed here.
-    State { levels, solutions, packs } = after
+    State { levels, solutions, packs, records } = after
 
     // Anyone's shortcut can change what a level requires, but not its design.
     by_designer = tx.role >= access.designer_role
@@ -75,5 +100,11 @@ pub State is saved_state.Stored {
       "a solution is kept for good",
       solutions.all_old_rows(before.solutions, _ => false),
     )
+
+    keeps_credit = records.all_changes(
+      before.records,
+      (_, was, now) => was is none or was?.completed == now?.completed,
+    )
+    tx.guard_rule("a player never loses credit for a level", keeps_credit)
   }
 }
