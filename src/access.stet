@@ -2,7 +2,7 @@
 import error
 import server/http
 import server/store
-import ./state { Level, Pack, Solution, SolutionKey, State }
+import ./state { Level, Pack, Revision, Solution, SolutionKey, State }
 
 pub const player_role = 0
 pub const tester_role = 1
@@ -24,6 +24,19 @@ pub fn level(state: State, role: Int, id: Str) -> Level {
   found = error.found(state.levels.get(id))
   if not can_see_level(role, found) { fail error.not_found() }
   found
+}
+
+// The earliest revision of a level that this role may see. Those before its release were drafts.
+pub fn first_revision(state: State, role: Int, level_id: Str) -> Int {
+  match level(state, role, level_id).release {
+    some(release) if not sees_drafts(role) => release.revision
+    else => 1
+  }
+}
+
+pub fn revision(state: State, role: Int, level_id: Str, number: Int) -> Revision {
+  if number < first_revision(state, role, level_id) { fail error.not_found() }
+  error.found(state.revisions.get((level_id, number)))
 }
 
 pub fn pack(state: State, role: Int, id: Str) -> Pack {

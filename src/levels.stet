@@ -76,7 +76,7 @@ fn save(designer: Staff<Text>, request: Request, id: Slug, draft: Draft) -> Resp
   checked = Design(draft)
   database.write(request, designer, (state, tx) => {
     is_new = not state.levels.has(id)
-    level = revising.save(edit state, new_solution_key(edit tx, id), checked)
+    level = revising.save(edit state, new_solution_key(edit tx, id), checked, tx.now)
     http.json_of(if is_new { 201 } else { 200 }, design_view_of(id, level))
   })
 }

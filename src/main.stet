@@ -9,6 +9,7 @@ import server/members
 import server/saved_state
 import ./access
 import ./accounts
+import ./history
 import ./levels
 import ./packs
 import ./records
@@ -17,6 +18,7 @@ import ./state { database }
 
 fn add_routes(edit router: http.Router<Text>) {
   accounts.add_routes(edit router)
+  history.add_routes(edit router)
   levels.add_routes(edit router)
   packs.add_routes(edit router)
   records.add_routes(edit router)

@@ -277,3 +277,52 @@ test "the quota doesn't keep out a player's new record" {
     expect submit(ann, "shove", "r").status() == 201
   })
 }
+
+test "each revision shows whose records still stand" {
+  with_server(() => {
+    (dee, guest) = (log_in("dee"), anonymous())
+    release_bay(dee)
+    (ann, bo, cy) = (sign_up("ann"), sign_up("bo"), sign_up("cy"))
+    for (player, moves) in [(ann, "r"), (bo, "r"), (bo, "wrr"), (cy, "wwwr")] {
+      _ = submit(player, "shove", moves)
+    }
+
+    _ = dee.put("/levels/shove", draft("@$-.", "rr", "push"))
+    _ = dee.put("/levels/shove", draft("@$--.", "rrr", "push"))
+    _ = dee.put("/levels/shove", draft("@$.", "r", "push"))
+    _ = dee.put("/levels/shove", draft("@$.#", "r", "push"))
+
+    for number, expected in [
+      "",
+      "ann broken 1 null, bo longer 1 3, cy broken 4 null",
+      "ann still_broken null null, bo broken 3 null, cy still_broken null null",
+      "ann restored null 1, bo restored null 1, cy restored null 4",
+      "ann stands 1 1, bo stands 1 1, cy stands 4 4",
+    ] {
+      shown = rows(
+        guest.get("/levels/shove/revisions/{number + 1}/records"),
+        "player standing before after",
+      )
+      expect shown.split_text(", ").list().sorted().join(", ") == expected
+    }
+
+    tallies =
+      "revision records.stands records.longer records.broken records.restored records.still_broken"
+    expect rows(guest.get("/levels/shove/revisions"), tallies)
+      == "5 3 0 0 0 0, 4 0 0 0 3 0, 3 0 0 1 0 2, 2 0 1 2 0 0, 1 0 0 0 0 0"
+    expect guest.get("/levels/shove/revisions/6/records").status() == 404
+  })
+}
+
+test "players don't see the revisions from before a level's release" {
+  with_server(() => {
+    (dee, guest) = (log_in("dee"), anonymous())
+    draft_bay(dee)
+    _ = dee.put("/levels/shove", draft("@$-.", "rr", "push"))
+    expect guest.get("/levels/shove/revisions").status() == 404
+    _ = dee.post("/packs/bay/release", "")
+    expect rows(guest.get("/levels/shove/revisions"), "revision") == "2"
+    expect guest.get("/levels/shove/revisions/1/records").status() == 404
+    expect rows(dee.get("/levels/shove/revisions"), "revision") == "2, 1"
+  })
+}

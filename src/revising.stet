@@ -4,11 +4,12 @@ import ./design { Design }
 import ./game
 import ./puzzle { Puzzle }
 import ./releasing
-import ./state { beats, Best, Level, RecordKey, Solution, SolutionKey, State }
+import ./standing { Effect, Tally }
+import ./state { beats, Best, Level, Record, RecordKey, Revision, Solution, SolutionKey, State }
 
 // `key` names the level, and is where the designer's solution is filed, so that later revisions
 // replay it too. Saving the current design again makes no new revision.
-pub fn save(edit state: State, key: SolutionKey, new: Design) -> Level {
+pub fn save(edit state: State, key: SolutionKey, new: Design, now: Moment) -> Level {
   id = key.0
   refuse_shortcuts(state, id, new)
   current = state.levels.get(id)
@@ -25,7 +26,8 @@ pub fn save(edit state: State, key: SolutionKey, new: Design) -> Level {
     is_ranked: false,
   })
 
-  rank_again(edit state, id, new.puzzle)
+  tally = rank_again(edit state, id, revision, new.puzzle)
+  state.revisions.insert((id, revision), Revision { puzzle: new.puzzle, at: now, tally })
   level
 }
 
@@ -38,11 +40,19 @@ fn refuse_shortcuts(state: State, id: Str, new: Design) {
   }
 }
 
-fn rank_again(edit state: State, id: Str, puzzle: Puzzle) {
+// Finds each player's best solution on the revised puzzle, and notes what became of their record.
+fn rank_again(edit state: State, id: Str, revision: Int, puzzle: Puzzle) -> Tally {
+  var effects = List<Effect>()
   for key in state.records.all().under(id).keys() {
+    record = state.records.get(key) else panic("a record is never removed")
     best = best_of(state, key, puzzle)
-    _ = state.records.update(key, record => { record.best = best })
+    effect = Effect { before: record.best?.length, after: best?.length }
+    if best != record.best { state.records.put(key, Record { ..record, best }) }
+    state.effects.insert((id, revision, key.1), effect)
+    effects.push(effect)
   }
+
+  standing.tally(effects)
 }
 
 fn best_of(state: State, key: RecordKey, puzzle: Puzzle) -> Best? {

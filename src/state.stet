@@ -4,6 +4,8 @@ import server/store
 import ./access
 import ./design { Design, Title }
 import ./game { Moves, Trick, Win }
+import ./puzzle { Puzzle }
+import ./standing { Effect, Tally }
 import ./teaching { Syllabus }
 
 const slug_symbols = ascii_set_where(c => c is 'a'..='z' | '0'..='9' | '-')
@@ -18,6 +20,8 @@ pub data Level { design: Design, revision: Int, requires: List<Trick>, release: 
 
 // The pack that a level was released in, and the first revision that players saw.
 pub data Release { pack: Text, revision: Int }
+
+pub data Revision { puzzle: Puzzle, at: Moment, tally: Tally }
 
 pub type LevelIds = List<Slug>
   where 1 <= it.size <= 200, "must have 1 to 200 levels",
@@ -65,6 +69,9 @@ pub type State {
   pub solutions: store.Table<SolutionKey, Solution> = store.Table(),
   pub packs: store.Table<Text, Pack> = store.Table(),
   pub records: store.Table<RecordKey, Record, store.InMemory, RecordIndexes> = store.Table(),
+  pub revisions: store.Table<(Text, Int), Revision> = store.Table(),  // by level and number
+  // by level, revision and member
+  pub effects: store.Table<(Text, Int, Text), Effect> = store.Table(),
 }
 
 pub State is store.Tables
@@ -76,7 +83,7 @@ pub State is saved_state.Stored {
 
   fn rules(before: State, after: State, edit tx: Tx) {
     // A new table won't compile until it's listed here.
-    State { levels, solutions, packs, records } = after
+    State { levels, solutions, packs, records, revisions, effects } = after
 
     // Anyone's shortcut can change what a level requires, but not its design.
     by_designer = tx.role >= access.designer_role
@@ -106,5 +113,9 @@ pub State is saved_state.Stored {
       (_, was, now) => was is none or was?.completed == now?.completed,
     )
     tx.guard_rule("a player never loses credit for a level", keeps_credit)
+
+    keeps_history = revisions.all_old_rows(before.revisions, _ => false)
+      and effects.all_old_rows(before.effects, _ => false)
+    tx.guard_rule("a level's history never changes", keeps_history)
   }
 }
