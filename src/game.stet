@@ -26,6 +26,10 @@ pub fn Outcome.win(self) -> Win? {
   if self is :won(win) { win } else { none }
 }
 
+pub fn does_without(win: Win?, trick: Trick) -> Bool {
+  win is some(won) and not won.tricks.has(trick)
+}
+
 // The game ends as soon as it's won. Later moves are ignored, so a trick that's tacked on at the
 // end can't hide a shortcut.
 pub fn replay(puzzle: Puzzle, moves: Moves) -> Outcome {

@@ -326,3 +326,35 @@ test "players don't see the revisions from before a level's release" {
     expect rows(dee.get("/levels/shove/revisions"), "revision") == "2, 1"
   })
 }
+
+test "a late win on an older revision earns credit, and is ranked only if it still works" {
+  with_server(() => {
+    (dee, ann) = (log_in("dee"), sign_up("ann"))
+    release_bay(dee)
+    _ = dee.put("/levels/shove", draft("@$-.", "rr", "push"))
+    expect refusal(submit(ann, "shove", "r")) == "422 not_a_win"
+    expect ann.post("/levels/shove/solutions", `{"moves":"r","revision":3}`).status() == 404
+
+    late = ann.post("/levels/shove/solutions", `{"moves":"r","revision":1}`)
+    expect late.status() == 201 and late.json_at("win_now") == "null"
+    expect rows(ann.get("/me/records"), "completed.revision rank") == "1 null"
+    expect ranking("shove") == ""
+
+    _ = ann.post("/levels/shove/solutions", `{"moves":"wrr","revision":1}`)
+    expect ranking("shove") == "1 ann 3"
+  })
+}
+
+test "a win on a draft earns nothing, even if it's sent after the release" {
+  with_server(() => {
+    dee = log_in("dee")
+    draft_bay(dee)
+    _ = dee.put("/levels/shove", draft("@$-.", "rr", "push"))
+    _ = dee.post("/packs/bay/release", "")
+    (ann, tess) = (sign_up("ann"), new_tester(dee, "tess"))
+    on_draft = `{"moves":"r","revision":1}`
+    expect ann.post("/levels/shove/solutions", on_draft).status() == 404
+    expect tess.post("/levels/shove/solutions", on_draft).status() == 201
+    expect tess.get("/me/records").int_at("items.size") == 0
+  })
+}

@@ -7,27 +7,27 @@ import ./accounts
 import ./game { Moves, Trick, Win }
 import ./paging { Listing, Wanted }
 import ./state { database, new_solution_key, Slug, Solution }
-import ./submitting
+import ./submitting { Attempt, Receipt }
 
 pub fn add_routes(edit router: http.Router<Text>) {
   router.write("POST /levels/:id/solutions", submit)
   router.read("GET /levels/:id/solutions", list)
 }
 
-data Attempt is Json { moves: Moves }
-data ReceiptView is Json { win: Win, bypassed: List<Trick>, is_record: Bool }
+// A player's game may have fetched the level before its latest revision.
+data Submission is Json { moves: Moves, revision: Int? }
 
-fn submit(caller: SignedIn<Text>, request: Request, id: Slug, attempt: Attempt) -> Response {
+data ReceiptView { win: Win, win_now: Win?, bypassed: List<Trick>, is_record: Bool }
+ReceiptView is Json { writes_null = true }
+
+fn submit(caller: SignedIn<Text>, request: Request, id: Slug, sent: Submission) -> Response {
   database.write(request, caller, (state, tx) => {
-    _ = access.level(state, tx.role, id)
-    receipt = submitting.submit(edit state, new_solution_key(edit tx, id), attempt.moves, tx.now)
-    view = ReceiptView {
-      win: receipt.win,
-      bypassed: receipt.bypassed,
-      is_record: receipt.is_record,
-    }
-
-    http.json_of(if receipt.is_new { 201 } else { 200 }, view)
+    revision = sent.revision else access.level(state, tx.role, id).revision
+    puzzle = access.revision(state, tx.role, id, revision).puzzle
+    attempt = Attempt { moves: sent.moves, revision, puzzle }
+    Receipt { win, win_now, bypassed, is_record, is_new } =
+      submitting.submit(edit state, new_solution_key(edit tx, id), attempt, tx.now)
+    http.json_of(if is_new { 201 } else { 200 }, ReceiptView { win, win_now, bypassed, is_record })
   })
 }
 
@@ -51,7 +51,7 @@ fn list(
     rows = access.solutions(state, caller, id)
     paging.listing(rows.page(wanted.from, wanted.limit, ((_, member, _), solution) => {
       win_now = game.replay(level.design.puzzle, solution.moves).win()
-      if filter.without is some(trick) and (try win_now).tricks.has(trick) { return none }
+      if filter.without is some(trick) and not game.does_without(win_now, trick) { return none }
       SolutionView {
         by: accounts.name_of(everyone, member),
         moves: solution.moves,

@@ -30,7 +30,7 @@ pub type LevelIds = List<Slug>
 pub data Pack { title: Title, levels: LevelIds, syllabus: Syllabus, is_released: Bool = false }
 
 // `win` is how the moves won the revision that they were played on. A solution isn't ranked if it
-// came with a design, or before the level was released.
+// came with a design, was played on a draft, or came before the level was released.
 pub data Solution { moves: Moves, revision: Int, win: Win, is_ranked: Bool }
 
 // A level's id, a member's id and the solution's own id. Those are in the order of submission.

@@ -1,51 +1,59 @@
 // Taking in a solution from a tester or a player.
 import error
 import ./design
-import ./game { Moves, Trick, Win }
+import ./game { does_without, Moves, Trick, Win }
+import ./puzzle { Puzzle }
 import ./state { beats, Best, Completion, Level, Record, Solution, SolutionKey, State }
 
 const max_solutions_each = 100
 
-// `bypassed` is the tricks that the level claimed to require until now, and `is_record` says that
-// the solution is now its player's best.
-pub data Receipt { win: Win, bypassed: List<Trick>, is_record: Bool, is_new: Bool }
+// Some moves, and the revision that they were played on, which may not be the current one.
+pub data Attempt { moves: Moves, revision: Int, puzzle: Puzzle }
 
-// Fails unless the moves win. A shortcut is kept like any other solution, and the level stops
-// claiming the tricks that it does without.
-pub fn submit(edit state: State, key: SolutionKey, moves: Moves, now: Moment) -> Receipt {
+// `win_now` is how the moves do on the current revision. `bypassed` is the tricks that the level
+// claimed to require until now, and `is_record` says that the solution is now its player's best.
+pub data Receipt { win: Win, win_now: Win?, bypassed: List<Trick>, is_record: Bool, is_new: Bool }
+
+// Fails unless the moves win the revision that they were played on. A shortcut is kept like any
+// other solution, and the level stops claiming the tricks that it does without.
+pub fn submit(edit state: State, key: SolutionKey, attempt: Attempt, now: Moment) -> Receipt {
   (id, member, solution_id) = key
+  Attempt { moves, revision, puzzle } = attempt
   level = error.found(state.levels.get(id))
-  win = design.winning(level.design.puzzle, moves)
-  is_ranked = level.release is not none
+  win = design.winning(puzzle, moves)
+  win_now = game.replay(level.design.puzzle, moves).win()
+  is_ranked = level.release is some(release) and revision >= release.revision
   earlier = state.solutions.all().under((id, member)).values()
   if earlier.any(solution => solution.moves == moves and solution.is_ranked == is_ranked) {
-    return Receipt { win, bypassed: [], is_record: false, is_new: false }
+    return Receipt { win, win_now, bypassed: [], is_record: false, is_new: false }
   }
 
-  record = state.records.get((id, member))
-  is_record = is_ranked and beats(win, record?.best)
-  bypassed = level.requires.filter(trick => not win.tricks.has(trick))
+  was = state.records.get((id, member))
+  var record = was else Record { completed: Completion { at: now, revision }, best: none }
+  if win_now is some(current) and beats(current, record.best) {
+    record.best = Best { solution_id, length: current.length }
+  }
 
-  // The quota never keeps out a record, or a shortcut that disproves the level's claim.
-  if earlier.size >= max_solutions_each and not is_record and bypassed.is_empty() {
+  earns_something = is_ranked and was != record
+  bypassed = level.requires.filter(trick => does_without(win_now, trick))
+
+  // The quota never keeps out credit, a record, or a shortcut that disproves the level's claim.
+  if earlier.size >= max_solutions_each and not earns_something and bypassed.is_empty() {
     fail error.conflict("You have too many solutions to this level.", code: "too_many_solutions")
   }
 
-  state.solutions.insert(key, Solution { moves, revision: level.revision, win, is_ranked })
+  state.solutions.insert(key, Solution { moves, revision, win, is_ranked })
+  if earns_something { state.records.put((id, member), record) }
   if not bypassed.is_empty() {
-    state.levels.put(id, Level {
-      ..level,
-      requires: level.requires.filter(trick => win.tricks.has(trick)),
-    })
+    requires = level.requires.filter(trick => not does_without(win_now, trick))
+    state.levels.put(id, Level { ..level, requires })
   }
 
-  if is_record {
-    completed = record?.completed else Completion { at: now, revision: level.revision }
-    state.records.put((id, member), Record {
-      completed,
-      best: Best { solution_id, length: win.length },
-    })
+  Receipt {
+    win,
+    win_now,
+    bypassed,
+    is_record: is_ranked and record.best != was?.best,
+    is_new: true,
   }
-
-  Receipt { win, bypassed, is_record, is_new: true }
 }
