@@ -1,5 +1,10 @@
 // These tests run the real server on a simulated network, disk and clock.
+import json
+import tasks
+import server/access_test { Customer }
+import server/request_search
 import server/scenarios { anonymous, kill, start }
+import server/two_worlds
 import ./helpers {
   around, designer_settings, draft, draft_bay, pack, ranking, rows, release_bay, leaky_beach,
   log_in, new_tester, refusal, sealed_beach, sign_up, submit,
@@ -356,5 +361,119 @@ test "a win on a draft earns nothing, even if it's sent after the release" {
     expect ann.post("/levels/shove/solutions", on_draft).status() == 404
     expect tess.post("/levels/shove/solutions", on_draft).status() == 201
     expect tess.get("/me/records").int_at("items.size") == 0
+  })
+}
+
+test "solutions that race with a revision are ranked by it, whichever comes first" {
+  with_server(() => {
+    dee = log_in("dee")
+    release_bay(dee)
+    (ann, bo) = (sign_up("ann"), sign_up("bo"))
+    _ = simulate(only: [], () => tasks.map_index(3, i => match i {
+      0 => dee.put("/levels/shove", draft("@$-.", "rr", "push"))
+      1 => ann.post("/levels/shove/solutions", `{"moves":"r","revision":1}`)
+      else => submit(bo, "shove", "rr")
+    }))
+
+    expect ranking("shove") == "1 bo 2"
+    expect rows(ann.get("/me/records"), "level rank") == "shove null"
+  })
+}
+
+test "a shortcut that races with a new claim always defeats it" {
+  with_server(() => {
+    dee = log_in("dee")
+    tess = new_tester(dee, "tess")
+    _ = dee.put("/levels/a", draft(leaky_beach, "www"))
+    _ = simulate(only: [], () => tasks.map_index(2, i => {
+      if i == 0 {
+        dee.put("/levels/a", draft(leaky_beach, "www", "float"))
+      } else {
+        submit(tess, "a", around)
+      }
+    }))
+
+    expect tess.get("/levels/a").json_at("requires") == "[]"
+  })
+}
+
+test "whatever fails, a revision is saved whole or not at all, and a retry is harmless" {
+  with_server(() => {
+    (dee, ann, bo) = (log_in("dee"), sign_up("ann"), sign_up("bo"))
+    release_bay(dee)
+    _ = submit(ann, "shove", "r")
+    longer = draft("@$-.", "rr", "push")
+    (solved, revised) =
+      simulate(() => (submit(bo, "shove", "rr"), dee.put("/levels/shove", longer)))
+
+    is_revised = bo.get("/levels/shove").int_at("revision") == 2
+    if revised.end is :status(200) { expect is_revised }
+    if solved.end is :status(201) { expect ranking("shove").contains("bo") }
+    expect ranking("shove").contains("ann") == not is_revised
+
+    expect dee.put("/levels/shove", longer).int_at("level.revision") == 2
+    _ = submit(bo, "shove", "rr")
+    expect ranking("shove") == "1 bo 2"
+      and bo.get("/levels/shove/solutions").int_at("items.size") == 1
+    expect rows(ann.get("/me/records"), "level rank") == "shove null"
+  })
+}
+
+// The server starts with a released pack, and a level that's still a draft.
+fn with_bay(scene: fn()) {
+  with_server(() => {
+    dee = log_in("dee")
+    release_bay(dee)
+    _ = dee.put("/levels/spare", draft(leaky_beach, "www", "float"))
+    scene()
+  })
+}
+
+fn set_up_player(name: Str) -> Customer {
+  (player, spare, dee) = (sign_up(name), log_in(name), log_in("dee"))
+  _ = player.post(
+    "/levels/drift/solutions",
+    json.object().put("moves", around).put("revision", 1).finish(),
+  )
+  _ = dee.put("/levels/drift", draft(sealed_beach, "www", "float"))
+  _ = submit(player, "drift", "www")
+  _ = dee.put("/testers/{name}", "")
+  _ = dee.delete("/testers/{name}")
+  _ = dee.put("/packs/cove", pack("spare", "float"))
+  Customer {
+    people: [player],
+    staff: [dee],
+    staff_only: [
+      "/testers/*", "PUT /levels/:id", "/levels/:id/design", "PUT /packs/:id", "/packs/:id/check",
+      "/packs/:id/release",
+    ],
+    leavers: [(spare, spare.new_request("POST", "/logout", ""))],
+  }
+}
+
+test "players are kept apart, except in the rankings, and out of the designer's routes" {
+  set_time_limit(5m)
+  access_test.run(with_bay, set_up_player, [
+    :shared_reply("GET /levels/:id/ranking"),
+    :shared_reply("GET /levels/:id/revisions/:number/records"),
+    // Anyone may read these once a level is released, without signing in.
+    :outlives_removal("GET /levels/:id"),
+    :outlives_removal("GET /levels/:id/ranking"),
+    :outlives_removal("GET /levels/:id/revisions"),
+  ])
+}
+
+test "no sequence of requests breaks a rule" (seed: request_search.Seed) {
+  request_search.run(with_bay, seed, set_up_player)
+}
+
+test "players can't tell that there's a draft" {
+  two_worlds.run(with_bay, worlds => {
+    (dee, ann) = (log_in("dee"), sign_up("ann"))
+    _ = submit(ann, "shove", "r")
+    _ = worlds.secretly(owner: dee, outsiders: [ann, anonymous()], () => {
+      _ = dee.put("/levels/secret", draft("@$-.", "rr"))
+      dee.put("/packs/hidden", pack("secret", "push"))
+    })
   })
 }

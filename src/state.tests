@@ -1,0 +1,79 @@
+// These tests break each rule in `State.rules` on purpose. The routes never do, so nothing else
+// would notice if a rule were weakened or removed.
+import ./design { Draft }
+import ./puzzle { Row, Tide }
+import ./releasing
+import ./revising
+import ./submitting { Attempt }
+
+fn shove(row: Row) -> Design {
+  beach = Puzzle { rows: [row], tide: Tide { period: 3, toward: :up } }
+  Design(Draft { title: "Shove", puzzle: beach, solution: "r" })
+}
+
+const bay = Pack {
+  title: "Bay",
+  levels: ["a"],
+  syllabus: Syllabus { assumes: [:push], teaches: [] },
+}
+
+fn solve(edit state: State, member: Str) {
+  attempt = Attempt { moves: "r", revision: 1, puzzle: shove("@$.").puzzle }
+  _ = submitting.submit(edit state, ("a", member, "1"), attempt, Moment.epoch())
+}
+
+// Returns the rule that's broken if `member` makes this edit, once Ann has solved a released level.
+// Dee is the designer.
+fn broken_by(member: Str, make_edit: fn(edit State)) -> Text {
+  var before = State {}
+  _ = revising.save(edit before, ("a", "dee", "0"), shove("@$."), Moment.epoch())
+  releasing.save_draft(edit before, "bay", bay)
+  releasing.release(edit before, "bay")
+  solve(edit before, "ann")
+
+  role = if member == "dee" { access.designer_role } else { access.tester_role }
+  var after = copy before, tx = saved_state.fake_tx(member, Moment.epoch(), role)
+  make_edit(edit after)
+  saved_state.run_rules(before, after, edit tx)
+  tx.broken_rule.map(broken => "{broken.text()}") else "none"
+}
+
+test "only the designer changes a level's design or a pack" {
+  expect broken_by(
+    "bo",
+    state => _ = state.levels.update("a", level => level.design = shove("@$.-")),
+  ) == "only the designer changes a level's design"
+  expect broken_by("bo", state => state.packs.put("cove", bay))
+    == "only the designer changes a pack"
+  expect broken_by("dee", state => state.packs.put("cove", bay)) == "none"
+}
+
+test "a released pack never changes" {
+  expect broken_by("dee", state => state.packs.put("bay", bay)) == "a released pack never changes"
+}
+
+test "a member submits only their own solutions, and they're kept for good" {
+  expect broken_by("bo", state => solve(edit state, "bo")) == "none"
+  expect broken_by("bo", state => solve(edit state, "cy"))
+    == "a member submits only their own solutions"
+  expect broken_by("ann", state => state.solutions.remove(("a", "ann", "1")))
+    == "a solution is kept for good"
+}
+
+test "a player never loses credit for a level" {
+  rule = "a player never loses credit for a level"
+  expect broken_by("dee", state => state.records.remove(("a", "ann"))) == rule
+  expect broken_by(
+    "dee",
+    state => _ = state.records.update(("a", "ann"), record => record.completed.revision = 2),
+  ) == rule
+  expect broken_by(
+    "dee",
+    state => _ = state.records.update(("a", "ann"), record => record.best = none),
+  ) == "none"
+}
+
+test "a level's history never changes" {
+  expect broken_by("dee", state => state.revisions.remove(("a", 1)))
+    == "a level's history never changes"
+}
