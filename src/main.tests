@@ -477,3 +477,100 @@ test "players can't tell that there's a draft" {
     })
   })
 }
+
+type Player = ann | bo
+type Beach = leaky | sealed | hemmed
+type Route = waiting | hopping | circling | strolling
+type Action = solve(Player, Route) | revise(Beach, claims_float: Bool) | release | crash
+type Actions = List<Action> where it.size <= 20
+
+table rows_of(beach: Beach) -> Str {
+  :leaky  => leaky_beach
+  :sealed => sealed_beach
+  :hemmed => "-@#-- -$=.- ----- -----"
+}
+
+table moves_of(route: Route) -> Str {
+  :waiting   => "www"
+  :hopping   => "rlw"
+  :circling  => around
+  :strolling => "rdwuww"
+}
+
+// The length of each win, worked out by hand. Only circling does without a float.
+table length_on(beach: Beach, route: Route) -> Int? {
+  _                 | :waiting   => 3
+  :leaky or :sealed | :hopping   => 3
+  :leaky or :hemmed | :circling  => 8
+  :leaky or :sealed | :strolling => 6
+  _                 | _          => none
+}
+
+test "the server agrees with a plain list of what was submitted" (actions: Actions) {
+  with_server(() => {
+    dee = log_in("dee")
+    players = Player.all.map(player => new_tester(dee, player.name))
+    _ = dee.put("/levels/a", draft(leaky_beach, "www", "float"))
+    _ = dee.put("/packs/p", pack("a", assumes: "float"))
+    var beach = Beach.leaky, is_claimed = true, is_released = false
+    var tested = List<(Player, Route)>(), played = List<(Player, Route)>()
+    for action in actions {
+      match action {
+        :solve(player, route) => {
+          wins = length_on(beach, route) is not none
+          is_repeat = if is_released {
+            played.has((player, route))
+          } else {
+            tested.has((player, route))
+          }
+
+          status = submit(players[Int(player)], "a", moves_of(route)).status()
+          expect status == if not wins { 422 } else if is_repeat { 200 } else { 201 }
+          if wins and not is_released { tested.push((player, route)) }
+          if wins and is_released { played.push((player, route)) }
+          if wins and route is :circling { is_claimed = false }
+        }
+        :revise(next, claims_float) => {
+          was_circled = (tested + played).any(((_, route)) => route is :circling)
+          is_false = claims_float and was_circled and length_on(next, :circling) is not none
+          reply = dee.put(
+            "/levels/a",
+            draft(rows_of(next), "www", if claims_float { "float" } else { "" }),
+          )
+          expect reply.status() == if is_false { 409 } else { 200 }
+          if not is_false {
+            beach = next
+            is_claimed = claims_float
+          }
+        }
+        :release => {
+          expect dee.post("/packs/p/release", "").status() == 200
+          is_released = true
+        }
+        :crash => {
+          kill()
+          start([])
+        }
+      }
+
+      expect dee.get("/levels/a").int_at("requires.size") == if is_claimed { 1 } else { 0 }
+      var ranked = List<(Int, Int, Text)>()
+      for player in Player.all {
+        has_credit = played.any(((by, _)) => by == player)
+        expect players[Int(player)].get("/me/records").int_at("items.size")
+          == if has_credit { 1 } else { 0 }
+        var wins = List<(Int, Int, Text)>()
+        for order, (by, route) in played {
+          if by == player and length_on(beach, route) is some(length) {
+            wins.push((length, order, player.name))
+          }
+        }
+
+        if wins.sorted().first() is some(best) { ranked.push(best) }
+      }
+
+      expect rows(dee.get("/levels/a/ranking"), "player length")
+        == ranked.sorted().map(((length, _, name)) => "{name} {length}").join(", ")
+    }
+  })
+}
