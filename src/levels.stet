@@ -12,7 +12,11 @@ import ./revising
 import ./state { database, new_solution_key, Level, Slug }
 
 pub fn add_routes(edit router: http.Router<Text>) {
-  router.write("PUT /levels/:id", save)
+  // A revision replays every solution to its level, all in one change.
+  router.with(http.Options { cpu: 60s, time_limit: 90s, memory: 1 << 30 }, group => {
+    group.write("PUT /levels/:id", save)
+  })
+
   router.read("GET /levels", list)
   router.read("GET /levels/:id", show)
   router.read("GET /levels/:id/design", show_design)
