@@ -22,10 +22,6 @@ pub data Win { length: Int, tricks: List<Trick> }
 // `blocked` has the number of the move that can't be made, counting from 1.
 pub type Outcome = won(Win) | blocked(Int) | unfinished
 
-pub fn Outcome.win(self) -> Win? {
-  if self is :won(win) { win } else { none }
-}
-
 pub fn does_without(win: Win?, trick: Trick) -> Bool {
   win is some(won) and not won.tricks.has(trick)
 }
@@ -36,6 +32,8 @@ pub fn replay(puzzle: Puzzle, moves: Moves) -> Outcome {
   var position = Position { player: puzzle.player(), crates: puzzle.crates() }
   var tricks = List<Trick>()
   for index, letter in moves.bytes {
+    invariant tricks.size <= 4 * index and position.crates.size <= 16
+
     number = index + 1
     if direction_of(letter) is some(direction) {
       if not position.step(puzzle, direction, edit tricks) { return :blocked(number) }
@@ -46,6 +44,11 @@ pub fn replay(puzzle: Puzzle, moves: Moves) -> Outcome {
   }
 
   :unfinished
+}
+
+// Returns none if the moves don't win.
+pub fn win_of(puzzle: Puzzle, moves: Moves) -> Win? {
+  if replay(puzzle, moves) is :won(win) { win } else { none }
 }
 
 // Returns none for a wait.

@@ -1,5 +1,6 @@
 // Drafting and releasing a pack, and keeping it in order afterward.
 import error
+import ./promises
 import ./state { Level, Pack, Release, State }
 import ./teaching { Lesson, Problem }
 
@@ -24,6 +25,8 @@ pub fn save_draft(edit state: State, id: Str, draft: Pack) {
 
 // Releasing a pack again does nothing.
 pub fn release(edit state: State, id: Str) {
+  claim if succeeds and promises.claims_are_true(old state) { promises.claims_are_true(state) }
+
   pack = error.found(state.packs.get(id))
   if pack.is_released { return }
   if pack.levels.find_where(level_id => listed_level(state, level_id).release is not none)
@@ -36,8 +39,13 @@ pub fn release(edit state: State, id: Str) {
 
   refuse_any(problems_of(state, pack))
   for level_id in pack.levels {
-    _ = state.levels.update(level_id, level => {
-      level.release = Release { pack: id, revision: level.revision }
+    invariant identical(state, State { ..old state, levels: state.levels })
+    invariant if promises.claims_are_true(old state) { promises.claims_are_true(state) }
+
+    level = listed_level(state, level_id)
+    state.levels.put(level_id, Level {
+      ..level,
+      release: Release { pack: id, revision: level.revision },
     })
   }
 

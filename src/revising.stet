@@ -1,7 +1,8 @@
 // Saving a level's design, which replays every solution that was ever submitted for it.
 import error
 import ./design { Design }
-import ./game
+import ./game { Moves, Trick }
+import ./promises
 import ./puzzle { Puzzle }
 import ./releasing
 import ./standing { Effect, Tally }
@@ -10,6 +11,8 @@ import ./state { beats, Best, Level, Record, RecordKey, Revision, Solution, Solu
 // `key` names the level, and is where the designer's solution is filed, so that later revisions
 // replay it too. Saving the current design again makes no new revision.
 pub fn save(edit state: State, key: SolutionKey, new: Design, now: Moment) -> Level {
+  claim if succeeds and promises.claims_are_true(old state) { promises.claims_are_true(state) }
+
   id = key.0
   refuse_shortcuts(state, id, new)
   current = state.levels.get(id)
@@ -32,16 +35,37 @@ pub fn save(edit state: State, key: SolutionKey, new: Design, now: Moment) -> Le
 }
 
 fn refuse_shortcuts(state: State, id: Str, new: Design) {
-  for row in state.solutions.all().under(id) {
-    :won(win) = game.replay(new.puzzle, row.value().moves) else continue
-    if new.intended.first_where(trick => not win.tricks.has(trick)) is some(bypassed) {
+  claim succeeds == every key: SolutionKey {
+    if key.0 == id and state.solutions.row(key) is some(solution) {
+      promises.needs_all(new.puzzle, solution.moves, new.intended)
+    }
+  }
+
+  keys = state.solutions.all().under(id).keys()
+  for done, key in keys {
+    invariant every earlier in keys[..done] {
+      state.solutions.row(earlier) is some(solution)
+        and promises.needs_all(new.puzzle, solution.moves, new.intended)
+    }
+
+    solution = state.solutions.get(key) else panic("a solution is never removed")
+    if first_bypassed(new, solution.moves) is some(bypassed) {
       fail error.conflict("A submitted solution wins without {bypassed}.", code: "shortcut")
     }
   }
 }
 
+fn first_bypassed(new: Design, moves: Moves) -> Trick? {
+  claim (result is none) == promises.needs_all(new.puzzle, moves, new.intended)
+
+  win = game.win_of(new.puzzle, moves)
+  new.intended.first_where(trick => game.does_without(win, trick))
+}
+
 // Finds each player's best solution on the revised puzzle, and notes what became of their record.
 fn rank_again(edit state: State, id: Str, revision: Int, puzzle: Puzzle) -> Tally {
+  claim identical(state, State { ..old state, records: state.records, effects: state.effects })
+
   var effects = List<Effect>()
   for key in state.records.all().under(id).keys() {
     record = state.records.get(key) else panic("a record is never removed")
@@ -59,7 +83,7 @@ fn best_of(state: State, key: RecordKey, puzzle: Puzzle) -> Best? {
   var best: Best? = none
   for ((_, _, solution_id), solution) in state.solutions.all().under(key).to_list() {
     if not solution.is_ranked { continue }
-    :won(win) = game.replay(puzzle, solution.moves) else continue
+    win = game.win_of(puzzle, solution.moves) else continue
     if beats(win, best) { best = Best { solution_id, length: win.length } }
   }
 

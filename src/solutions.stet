@@ -50,7 +50,7 @@ fn list(
     level = access.level(state, caller.role, id)
     rows = access.solutions(state, caller, id)
     paging.listing(rows.page(wanted.from, wanted.limit, ((_, member, _), solution) => {
-      win_now = game.replay(level.design.puzzle, solution.moves).win()
+      win_now = game.win_of(level.design.puzzle, solution.moves)
       if filter.without is some(trick) and not game.does_without(win_now, trick) { return none }
       SolutionView {
         by: accounts.name_of(everyone, member),

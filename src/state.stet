@@ -4,6 +4,7 @@ import server/store
 import ./access
 import ./design { Design, Title }
 import ./game { Moves, Trick, Win }
+import ./promises
 import ./puzzle { Puzzle }
 import ./standing { Effect, Tally }
 import ./teaching { Syllabus }
@@ -117,5 +118,10 @@ pub State is saved_state.Stored {
     keeps_history = revisions.all_old_rows(before.revisions, _ => false)
       and effects.all_old_rows(before.effects, _ => false)
     tx.guard_rule("a level's history never changes", keeps_history)
+
+    // These are about rows that a change may not touch, so they're proved and never run.
+    if not tx.skips_proof {
+      proved require if promises.claims_are_true(before) { promises.claims_are_true(after) }
+    }
   }
 }

@@ -2,6 +2,7 @@
 import error
 import ./design
 import ./game { does_without, Moves, Trick, Win }
+import ./promises
 import ./puzzle { Puzzle }
 import ./state { beats, Best, Completion, Level, Record, Solution, SolutionKey, State }
 
@@ -17,11 +18,13 @@ pub data Receipt { win: Win, win_now: Win?, bypassed: List<Trick>, is_record: Bo
 // Fails unless the moves win the revision that they were played on. A shortcut is kept like any
 // other solution, and the level stops claiming the tricks that it does without.
 pub fn submit(edit state: State, key: SolutionKey, attempt: Attempt, now: Moment) -> Receipt {
+  claim if succeeds and promises.claims_are_true(old state) { promises.claims_are_true(state) }
+
   (id, member, solution_id) = key
   Attempt { moves, revision, puzzle } = attempt
   level = error.found(state.levels.get(id))
   win = design.winning(puzzle, moves)
-  win_now = game.replay(level.design.puzzle, moves).win()
+  win_now = game.win_of(level.design.puzzle, moves)
   is_ranked = level.release is some(release) and revision >= release.revision
   earlier = state.solutions.all().under((id, member)).values()
   if earlier.any(solution => solution.moves == moves and solution.is_ranked == is_ranked) {
