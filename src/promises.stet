@@ -1,9 +1,13 @@
 // What's true of the stored data after every change. `State.rules` has each route prove it.
+import server/store
 import ./game { Moves, Trick }
 import ./puzzle { Puzzle }
-import ./state { SolutionKey, State }
+import ./state { Best, RecordKey, Solution, SolutionKey, State }
 
-pub proof fn a_new_server_keeps_them() { claim claims_are_true(State {}) }
+pub proof fn a_new_server_keeps_them() {
+  claim claims_are_true(State {})
+  claim records_are_right(State {})
+}
 
 // No level claims to require a trick that its own solution, or any other, wins without.
 pub spec fn claims_are_true(state: State) -> Bool {
@@ -34,5 +38,59 @@ pub spec fn needs_all(puzzle: Puzzle, moves: Moves, tricks: [Trick]) -> Bool {
     every trick in tricks { win.tricks.has(trick) }
   } else {
     true
+  }
+}
+
+// Each player with a ranked solution has credit for its level, and each record has its player's
+// best solution to the level as it is now.
+pub spec fn records_are_right(state: State) -> Bool {
+  everyone_has_credit(state) and bests_are_right(state)
+}
+
+spec fn everyone_has_credit(state: State) -> Bool {
+  every key: SolutionKey {
+    if state.solutions.row(key) is some(solution) and solution.is_ranked {
+      state.records.row((key.0, key.1)) is not none
+    }
+  }
+}
+
+spec fn bests_are_right(state: State) -> Bool {
+  every key: RecordKey {
+    if state.records.row(key) is some(record) {
+      state.levels.row(key.0) is some(level)
+        and is_best(state.solutions, key, level.design.puzzle, record.best)
+    }
+  }
+}
+
+// `best` is one of the player's ranked solutions and wins in that many moves, and none of the
+// others wins in fewer. It's none only if none of them wins.
+pub spec fn is_best(
+  solutions: store.Table<SolutionKey, Solution>,
+  key: RecordKey,
+  puzzle: Puzzle,
+  best: Best?,
+) -> Bool {
+  (if best is some(held) {
+    ranked_length(solutions.row((key.0, key.1, held.solution_id)), puzzle) == held.length
+  } else {
+    true
+  })
+    and every id: Text {
+      is_no_better(ranked_length(solutions.row((key.0, key.1, id)), puzzle), best)
+    }
+}
+
+pub spec fn is_no_better(length: Int?, best: Best?) -> Bool {
+  if length is some(moves) { best is some(held) and held.length <= moves } else { true }
+}
+
+// How many moves a solution takes to win, if it's ranked and it wins.
+pub spec fn ranked_length(stored: Solution?, puzzle: Puzzle) -> Int? {
+  if stored is some(solution) and solution.is_ranked {
+    game.win_of(puzzle, solution.moves)?.length
+  } else {
+    none
   }
 }

@@ -26,6 +26,7 @@ pub fn save_draft(edit state: State, id: Str, draft: Pack) {
 // Releasing a pack again does nothing.
 pub fn release(edit state: State, id: Str) {
   claim if succeeds and promises.claims_are_true(old state) { promises.claims_are_true(state) }
+  claim if succeeds and promises.records_are_right(old state) { promises.records_are_right(state) }
 
   pack = error.found(state.packs.get(id))
   if pack.is_released { return }
@@ -41,6 +42,7 @@ pub fn release(edit state: State, id: Str) {
   for level_id in pack.levels {
     invariant identical(state, State { ..old state, levels: state.levels })
     invariant if promises.claims_are_true(old state) { promises.claims_are_true(state) }
+    invariant if promises.records_are_right(old state) { promises.records_are_right(state) }
 
     level = listed_level(state, level_id)
     state.levels.put(level_id, Level {

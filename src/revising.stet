@@ -1,5 +1,6 @@
 // Saving a level's design, which replays every solution that was ever submitted for it.
 import error
+import server/store
 import ./design { Design }
 import ./game { Moves, Trick }
 import ./promises
@@ -12,6 +13,7 @@ import ./state { beats, Best, Level, Record, RecordKey, Revision, Solution, Solu
 // replay it too. Saving the current design again makes no new revision.
 pub fn save(edit state: State, key: SolutionKey, new: Design, now: Moment) -> Level {
   claim if succeeds and promises.claims_are_true(old state) { promises.claims_are_true(state) }
+  claim if succeeds and promises.records_are_right(old state) { promises.records_are_right(state) }
 
   id = key.0
   refuse_shortcuts(state, id, new)
@@ -65,11 +67,23 @@ fn first_bypassed(new: Design, moves: Moves) -> Trick? {
 // Finds each player's best solution on the revised puzzle, and notes what became of their record.
 fn rank_again(edit state: State, id: Str, revision: Int, puzzle: Puzzle) -> Tally {
   claim identical(state, State { ..old state, records: state.records, effects: state.effects })
+  claim every key: RecordKey { is_ranked_again(old state, state, key, key.0 == id, puzzle) }
 
   var effects = List<Effect>()
-  for key in state.records.all().under(id).keys() {
+  keys = state.records.all().under(id).keys()
+  for done, key in keys {
+    invariant identical(state, State {
+      ..old state,
+      records: state.records,
+      effects: state.effects,
+    })
+
+    invariant every other: RecordKey {
+      is_ranked_again(old state, state, other, keys[..done].has(other), puzzle)
+    }
+
     record = state.records.get(key) else panic("a record is never removed")
-    best = best_of(state, key, puzzle)
+    best = best_of(state.solutions, key, puzzle)
     effect = Effect { before: record.best?.length, after: best?.length }
     if best != record.best { state.records.put(key, Record { ..record, best }) }
     state.effects.insert((id, revision, key.1), effect)
@@ -79,12 +93,49 @@ fn rank_again(edit state: State, id: Str, revision: Int, puzzle: Puzzle) -> Tall
   standing.tally(effects)
 }
 
-fn best_of(state: State, key: RecordKey, puzzle: Puzzle) -> Best? {
+// The record is still there with its credit. It's right for `puzzle` if it's due, and otherwise
+// unchanged.
+spec fn is_ranked_again(
+  before: State,
+  after: State,
+  key: RecordKey,
+  is_due: Bool,
+  puzzle: Puzzle,
+) -> Bool {
+  match (before.records.row(key), after.records.row(key)) {
+    (some(was), some(now)) => now.completed == was.completed
+      and if is_due {
+        promises.is_best(before.solutions, key, puzzle, now.best)
+      } else {
+        now == was
+      }
+    (was, now) => was is none and now is none
+  }
+}
+
+fn best_of(
+  solutions: store.Table<SolutionKey, Solution>,
+  player: RecordKey,
+  puzzle: Puzzle,
+) -> Best? {
+  claim promises.is_best(solutions, player, puzzle, result)
+
   var best: Best? = none
-  for ((_, _, solution_id), solution) in state.solutions.all().under(key).to_list() {
+  keys = solutions.all().under(player).keys()
+  for done, key in keys {
+    invariant if best is some(held) {
+      promises.ranked_length(solutions.row((player.0, player.1, held.solution_id)), puzzle)
+        == held.length
+    }
+
+    invariant every earlier in keys[..done] {
+      promises.is_no_better(promises.ranked_length(solutions.row(earlier), puzzle), best)
+    }
+
+    solution = solutions.get(key) else panic("a solution is never removed")
     if not solution.is_ranked { continue }
     win = game.win_of(puzzle, solution.moves) else continue
-    if beats(win, best) { best = Best { solution_id, length: win.length } }
+    if beats(win, best) { best = Best { solution_id: key.2, length: win.length } }
   }
 
   best

@@ -104,16 +104,18 @@ pub State is saved_state.Stored {
     tx.guard_rule("a member submits only their own solutions", are_own)
 
     // One that a revision breaks may work again after the next, as a record or as a shortcut.
-    tx.guard_rule(
+    kept_solutions = tx.keeps_rule(
       "a solution is kept for good",
       solutions.all_old_rows(before.solutions, _ => false),
     )
+    proved require kept_solutions
 
     keeps_credit = records.all_changes(
       before.records,
       (_, was, now) => was is none or was?.completed == now?.completed,
     )
-    tx.guard_rule("a player never loses credit for a level", keeps_credit)
+    kept_credit = tx.keeps_rule("a player never loses credit for a level", keeps_credit)
+    proved require kept_credit
 
     keeps_history = revisions.all_old_rows(before.revisions, _ => false)
       and effects.all_old_rows(before.effects, _ => false)
@@ -122,6 +124,7 @@ pub State is saved_state.Stored {
     // These are about rows that a change may not touch, so they're proved and never run.
     if not tx.skips_proof {
       proved require if promises.claims_are_true(before) { promises.claims_are_true(after) }
+      proved require if promises.records_are_right(before) { promises.records_are_right(after) }
     }
   }
 }

@@ -19,6 +19,7 @@ pub data Receipt { win: Win, win_now: Win?, bypassed: List<Trick>, is_record: Bo
 // other solution, and the level stops claiming the tricks that it does without.
 pub fn submit(edit state: State, key: SolutionKey, attempt: Attempt, now: Moment) -> Receipt {
   claim if succeeds and promises.claims_are_true(old state) { promises.claims_are_true(state) }
+  claim if succeeds and promises.records_are_right(old state) { promises.records_are_right(state) }
 
   (id, member, solution_id) = key
   Attempt { moves, revision, puzzle } = attempt
