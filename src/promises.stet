@@ -1,12 +1,13 @@
 // What's true of the stored data after every change. `State.rules` has each route prove it.
-import server/store
 import ./game { Moves, Trick }
 import ./puzzle { Puzzle }
-import ./state { Best, RecordKey, Solution, SolutionKey, State }
+import ./state { Best, Level, Levels, Pack, RecordKey, Solution, SolutionKey, Solutions, State }
+import ./teaching
 
 pub proof fn a_new_server_keeps_them() {
   claim claims_are_true(State {})
   claim records_are_right(State {})
+  claim packs_are_in_order(State {})
 }
 
 // No level claims to require a trick that its own solution, or any other, wins without.
@@ -66,12 +67,7 @@ spec fn bests_are_right(state: State) -> Bool {
 
 // `best` is one of the player's ranked solutions and wins in that many moves, and none of the
 // others wins in fewer. It's none only if none of them wins.
-pub spec fn is_best(
-  solutions: store.Table<SolutionKey, Solution>,
-  key: RecordKey,
-  puzzle: Puzzle,
-  best: Best?,
-) -> Bool {
+pub spec fn is_best(solutions: Solutions, key: RecordKey, puzzle: Puzzle, best: Best?) -> Bool {
   (if best is some(held) {
     ranked_length(solutions.row((key.0, key.1, held.solution_id)), puzzle) == held.length
   } else {
@@ -93,4 +89,50 @@ pub spec fn ranked_length(stored: Solution?, puzzle: Puzzle) -> Int? {
   } else {
     none
   }
+}
+
+pub spec fn packs_are_in_order(state: State) -> Bool {
+  every id: Text { is_sound_pack(state.levels, id, state.packs.row(id)) }
+}
+
+// If the pack is released, so are its levels, and they introduce its tricks in order.
+pub spec fn is_sound_pack(levels: Levels, id: Str, stored: Pack?) -> Bool {
+  if stored is some(pack) and pack.is_released {
+    (every level_id in pack.levels { pack_of(levels.row(level_id)) == id })
+      and teaching.is_in_order(pack.syllabus, uses_in(levels, pack))
+  } else {
+    true
+  }
+}
+
+// A pack stays sound if each of its levels stays in it and uses the same tricks.
+pub proof fn pack_stays_sound(before: Levels, after: Levels, id: Str, stored: Pack?) {
+  claim if is_sound_pack(before, id, stored) and keeps_levels_of(before, after, id) {
+    is_sound_pack(after, id, stored)
+  }
+
+  if stored is some(pack)
+      and pack.is_released
+      and is_sound_pack(before, id, stored)
+      and keeps_levels_of(before, after, id) {
+    prove uses_in(after, pack) == uses_in(before, pack)
+  }
+}
+
+pub spec fn keeps_levels_of(before: Levels, after: Levels, pack_id: Str) -> Bool {
+  every id: Text {
+    if pack_of(before.row(id)) == pack_id {
+      pack_of(after.row(id)) == pack_id and uses_of(after.row(id)) == uses_of(before.row(id))
+    }
+  }
+}
+
+pub spec fn pack_of(stored: Level?) -> Text? { stored?.release?.pack }
+
+pub spec fn uses_in(levels: Levels, pack: Pack) -> [List<Trick>] {
+  pack.levels.map(id => uses_of(levels.row(id)))
+}
+
+pub spec fn uses_of(stored: Level?) -> List<Trick> {
+  if stored is some(level) { level.design.win.tricks } else { [] }
 }

@@ -27,6 +27,9 @@ pub fn save_draft(edit state: State, id: Str, draft: Pack) {
 pub fn release(edit state: State, id: Str) {
   claim if succeeds and promises.claims_are_true(old state) { promises.claims_are_true(state) }
   claim if succeeds and promises.records_are_right(old state) { promises.records_are_right(state) }
+  claim if succeeds and promises.packs_are_in_order(old state) {
+    promises.packs_are_in_order(state)
+  }
 
   pack = error.found(state.packs.get(id))
   if pack.is_released { return }
@@ -38,11 +41,23 @@ pub fn release(edit state: State, id: Str) {
     )
   }
 
-  refuse_any(problems_of(state, pack))
-  for level_id in pack.levels {
+  check_order(state, pack, known: [])
+  for done, level_id in pack.levels {
     invariant identical(state, State { ..old state, levels: state.levels })
     invariant if promises.claims_are_true(old state) { promises.claims_are_true(state) }
     invariant if promises.records_are_right(old state) { promises.records_are_right(state) }
+    invariant every other: Text {
+      promises.uses_of(state.levels.row(other)) == promises.uses_of((old state).levels.row(other))
+    }
+
+    invariant every other: Text {
+      promises.pack_of(state.levels.row(other))
+        == if pack.levels[..done].any(listed => listed == other) {
+          id
+        } else {
+          promises.pack_of((old state).levels.row(other))
+        }
+    }
 
     level = listed_level(state, level_id)
     state.levels.put(level_id, Level {
@@ -51,18 +66,28 @@ pub fn release(edit state: State, id: Str) {
     })
   }
 
+  prove promises.uses_in(state.levels, pack) == promises.uses_in((old state).levels, pack)
   state.packs.put(id, Pack { ..pack, is_released: true })
+  prove promises.is_sound_pack(state.levels, id, state.packs.row(id))
+  prove if promises.packs_are_in_order(old state) { promises.packs_are_in_order(state) } by {
+    prove every pack_id: Text {
+      promises.is_sound_pack(state.levels, pack_id, state.packs.row(pack_id))
+    } by {
+      promises.pack_stays_sound((old state).levels, state.levels, pack_id, state.packs.row(pack_id))
+    }
+  }
 }
 
-// Fails if the revised level would give its released pack a new problem. Shortcuts may already have
-// made some lessons skippable, and the designer has to be able to mend those one at a time.
-pub fn check_revision(state: State, pack_id: Str, level_id: Str, revised: Level) {
-  pack = state.packs.get(pack_id) else panic("a pack is never removed")
-  lessons =
-    pack.levels.map(id => lesson_of(if id == level_id { revised } else { listed_level(state, id) }))
-  refuse_any(teaching.order_problems(pack.syllabus, lessons))
-  known = problems_of(state, pack)
-  refuse_any(teaching.problems(pack.syllabus, lessons).filter(problem => not known.has(problem)))
+// Fails if the pack has a problem, apart from skippable lessons that are `known` already.
+pub fn check_order(state: State, pack: Pack, known: [Problem]) {
+  claim if succeeds {
+    teaching.is_in_order(pack.syllabus, promises.uses_in(state.levels, pack))
+  }
+
+  uses = pack.levels.map(id => listed_level(state, id).design.win.tricks)
+  prove uses == promises.uses_in(state.levels, pack)
+  refuse_any(teaching.order_problems(pack.syllabus, uses))
+  refuse_any(problems_of(state, pack).filter(problem => not known.has(problem)))
 }
 
 pub fn problems_of(state: State, pack: Pack) -> List<Problem> {

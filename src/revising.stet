@@ -1,19 +1,23 @@
 // Saving a level's design, which replays every solution that was ever submitted for it.
 import error
-import server/store
 import ./design { Design }
 import ./game { Moves, Trick }
 import ./promises
 import ./puzzle { Puzzle }
 import ./releasing
 import ./standing { Effect, Tally }
-import ./state { beats, Best, Level, Record, RecordKey, Revision, Solution, SolutionKey, State }
+import ./state {
+  beats, Best, Level, Record, RecordKey, Revision, Solution, SolutionKey, Solutions, State,
+}
 
 // `key` names the level, and is where the designer's solution is filed, so that later revisions
 // replay it too. Saving the current design again makes no new revision.
 pub fn save(edit state: State, key: SolutionKey, new: Design, now: Moment) -> Level {
   claim if succeeds and promises.claims_are_true(old state) { promises.claims_are_true(state) }
   claim if succeeds and promises.records_are_right(old state) { promises.records_are_right(state) }
+  claim if succeeds and promises.packs_are_in_order(old state) {
+    promises.packs_are_in_order(state)
+  }
 
   id = key.0
   refuse_shortcuts(state, id, new)
@@ -22,8 +26,7 @@ pub fn save(edit state: State, key: SolutionKey, new: Design, now: Moment) -> Le
 
   revision = (current?.revision else 0) + 1
   level = Level { design: new, revision, requires: new.intended, release: current?.release }
-  if level.release is some(release) { releasing.check_revision(state, release.pack, id, level) }
-  state.levels.put(id, level)
+  replace_level(edit state, id, level)
   state.solutions.insert(key, Solution {
     moves: new.solution,
     revision,
@@ -34,6 +37,38 @@ pub fn save(edit state: State, key: SolutionKey, new: Design, now: Moment) -> Le
   tally = rank_again(edit state, id, revision, new.puzzle)
   state.revisions.insert((id, revision), Revision { puzzle: new.puzzle, at: now, tally })
   level
+}
+
+// Fails if the level is released, and this gives its pack a new problem. Shortcuts may have made
+// several lessons skippable, and the designer has to be able to mend those one at a time.
+fn replace_level(edit state: State, id: Str, level: Level) {
+  proved require level.release == state.levels.row(id)?.release
+  claim identical(state, State { ..old state, levels: state.levels })
+  claim if succeeds {
+    state.levels.differs_only_at((old state).levels, id)
+      and identical(state.levels.row(id), some(level))
+  }
+
+  claim if succeeds and promises.packs_are_in_order(old state) {
+    promises.packs_are_in_order(state)
+  }
+
+  if level.release is some(release) {
+    pack = state.packs.get(release.pack) else panic("a pack is never removed")
+    known = releasing.problems_of(state, pack)
+    state.levels.put(id, level)
+    releasing.check_order(state, pack, known)
+  } else {
+    state.levels.put(id, level)
+  }
+
+  prove if promises.packs_are_in_order(old state) { promises.packs_are_in_order(state) } by {
+    prove every pack_id: Text {
+      promises.is_sound_pack(state.levels, pack_id, state.packs.row(pack_id))
+    } by {
+      promises.pack_stays_sound((old state).levels, state.levels, pack_id, state.packs.row(pack_id))
+    }
+  }
 }
 
 fn refuse_shortcuts(state: State, id: Str, new: Design) {
@@ -113,11 +148,7 @@ spec fn is_ranked_again(
   }
 }
 
-fn best_of(
-  solutions: store.Table<SolutionKey, Solution>,
-  player: RecordKey,
-  puzzle: Puzzle,
-) -> Best? {
+fn best_of(solutions: Solutions, player: RecordKey, puzzle: Puzzle) -> Best? {
   claim promises.is_best(solutions, player, puzzle, result)
 
   var best: Best? = none

@@ -65,9 +65,12 @@ pub RecordIndexes is store.Indexes<RecordKey, Record> {
   }
 }
 
+pub type Levels = store.Table<Text, Level>
+pub type Solutions = store.Table<SolutionKey, Solution>
+
 pub type State {
-  pub levels: store.Table<Text, Level> = store.Table(),
-  pub solutions: store.Table<SolutionKey, Solution> = store.Table(),
+  pub levels: Levels = store.Table(),
+  pub solutions: Solutions = store.Table(),
   pub packs: store.Table<Text, Pack> = store.Table(),
   pub records: store.Table<RecordKey, Record, store.InMemory, RecordIndexes> = store.Table(),
   pub revisions: store.Table<(Text, Int), Revision> = store.Table(),  // by level and number
@@ -125,6 +128,7 @@ pub State is saved_state.Stored {
     if not tx.skips_proof {
       proved require if promises.claims_are_true(before) { promises.claims_are_true(after) }
       proved require if promises.records_are_right(before) { promises.records_are_right(after) }
+      proved require if promises.packs_are_in_order(before) { promises.packs_are_in_order(after) }
     }
   }
 }

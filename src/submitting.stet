@@ -20,6 +20,9 @@ pub data Receipt { win: Win, win_now: Win?, bypassed: List<Trick>, is_record: Bo
 pub fn submit(edit state: State, key: SolutionKey, attempt: Attempt, now: Moment) -> Receipt {
   claim if succeeds and promises.claims_are_true(old state) { promises.claims_are_true(state) }
   claim if succeeds and promises.records_are_right(old state) { promises.records_are_right(state) }
+  claim if succeeds and promises.packs_are_in_order(old state) {
+    promises.packs_are_in_order(state)
+  }
 
   (id, member, solution_id) = key
   Attempt { moves, revision, puzzle } = attempt
@@ -51,6 +54,14 @@ pub fn submit(edit state: State, key: SolutionKey, attempt: Attempt, now: Moment
   if not bypassed.is_empty() {
     requires = level.requires.filter(trick => not does_without(win_now, trick))
     state.levels.put(id, Level { ..level, requires })
+  }
+
+  prove if promises.packs_are_in_order(old state) { promises.packs_are_in_order(state) } by {
+    prove every pack_id: Text {
+      promises.is_sound_pack(state.levels, pack_id, state.packs.row(pack_id))
+    } by {
+      promises.pack_stays_sound((old state).levels, state.levels, pack_id, state.packs.row(pack_id))
+    }
   }
 
   Receipt {

@@ -18,27 +18,50 @@ pub table Flaw | explanation: Literal {
 // `position` is the level's place in the pack, counting from 0.
 pub data Problem is Json { flaw: Flaw, trick: Trick, position: Int? }
 
+// `uses` has the tricks of each level's own solution.
+pub spec fn is_in_order(syllabus: Syllabus, uses: [List<Trick>]) -> Bool {
+  opaque
+  is_all_planned(syllabus, uses)
+    and every turn in 0..syllabus.teaches.size { is_taught_in_turn(syllabus.teaches, turn, uses) }
+}
+
+spec fn is_all_planned(syllabus: Syllabus, uses: [List<Trick>]) -> Bool {
+  every tricks in uses {
+    every trick in tricks { syllabus.assumes.has(trick) or syllabus.teaches.has(trick) }
+  }
+}
+
+// Some level uses this trick, and none does until an earlier level has used the one before it.
+spec fn is_taught_in_turn(teaches: [Trick], turn: Int, uses: [List<Trick>]) -> Bool {
+  require 0 <= turn < teaches.size
+
+  uses.any(tricks => tricks.has(teaches[turn])) and every position in 0..uses.size {
+    if turn > 0 and uses[position].has(teaches[turn]) {
+      any earlier in 0..position { uses[earlier].has(teaches[turn - 1]) }
+    }
+  }
+}
+
 pub fn problems(syllabus: Syllabus, lessons: [Lesson]) -> List<Problem> {
-  order_problems(syllabus, lessons) + skippable_lessons(syllabus, lessons)
+  order_problems(syllabus, lessons.map(lesson => lesson.uses))
+    + skippable_lessons(syllabus, lessons)
 }
 
 // These depend only on the designer's solutions, so a shortcut can't cause one.
-pub fn order_problems(syllabus: Syllabus, lessons: [Lesson]) -> List<Problem> {
+pub fn order_problems(syllabus: Syllabus, uses: [List<Trick>]) -> List<Problem> {
+  claim result.is_empty() == is_in_order(syllabus, uses)
+
+  unplanned_tricks(syllabus, uses) + misplaced_lessons(syllabus.teaches, uses)
+}
+
+fn unplanned_tricks(syllabus: Syllabus, uses: [List<Trick>]) -> List<Problem> {
+  claim result.is_empty() == is_all_planned(syllabus, uses)
+
   var found = List<Problem>()
-  for position, lesson in lessons {
-    for trick in lesson.uses {
+  for position, tricks in uses {
+    for trick in tricks {
       if not syllabus.assumes.has(trick) and not syllabus.teaches.has(trick) {
         found.push(Problem { flaw: :unplanned, trick, position })
-      }
-    }
-  }
-
-  for turn, trick in syllabus.teaches {
-    match introduction(lessons, trick) {
-      none => found.push(Problem { flaw: :never_used, trick, position: none })
-      some(position) => if turn > 0
-          and introduction(lessons[..position], syllabus.teaches[turn - 1]) is none {
-        found.push(Problem { flaw: :too_early, trick, position })
       }
     }
   }
@@ -46,16 +69,34 @@ pub fn order_problems(syllabus: Syllabus, lessons: [Lesson]) -> List<Problem> {
   found
 }
 
+fn misplaced_lessons(teaches: [Trick], uses: [List<Trick>]) -> List<Problem> {
+  claim result.is_empty()
+    == every turn in 0..teaches.size { is_taught_in_turn(teaches, turn, uses) }
+
+  var found = List<Problem>()
+  for turn in 0..teaches.size {
+    if misplaced_lesson(teaches, turn, uses) is some(problem) { found.push(problem) }
+  }
+
+  found
+}
+
+fn misplaced_lesson(teaches: [Trick], turn: Size, uses: [List<Trick>]) -> Problem? {
+  require turn < teaches.size
+  claim (result is none) == is_taught_in_turn(teaches, turn, uses)
+
+  trick = teaches[turn]
+  position = uses.find_where(tricks => tricks.has(trick))
+    else return Problem { flaw: :never_used, trick, position: none }
+  if turn == 0 or uses[..position].any(tricks => tricks.has(teaches[turn - 1])) { return none }
+  Problem { flaw: :too_early, trick, position }
+}
+
 // A player could get past each of these levels without learning the trick that it introduces.
 fn skippable_lessons(syllabus: Syllabus, lessons: [Lesson]) -> List<Problem> {
   syllabus.teaches.filter_map(trick => {
-    position = try introduction(lessons, trick)
+    position = try lessons.find_where(lesson => lesson.uses.has(trick))
     if lessons[position].requires.has(trick) { return none }
     Problem { flaw: :skippable, trick, position }
   })
-}
-
-// The position of the first level that uses the trick.
-fn introduction(lessons: [Lesson], trick: Trick) -> Size? {
-  lessons.find_where(lesson => lesson.uses.has(trick))
 }
