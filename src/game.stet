@@ -62,6 +62,15 @@ table direction_of(letter: u8) -> Direction? {
 
 data Position { player: Cell, crates: List<Cell> }
 
+// Each crate is on sand and has its cell to itself, and the player isn't in a rock.
+spec fn Position.is_sound(self, puzzle: Puzzle) -> Bool {
+  puzzle.ground_at(@player) is not :rock and every i in 0..@crates.size {
+    puzzle.ground_at(@crates[i]) is :sand
+      and @crates[i] != @player
+      and every j in 0..i { @crates[j] != @crates[i] }
+  }
+}
+
 fn Position.is_won(self, puzzle: Puzzle) -> Bool { @crates.all(crate => puzzle.is_goal(crate)) }
 
 // Moves the player, and pushes any crate that's in the way. Returns false if that can't be done.
@@ -71,6 +80,9 @@ fn Position.step(
   direction: Direction,
   edit tricks: List<Trick>,
 ) -> Bool {
+  claim @crates.size == (old @crates).size
+  claim if (old self).is_sound(puzzle) { @is_sound(puzzle) }
+
   ahead = @player.next(direction) else return false
   match puzzle.ground_at(ahead) {
     :rock => return false
@@ -101,6 +113,9 @@ fn Position.drift(self, puzzle: Puzzle, crate: Cell) -> Drift {
 
 // Brings the tide in. All of the crates move at once, so one that's leaving still blocks another.
 fn Position.flood(edit self, puzzle: Puzzle, edit tricks: List<Trick>) {
+  claim @crates.size == (old @crates).size
+  claim if (old self).is_sound(puzzle) { @is_sound(puzzle) }
+
   drifts = @crates.map(crate => @drift(puzzle, crate))
   for i, drift in drifts {
     if drift is :floats_to(landing) { @crates[i] = landing }

@@ -25,9 +25,15 @@ fn submit(caller: SignedIn<Text>, request: Request, id: Slug, sent: Submission) 
     revision = sent.revision else access.level(state, tx.role, id).revision
     puzzle = access.revision(state, tx.role, id, revision).puzzle
     attempt = Attempt { moves: sent.moves, revision, puzzle }
-    Receipt { win, win_now, bypassed, is_record, is_new } =
-      submitting.submit(edit state, new_solution_key(edit tx, id), attempt, tx.now)
-    http.json_of(if is_new { 201 } else { 200 }, ReceiptView { win, win_now, bypassed, is_record })
+    key = new_solution_key(edit tx, id)
+    Receipt { filed_as, win, win_now, bypassed, is_record } =
+      submitting.submit(edit state, key, attempt, tx.now)
+    http.json_of(if filed_as == key { 201 } else { 200 }, ReceiptView {
+      win,
+      win_now,
+      bypassed,
+      is_record,
+    })
   })
 }
 

@@ -4,16 +4,25 @@ import ./design
 import ./game { does_without, Moves, Trick, Win }
 import ./promises
 import ./puzzle { Puzzle }
-import ./state { beats, Best, Completion, Level, Record, Solution, SolutionKey, State }
+import ./state {
+  beats, Best, Completion, Level, Record, RecordKey, Solution, SolutionKey, Solutions, State,
+}
 
 const max_solutions_each = 100
 
 // Some moves, and the revision that they were played on, which may not be the current one.
 pub data Attempt { moves: Moves, revision: Int, puzzle: Puzzle }
 
+// A repeat is `filed_as` the solution that it repeats.
 // `win_now` is how the moves do on the current revision. `bypassed` is the tricks that the level
 // claimed to require until now, and `is_record` says that the solution is now its player's best.
-pub data Receipt { win: Win, win_now: Win?, bypassed: List<Trick>, is_record: Bool, is_new: Bool }
+pub data Receipt {
+  filed_as: SolutionKey,
+  win: Win,
+  win_now: Win?,
+  bypassed: List<Trick>,
+  is_record: Bool,
+}
 
 // Fails unless the moves win the revision that they were played on. A shortcut is kept like any
 // other solution, and the level stops claiming the tricks that it does without.
@@ -24,15 +33,27 @@ pub fn submit(edit state: State, key: SolutionKey, attempt: Attempt, now: Moment
     promises.packs_are_in_order(state)
   }
 
+  // Moves that are accepted are on file, and earn credit if they were played on a released
+  // revision.
+  claim if succeeds {
+    result.filed_as.0 == key.0 and state.solutions.row(result.filed_as)?.moves == attempt.moves
+  }
+
+  claim if succeeds
+      and promises.records_are_right(old state)
+      and state.levels.row(key.0)?.release is some(release)
+      and attempt.revision >= release.revision {
+    state.records.row((key.0, key.1)) is not none
+  }
+
   (id, member, solution_id) = key
   Attempt { moves, revision, puzzle } = attempt
   level = error.found(state.levels.get(id))
   win = design.winning(puzzle, moves)
   win_now = game.win_of(level.design.puzzle, moves)
   is_ranked = level.release is some(release) and revision >= release.revision
-  earlier = state.solutions.all().under((id, member)).values()
-  if earlier.any(solution => solution.moves == moves and solution.is_ranked == is_ranked) {
-    return Receipt { win, win_now, bypassed: [], is_record: false, is_new: false }
+  if find_repeat(state.solutions, (id, member), moves, is_ranked) is some(filed_as) {
+    return Receipt { filed_as, win, win_now, bypassed: [], is_record: false }
   }
 
   was = state.records.get((id, member))
@@ -45,7 +66,8 @@ pub fn submit(edit state: State, key: SolutionKey, attempt: Attempt, now: Moment
   bypassed = level.requires.filter(trick => does_without(win_now, trick))
 
   // The quota never keeps out credit, a record, or a shortcut that disproves the level's claim.
-  if earlier.size >= max_solutions_each and not earns_something and bypassed.is_empty() {
+  is_over_quota = state.solutions.count_under((id, member)) >= max_solutions_each
+  if is_over_quota and not earns_something and bypassed.is_empty() {
     fail error.conflict("You have too many solutions to this level.", code: "too_many_solutions")
   }
 
@@ -65,10 +87,34 @@ pub fn submit(edit state: State, key: SolutionKey, attempt: Attempt, now: Moment
   }
 
   Receipt {
+    filed_as: key,
     win,
     win_now,
     bypassed,
     is_record: is_ranked and record.best != was?.best,
-    is_new: true,
   }
+}
+
+fn find_repeat(
+  solutions: Solutions,
+  player: RecordKey,
+  moves: Moves,
+  is_ranked: Bool,
+) -> SolutionKey? {
+  claim if result is some(key) {
+    (key.0, key.1) == player
+      and solutions.row(key) is some(same)
+      and same.moves == moves
+      and same.is_ranked == is_ranked
+  }
+
+  for key in solutions.all().under(player).keys() {
+    if solutions.get(key) is some(earlier)
+        and earlier.moves == moves
+        and earlier.is_ranked == is_ranked {
+      return key
+    }
+  }
+
+  none
 }
