@@ -32,6 +32,7 @@ pub fn replay(puzzle: Puzzle, moves: Moves) -> Outcome {
   var position = Position { player: puzzle.player(), crates: puzzle.crates() }
   var tricks = List<Trick>()
   for index, letter in moves.bytes {
+    // These bounds show that a replay always returns, which the claims about stored data rely on.
     invariant tricks.size <= 4 * index and position.crates.size <= 16
 
     number = index + 1

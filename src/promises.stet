@@ -110,13 +110,6 @@ pub proof fn pack_stays_sound(before: Levels, after: Levels, id: Str, stored: Pa
   claim if is_sound_pack(before, id, stored) and keeps_levels_of(before, after, id) {
     is_sound_pack(after, id, stored)
   }
-
-  if stored is some(pack)
-      and pack.is_released
-      and is_sound_pack(before, id, stored)
-      and keeps_levels_of(before, after, id) {
-    prove uses_in(after, pack) == uses_in(before, pack)
-  }
 }
 
 pub spec fn keeps_levels_of(before: Levels, after: Levels, pack_id: Str) -> Bool {

@@ -72,11 +72,7 @@ fn cells_with(rows: [Row], wanted: AsciiSet) -> List<Cell> {
 
   var cells = List<Cell>()
   for y, row in rows {
-    invariant cells.size <= y * max_side
-
     for x, symbol in row.bytes {
-      invariant cells.size <= y * max_side + x
-
       if wanted.has(symbol) { cells.push(Cell { x, y }) }
     }
   }

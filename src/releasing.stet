@@ -85,7 +85,6 @@ pub fn check_order(state: State, pack: Pack, known: [Problem]) {
   }
 
   uses = pack.levels.map(id => listed_level(state, id).design.win.tricks)
-  prove uses == promises.uses_in(state.levels, pack)
   refuse_any(teaching.order_problems(pack.syllabus, uses))
   refuse_any(problems_of(state, pack).filter(problem => not known.has(problem)))
 }

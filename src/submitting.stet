@@ -13,9 +13,9 @@ const max_solutions_each = 100
 // Some moves, and the revision that they were played on, which may not be the current one.
 pub data Attempt { moves: Moves, revision: Int, puzzle: Puzzle }
 
-// A repeat is `filed_as` the solution that it repeats.
-// `win_now` is how the moves do on the current revision. `bypassed` is the tricks that the level
-// claimed to require until now, and `is_record` says that the solution is now its player's best.
+// A repeat is `filed_as` the solution that it repeats. `win_now` is how the moves do on the current
+// revision. `bypassed` is the tricks that the level claimed to require until now, and `is_record`
+// says that the solution is now its player's best.
 pub data Receipt {
   filed_as: SolutionKey,
   win: Win,
