@@ -22,3 +22,27 @@ SPEC.md is a short brief, so these were decided without the owner.
 4. A ranking has only solutions that win the level as it is now, and has each player's shortest.
 5. A released pack introduces its tricks in order.
 6. Only the designer changes levels and packs. Players see no drafts, and nobody else's moves.
+
+## Other rules
+- Even a draft level needs a solution that wins, and that uses each trick in its `requires`.
+- Moves that don't win are refused and not kept. Nor is a solution that's refused for the quota, so
+  neither is replayed by a later revision.
+- A revision that claims a trick is refused if any stored solution wins it without that trick. That
+  includes the designer's earlier solutions, and those that an earlier revision broke.
+- A revision of a released level is live at once. It's refused if it gives the pack a new problem,
+  but may leave a lesson that a shortcut has already made skippable.
+- Saving an unchanged design makes no new revision. Any change does, even to the title.
+- A released pack's title, levels and tricks are fixed, and it can't be withdrawn. Drafts may share
+  a level, but only one released pack may have it.
+- A solution that came with a design, or was played on a revision from before the release, or was
+  sent before the release, earns no credit and isn't ranked. A tester may send theirs again afterward.
+- Players don't see the revisions from before a level's release.
+- A level's `par` is the length of the designer's solution.
+- Equally short solutions share a rank, and the earliest is listed first.
+- A record `stands` if its player has any working solution that's at least as short as before.
+- Sending the same solution again changes nothing, and gets 200 and not 201.
+- A member may keep 100 solutions to a level. Past that, one is accepted only if it earns credit,
+  beats their record, or disproves a trick that the level claims.
+- Nothing can be deleted, including an account. Members' names are public in rankings.
+- A pack has up to 200 levels, a title has up to 80 characters, and an id has up to 40 lower-case
+  letters, digits and hyphens.
