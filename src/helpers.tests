@@ -67,10 +67,10 @@ pub fn release_bay(designer: TestClient) {
 }
 
 // Some fields of each item of a list, as in "1 ann 3, 2 bo 4".
-pub fn rows(reply: Reply, fields: Str) -> Text {
+pub fn rows(reply: Reply, fields: Str, list: Str = "items") -> Text {
   List
-    .filled_by(reply.int_at("items.size"), i => {
-      fields.words().map(field => reply.json_at("items.{i}.{field}").replace(`"`, "")).join(" ")
+    .filled_by(reply.int_at("{list}.size"), i => {
+      fields.words().map(field => reply.json_at("{list}.{i}.{field}").replace(`"`, "")).join(" ")
     })
     .join(", ")
 }

@@ -9,6 +9,7 @@ import ./helpers {
   around, designer_settings, draft, draft_bay, pack, ranking, rows, release_bay, leaky_beach,
   log_in, new_tester, refusal, sealed_beach, sign_up, submit,
 }
+import ./model { Action, Sketch }
 
 with scenarios
 
@@ -478,99 +479,58 @@ test "players can't tell that there's a draft" {
   })
 }
 
-type Player = ann | bo
-type Beach = leaky | sealed | hemmed
-type Route = waiting | hopping | circling | strolling
-type Action = solve(Player, Route) | revise(Beach, claims_float: Bool) | release | crash
 type Actions = List<Action> where it.size <= 20
 
-table rows_of(beach: Beach) -> Str {
-  :leaky  => leaky_beach
-  :sealed => sealed_beach
-  :hemmed => "-@#-- -$=.- ----- -----"
-}
-
-table moves_of(route: Route) -> Str {
-  :waiting   => "www"
-  :hopping   => "rlw"
-  :circling  => around
-  :strolling => "rdwuww"
-}
-
-// The length of each win, worked out by hand. Only circling does without a float.
-table length_on(beach: Beach, route: Route) -> Int? {
-  _                 | :waiting   => 3
-  :leaky or :sealed | :hopping   => 3
-  :leaky or :hemmed | :circling  => 8
-  :leaky or :sealed | :strolling => 6
-  _                 | _          => none
-}
+// Both levels are drafted, and so are two packs that could be released now.
+const opening: List<Action> = [
+  :revise(:a, Sketch { beach: :leaky, solution: :waiting, intent: :floating }),
+  :revise(:b, Sketch { beach: :hemmed, solution: :circling, intent: :pushing }),
+  :draft_pack(:p, :only_a, :anything),
+  :draft_pack(:q, :b_then_a, :push_then_float),
+]
 
 test "the server agrees with a plain list of what was submitted" (actions: Actions) {
-  with_server(() => {
-    dee = log_in("dee")
-    players = Player.all.map(player => new_tester(dee, player.name))
-    _ = dee.put("/levels/a", draft(leaky_beach, "www", "float"))
-    _ = dee.put("/packs/p", pack("a", assumes: "float"))
-    var beach = Beach.leaky, is_claimed = true, is_released = false
-    var tested = List<(Player, Route)>(), played = List<(Player, Route)>()
-    for action in actions {
-      match action {
-        :solve(player, route) => {
-          wins = length_on(beach, route) is not none
-          is_repeat = if is_released {
-            played.has((player, route))
-          } else {
-            tested.has((player, route))
-          }
+  set_time_limit(5m)
+  with_server(() => _ = model.compare(opening + actions))
+}
 
-          status = submit(players[Int(player)], "a", moves_of(route)).status()
-          expect status == if not wins { 422 } else if is_repeat { 200 } else { 201 }
-          if wins and not is_released { tested.push((player, route)) }
-          if wins and is_released { played.push((player, route)) }
-          if wins and route is :circling { is_claimed = false }
-        }
-        :revise(next, claims_float) => {
-          was_circled = (tested + played).any(((_, route)) => route is :circling)
-          is_false = claims_float and was_circled and length_on(next, :circling) is not none
-          reply = dee.put(
-            "/levels/a",
-            draft(rows_of(next), "www", if claims_float { "float" } else { "" }),
-          )
-          expect reply.status() == if is_false { 409 } else { 200 }
-          if not is_false {
-            beach = next
-            is_claimed = claims_float
-          }
-        }
-        :release => {
-          expect dee.post("/packs/p/release", "").status() == 200
-          is_released = true
-        }
-        :crash => {
-          kill()
-          start([])
-        }
-      }
+test "the server agrees with the plain list through long stories, which reach every outcome" {
+  set_time_limit(5m)
+  var seen = Set<Text>()
+  starts: List<List<Action>> = [[], opening, opening + [:release(:p)], opening + [:release(:q)]]
+  for seed in 0..8 {
+    story = starts[seed % starts.size] + model.long_story(u64(seed), 80)
+    with_server(() => seen.add_all(model.compare(story)))
+  }
 
-      expect dee.get("/levels/a").int_at("requires.size") == if is_claimed { 1 } else { 0 }
-      var ranked = List<(Int, Int, Text)>()
-      for player in Player.all {
-        has_credit = played.any(((by, _)) => by == player)
-        expect players[Int(player)].get("/me/records").int_at("items.size")
-          == if has_credit { 1 } else { 0 }
-        var wins = List<(Int, Int, Text)>()
-        for order, (by, route) in played {
-          if by == player and length_on(beach, route) is some(length) {
-            wins.push((length, order, player.name))
-          }
-        }
-
-        if wins.sorted().first() is some(best) { ranked.push(best) }
-      }
-
-      expect rows(dee.get("/levels/a/ranking"), "player length")
-        == ranked.sorted().map(((length, _, name)) => "{name} {length}").join(", ")
-    }
-  })
+  expect seen.keys().sorted() == [
+    "a shortcut",
+    "broken",
+    "crash",
+    "draft 200",
+    "draft 201",
+    "draft 409 released",
+    "draft 422 unknown_level",
+    "late credit",
+    "longer",
+    "release 200",
+    "release 404 not_found",
+    "release 409 level_taken",
+    "release 409 out_of_order",
+    "restored",
+    "revise 200",
+    "revise 201",
+    "revise 409 out_of_order",
+    "revise 409 shortcut",
+    "revise 422 blocked_move",
+    "revise 422 trick_not_used",
+    "role 204",
+    "role 403 outranked",
+    "solve 200",
+    "solve 201",
+    "solve 404 not_found",
+    "solve 422 blocked_move",
+    "stands",
+    "still_broken",
+  ]
 }

@@ -1,0 +1,456 @@
+// A plain model of the whole service, written from README.md and NOTES.md. It keeps a list of what
+// was accepted, and works everything else out from that. It calls none of the server's code.
+import json
+import random
+import server/scenarios { Reply, TestClient, anonymous, kill, start }
+import ./helpers {
+  around, draft, leaky_beach, log_in, new_tester, pack, refusal, rows, sealed_beach, sign_up,
+}
+
+// Dee is the designer, and Ann starts as a tester.
+pub type Member = dee | ann | bo | cy
+pub type LevelId = a | b
+pub type PackId = p | q
+
+pub table Beach | rows: Str {
+  leaky         | leaky_beach
+  sealed        | sealed_beach
+  hemmed        | "-@#-- -$=.- ----- -----"
+}
+
+// The length and the tricks of each win were worked out by hand.
+pub table Route | moves: Str | length: Int | tricks: Str {
+  waiting       | "www"      | 3           | "float"
+  hopping       | "rlw"      | 3           | "float"
+  circling      | around     | 8           | "push"
+  strolling     | "rdwuww"   | 6           | "climb block float"
+}
+
+table wins(beach: Beach, route: Route) -> Bool {
+  _                 | :waiting               => true
+  :leaky or :sealed | :hopping or :strolling => true
+  :leaky or :hemmed | :circling              => true
+  _                 | _                      => false
+}
+
+fn Route.has(self, trick: Str) -> Bool { @tricks.words().has(trick) }
+
+// The tricks that a design is meant to require.
+pub table Intent | tricks: Str {
+  nothing        | ""
+  floating       | "float"
+  pushing        | "push"
+  climbing       | "climb float"
+}
+
+pub table Lineup | levels: Str {
+  a_then_b       | "a b"
+  b_then_a       | "b a"
+  only_a         | "a"
+  only_b         | "b"
+}
+
+pub table Plan    | assumes: Str             | teaches: Str {
+  anything        | "push climb float block" | ""
+  float_first     | "block"                  | "float climb"
+  push_then_float | "climb block"            | "push float"
+  only_float      | "push"                   | "float"
+}
+
+pub data Sketch { beach: Beach, solution: Route, intent: Intent }
+
+// A solution is played on the revision that's `back` from the newest, which may not exist.
+pub type Back = Int where -1 <= it <= 3
+
+pub type Action =
+  | solve(LevelId, Member, Route, back: Back)
+  | revise(LevelId, Sketch)
+  | draft_pack(PackId, Lineup, Plan)
+  | release(PackId)
+  | set_tester(Member, Bool)
+  | crash
+
+data Entry { by: Member, route: Route, revision: Int, is_ranked: Bool }
+data Change { by: Member, before: Int?, after: Int? }
+data Version { sketch: Sketch, changes: List<Change> }
+
+// A level doesn't exist until it has a version.
+data Level { versions: List<Version> = [], entries: List<Entry> = [], released_at: Int? = none }
+
+fn Level.sketch(self) -> Sketch { @versions[@versions.size - 1].sketch }
+
+fn Level.is_bypassed(self, beach: Beach, trick: Str) -> Bool {
+  @entries.any(entry => wins(beach, entry.route) and not entry.route.has(trick))
+}
+
+fn Level.requires(self) -> List<Str> {
+  @sketch().intent.tricks.words().filter(trick => not @is_bypassed(@sketch().beach, trick))
+}
+
+// The revision on which a member first earned credit.
+fn Level.credit(self, member: Member) -> Int? {
+  @entries.first_where(entry => entry.by == member and entry.is_ranked)?.revision
+}
+
+// Each player's shortest working solution, with the earliest first among equals.
+fn Level.ranking(self, beach: Beach) -> List<Entry> {
+  var ranked = List<Entry>()
+  for entry in @entries.sorted_by(entry => entry.route.length) {
+    is_listed = ranked.any(listed => listed.by == entry.by)
+    if entry.is_ranked and wins(beach, entry.route) and not is_listed { ranked.push(entry) }
+  }
+
+  ranked
+}
+
+fn Level.best(self, member: Member, beach: Beach) -> Int? {
+  @ranking(beach).first_where(entry => entry.by == member)?.route.length
+}
+
+fn Level.rank(self, length: Int) -> Int {
+  1 + @ranking(@sketch().beach).count(entry => entry.route.length < length)
+}
+
+const standings = ["stands", "longer", "broken", "restored", "still_broken"]
+
+fn Change.standing(self) -> Str {
+  before = @before else return if @after is none { "still_broken" } else { "restored" }
+  after = @after else return "broken"
+  if after > before { "longer" } else { "stands" }
+}
+
+data Pack { lineup: Lineup, plan: Plan, is_released: Bool = false }
+
+fn Lineup.ids(self) -> List<LevelId> { @levels.words().filter_map(id => LevelId.from_name(id)) }
+
+data Model {
+  levels: [Level; 2] = [Level {}, Level {}],
+  packs: [Pack?; 2] = [none, none],
+  testers: List<Member> = [:dee, :ann],
+}
+
+// Each is a flaw, a trick and a position, as in "too_early float 0".
+fn Model.problems(self, checked: Pack) -> List<Text> {
+  levels = checked.lineup.ids().map(id => @levels[Int(id)])
+  routes = levels.map(level => level.sketch().solution)
+  teaches = checked.plan.teaches.words().list()
+  var found = List<Text>()
+  for position, route in routes {
+    for trick in route.tricks.words() {
+      if not teaches.has(trick) and not checked.plan.assumes.words().has(trick) {
+        found.push("unplanned {trick} {position}")
+      }
+    }
+  }
+
+  for turn, trick in teaches {
+    first = routes.find_where(route => route.has(trick)) else {
+      found.push("never_used {trick} absent")
+      continue
+    }
+
+    if turn > 0 and not routes[..first].any(route => route.has(teaches[turn - 1])) {
+      found.push("too_early {trick} {first}")
+    }
+
+    if not levels[first].requires().has(trick) { found.push("skippable {trick} {first}") }
+  }
+
+  found
+}
+
+// The earliest revision that a member may see, or none if they may not see the level.
+fn Model.first_seen(self, member: Member, level: Level) -> Int? {
+  if level.versions.is_empty() {
+    none
+  } else if @testers.has(member) {
+    1
+  } else {
+    level.released_at
+  }
+}
+
+// Each of these five returns the status that the server should give, and the code of a refusal.
+fn Model.solve(edit self, id: LevelId, by: Member, route: Route, revision: Int) -> Text {
+  first = @first_seen(by, @levels[Int(id)]) else return "404 not_found"
+  edit level = @levels[Int(id)]
+  if not (first <= revision <= level.versions.size) { return "404 not_found" }
+  if not wins(level.versions[revision - 1].sketch.beach, route) { return "422 blocked_move" }
+  is_ranked = level.released_at is some(released) and revision >= released
+  if level.entries.any(it => (it.by, it.route, it.is_ranked) == (by, route, is_ranked)) {
+    return "200"
+  }
+
+  level.entries.push(Entry { by, route, revision, is_ranked })
+  "201"
+}
+
+fn Model.revise(edit self, id: LevelId, sketch: Sketch) -> Text {
+  Sketch { beach, solution, intent } = sketch
+  was = copy @levels[Int(id)]
+  if not wins(beach, solution) { return "422 blocked_move" }
+  if not intent.tricks.words().all(trick => solution.has(trick)) { return "422 trick_not_used" }
+  if intent.tricks.words().any(trick => was.is_bypassed(beach, trick)) { return "409 shortcut" }
+  if was.versions.last()?.sketch == sketch { return "200" }
+
+  changes = Member.all.filter(by => was.credit(by) is not none).map(by => {
+    Change { by, before: was.best(by, was.sketch().beach), after: was.best(by, beach) }
+  })
+
+  var next = copy self
+  edit level = next.levels[Int(id)]
+  level.versions.push(Version { sketch, changes })
+  level.entries.push(Entry {
+    by: :dee,
+    route: solution,
+    revision: level.versions.size,
+    is_ranked: false,
+  })
+
+  for released in @packs.filter_map(stored => stored).filter(stored => stored.is_released) {
+    if not next.problems(released).all(problem => @problems(released).has(problem)) {
+      return "409 out_of_order"
+    }
+  }
+
+  self = next
+  if was.versions.is_empty() { "201" } else { "200" }
+}
+
+fn Model.draft_pack(edit self, id: PackId, lineup: Lineup, plan: Plan) -> Text {
+  was = @packs[Int(id)]
+  if was?.is_released == true { return "409 released" }
+  if lineup.ids().any(it => @levels[Int(it)].versions.is_empty()) { return "422 unknown_level" }
+  @packs[Int(id)] = Pack { lineup, plan }
+  if was is none { "201" } else { "200" }
+}
+
+fn Model.release(edit self, id: PackId) -> Text {
+  drafted = @packs[Int(id)] else return "404 not_found"
+  if drafted.is_released { return "200" }
+  ids = drafted.lineup.ids()
+  if ids.any(it => @levels[Int(it)].released_at is not none) { return "409 level_taken" }
+  if not @problems(drafted).is_empty() { return "409 out_of_order" }
+  for it in ids {
+    @levels[Int(it)].released_at = @levels[Int(it)].versions.size
+  }
+
+  @packs[Int(id)] = Pack { ..drafted, is_released: true }
+  "200"
+}
+
+fn Model.set_tester(edit self, member: Member, is_tester: Bool) -> Text {
+  if member is :dee { return "403 outranked" }
+  @testers.retain(other => other != member)
+  if is_tester { @testers.push(member) }
+  "204"
+}
+
+// Takes each action on the running server and on the model, and compares all that they then show.
+// Returns the kinds of outcome that came up.
+pub fn compare(actions: [Action]) -> Set<Text> {
+  dee = log_in("dee")
+  clients = [dee, new_tester(dee, "ann"), sign_up("bo"), sign_up("cy")]
+  var model = Model {}, seen = Set<Text>()
+  for action in actions {
+    seen.add(take_action(edit model, clients, action))
+    for member in Member.all { compare_lists(model, member, clients[Int(member)]) }
+    for id in LevelId.all { compare_level(model, id, clients) }
+    for id in PackId.all { compare_pack(model, id, dee) }
+  }
+
+  for level in model.levels {
+    for version in level.versions { seen.extend(version.changes.map<Text>(it => it.standing())) }
+  }
+
+  seen
+}
+
+fn take_action(edit model: Model, clients: [TestClient], action: Action) -> Text {
+  dee = clients[0]
+  match action {
+    :solve(id, by, route, back) => solve(edit model, clients[Int(by)], id, by, route, back)
+    :revise(id, sketch) => {
+      body = draft(sketch.beach.rows, sketch.solution.moves, sketch.intent.tricks)
+      agreed("revise", dee.put("/levels/{id}", body), model.revise(id, sketch))
+    }
+    :draft_pack(id, lineup, plan) => {
+      body = pack(lineup.levels, plan.teaches, plan.assumes)
+      agreed("draft", dee.put("/packs/{id}", body), model.draft_pack(id, lineup, plan))
+    }
+    :release(id) => agreed("release", dee.post("/packs/{id}/release", ""), model.release(id))
+    :set_tester(member, is_tester) => {
+      path = "/testers/{member}"
+      reply = if is_tester { dee.put(path, "") } else { dee.delete(path) }
+      agreed("role", reply, model.set_tester(member, is_tester))
+    }
+    :crash => {
+      kill()
+      start([])
+      "crash"
+    }
+  }
+}
+
+fn agreed(kind: Str, reply: Reply, expected: Str) -> Text {
+  expect (if reply.status() < 400 { "{reply.status()}" } else { refusal(reply) }) == expected
+  "{kind} {expected}"
+}
+
+fn solve(
+  edit model: Model,
+  client: TestClient,
+  id: LevelId,
+  by: Member,
+  route: Route,
+  back: Back,
+) -> Text {
+  was = copy model.levels[Int(id)]
+  revision = was.versions.size - back
+  moves = json.object().put("moves", route.moves)
+  body = if back == 0 { moves.finish() } else { moves.put("revision", revision).finish() }
+  reply = client.post("/levels/{id}/solutions", body)
+  outcome = agreed("solve", reply, model.solve(id, by, route, revision))
+  if reply.status() >= 400 { return outcome }
+
+  level = model.levels[Int(id)]
+  beach = level.sketch().beach
+  bypassed = was.requires().filter(trick => not level.requires().has(trick))
+  expect reply.json_at("bypassed") == json.encode(bypassed)
+  expect reply.json_at("is_record") == "{level.best(by, beach) != was.best(by, beach)}"
+  expect reply.int_at("win.length") == route.length
+  expect (reply.json_at("win_now") != "null") == wins(beach, route)
+  if not bypassed.is_empty() { return "a shortcut" }
+  if back > 0 and level.credit(by) != was.credit(by) { "late credit" } else { outcome }
+}
+
+fn shown(number: Int?) -> Text {
+  if number is some(known) { "{known}" } else { "null" }
+}
+
+fn sorted(listed: Str) -> Text { listed.split_text(", ").list().sorted().join(", ") }
+
+// What one member is shown of the levels, the packs and their own records.
+fn compare_lists(model: Model, member: Member, client: TestClient) {
+  var levels = List<Text>(), records = List<Text>()
+  for id in LevelId.all {
+    level = model.levels[Int(id)]
+    if model.first_seen(member, level) is none { continue }
+    Sketch { beach, solution, .. } = level.sketch()
+    requires = level.requires().join(",")
+    picture = beach.rows.replace(" ", ",")
+    levels.push("{id} {level.versions.size} [{picture}] {solution.length} [{requires}]")
+    if level.credit(member) is some(revision) {
+      best = level.best(member, beach)
+      records.push("{id} {revision} {shown(best)} {shown(best.map(length => level.rank(length)))}")
+    }
+  }
+
+  expect rows(client.get("/levels"), "id revision puzzle.rows par requires") == levels.join(", ")
+  expect rows(client.get("/me/records"), "level completed.revision length rank")
+    == records.join(", ")
+
+  packs = PackId.all.filter_map(id => {
+    stored = try model.packs[Int(id)]
+    if stored.is_released or model.testers.has(member) { "{id} {stored.is_released}" } else { none }
+  })
+
+  expect rows(client.get("/packs"), "id is_released") == packs.join(", ")
+}
+
+fn compare_level(model: Model, id: LevelId, clients: [TestClient]) {
+  level = model.levels[Int(id)]
+  for member in Member.all {
+    client = clients[Int(member)]
+    first = model.first_seen(member, level) else {
+      for path in ["", "/solutions", "/ranking", "/revisions", "/revisions/1/records"] {
+        expect client.get("/levels/{id}{path}").status() == 404
+      }
+
+      continue
+    }
+
+    visible = level.entries.filter(entry => member is :dee or entry.by == member)
+    expect sorted(rows(client.get("/levels/{id}/solutions?limit=200"), "by moves revision"))
+      == visible.map(it => "{it.by} {it.route.moves} {it.revision}").sorted().join(", ")
+    if member is :dee | :bo { compare_history(level, id, first, client) }
+  }
+
+  if level.versions.is_empty() { return }
+  ranking = level.ranking(level.sketch().beach)
+  expect rows(clients[0].get("/levels/{id}/ranking"), "rank player length")
+    == ranking.map(it => "{level.rank(it.route.length)} {it.by} {it.route.length}").join(", ")
+}
+
+fn compare_history(level: Level, id: LevelId, first: Int, client: TestClient) {
+  var tallies = List<Text>()
+  for index, version in reverse level.versions {
+    number = index + 1
+    reply = client.get("/levels/{id}/revisions/{number}/records")
+    if number < first {
+      expect reply.status() == 404
+      continue
+    }
+
+    changes =
+      version.changes.map(it => "{it.by} {it.standing()} {shown(it.before)} {shown(it.after)}")
+    expect sorted(rows(reply, "player standing before after")) == changes.sorted().join(", ")
+    counts = standings.map(name => "{version.changes.count(it => it.standing() == name)}")
+    tallies.push("{number} [{version.sketch.beach.rows.replace(" ", ",")}] {counts.join(" ")}")
+  }
+
+  fields = "revision puzzle.rows " + standings.map(name => "records.{name}").join(" ")
+  expect rows(client.get("/levels/{id}/revisions?limit=200"), fields) == tallies.join(", ")
+}
+
+fn compare_pack(model: Model, id: PackId, dee: TestClient) {
+  fetched = anonymous().get("/packs/{id}")
+  stored = model.packs[Int(id)]
+  expect fetched.status() == if stored?.is_released == true { 200 } else { 404 }
+  drafted = stored else return
+  if drafted.is_released {
+    expect rows(fetched, "id revision", "levels")
+      == drafted.lineup.ids().map(it => "{it} {model.levels[Int(it)].versions.size}").join(", ")
+  }
+
+  problems = dee.get("/packs/{id}/check")
+  found = List.filled_by(problems.int_at("problems.size"), i => {
+    flaw = problems.text_at("problems.{i}.flaw")
+    position = if flaw == "never_used" {
+      "absent"
+    } else {
+      problems.json_at("problems.{i}.position")
+    }
+
+    "{flaw} {problems.text_at("problems.{i}.trick")} {position}"
+  })
+
+  expect found.sorted() == model.problems(drafted).sorted()
+}
+
+// Evenly drawn actions seldom get as far as revising a level that players have solved, so these are
+// mostly solutions and revisions, and mostly ones that can be accepted.
+pub fn long_story(seed: u64, length: Size) -> List<Action> {
+  var rng = random.new(seed)
+  List.filled_by(length, _ => {
+    (id, member) = (pick(edit rng, LevelId.all), pick(edit rng, Member.all))
+    route = pick(edit rng, Route.all)
+    match rng.below(20) {
+      0..=8 => Action.solve(id, member, route, pick<Back>(edit rng, [0, 0, 0, 0, 1, 1, 2, 3, -1]))
+      9..=13 => {
+        fitting = Intent.all.filter(it => it.tricks.words().all(trick => route.has(trick)))
+        intent = pick(edit rng, fitting + fitting + Intent.all)
+        :revise(id, Sketch { beach: pick(edit rng, Beach.all), solution: route, intent })
+      }
+      14 | 15 => :draft_pack(
+        pick(edit rng, PackId.all),
+        pick(edit rng, Lineup.all),
+        pick(edit rng, Plan.all),
+      )
+      16..=18 => :release(pick(edit rng, PackId.all))
+      else => if rng.below(3) == 0 { :crash } else { :set_tester(member, rng.below(2) == 0) }
+    }
+  })
+}
+
+fn pick<T: Copy>(edit rng: random.Rng, choices: [T]) -> T { choices[rng.below(choices.size)] }
