@@ -34,6 +34,7 @@ pub fn replay(puzzle: Puzzle, moves: Moves) -> Outcome {
   for index, letter in moves.bytes {
     // These bounds show that a replay always returns, which the claims about stored data rely on.
     invariant tricks.size <= 4 * index and position.crates.size <= 16
+    invariant position.is_sound(puzzle)
 
     number = index + 1
     if direction_of(letter) is some(direction) {
@@ -63,16 +64,24 @@ table direction_of(letter: u8) -> Direction? {
 
 data Position { player: Cell, crates: List<Cell> }
 
-// Each crate is on sand and has its cell to itself, and the player isn't in a rock.
+// Each crate that was drawn is still there, on sand, and has its cell to itself. The player isn't
+// in a rock.
 spec fn Position.is_sound(self, puzzle: Puzzle) -> Bool {
-  puzzle.ground_at(@player) is not :rock and every i in 0..@crates.size {
-    puzzle.ground_at(@crates[i]) is :sand
-      and @crates[i] != @player
-      and every j in 0..i { @crates[j] != @crates[i] }
-  }
+  @crates.size == puzzle.crates().size
+    and puzzle.ground_at(@player) is not :rock
+    and every i in 0..@crates.size {
+      puzzle.ground_at(@crates[i]) is :sand
+        and @crates[i] != @player
+        and every j in 0..i { @crates[j] != @crates[i] }
+    }
 }
 
-fn Position.is_won(self, puzzle: Puzzle) -> Bool { @crates.all(crate => puzzle.is_goal(crate)) }
+// A replay asks this after every move, so it has to prove that each position on the way is sound.
+fn Position.is_won(self, puzzle: Puzzle) -> Bool {
+  proved require @is_sound(puzzle)
+
+  @crates.all(crate => puzzle.is_goal(crate))
+}
 
 // Moves the player, and pushes any crate that's in the way. Returns false if that can't be done.
 fn Position.step(

@@ -63,16 +63,50 @@ pub fn Puzzle.is_goal(self, cell: Cell) -> Bool {
   @symbol_at(cell) is some(symbol) and goal_symbols.has(symbol)
 }
 
-pub fn Puzzle.player(self) -> Cell { cells_with(@rows, player_symbols)[0] }
+pub fn Puzzle.player(self) -> Cell {
+  claim @symbol_at(result) is some('@' | '+')
 
-pub fn Puzzle.crates(self) -> List<Cell> { cells_with(@rows, crate_symbols) }
+  cells_with(@rows, player_symbols)[0]
+}
+
+pub fn Puzzle.crates(self) -> List<Cell> {
+  claim every cell: Cell { result.has(cell) == (@symbol_at(cell) is some('$' | '*')) }
+  claim has_no_repeats(result)
+
+  cells_with(@rows, crate_symbols)
+}
+
+pub spec fn has_no_repeats(cells: [Cell]) -> Bool {
+  every i in 0..cells.size {
+    every j in 0..i { cells[j] != cells[i] }
+  }
+}
+
+spec fn is_drawn_with(rows: [Row], cell: Cell, wanted: AsciiSet) -> Bool {
+  cell.y < rows.size and cell.x < rows[cell.y].size and wanted.has(rows[cell.y][cell.x])
+}
 
 fn cells_with(rows: [Row], wanted: AsciiSet) -> List<Cell> {
   require rows.size <= max_side
+  claim every cell: Cell { result.has(cell) == is_drawn_with(rows, cell, wanted) }
+  claim has_no_repeats(result)
 
   var cells = List<Cell>()
   for y, row in rows {
+    invariant every cell: Cell {
+      cells.has(cell) == (cell.y < y and is_drawn_with(rows, cell, wanted))
+    }
+
+    invariant has_no_repeats(cells)
+
     for x, symbol in row.bytes {
+      invariant every cell: Cell {
+        cells.has(cell)
+          == ((cell.y < y or (cell.y == y and cell.x < x)) and is_drawn_with(rows, cell, wanted))
+      }
+
+      invariant has_no_repeats(cells)
+
       if wanted.has(symbol) { cells.push(Cell { x, y }) }
     }
   }
