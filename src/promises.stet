@@ -5,9 +5,40 @@ import ./state { Best, Level, Levels, Pack, RecordKey, Solution, SolutionKey, So
 import ./teaching
 
 pub proof fn a_new_server_keeps_them() {
+  claim history_is_right(State {})
   claim claims_are_true(State {})
   claim records_are_right(State {})
   claim packs_are_in_order(State {})
+}
+
+// Each level has every revision from the first to its newest, which has the level's own puzzle.
+// Each solution wins the revision that it was played on, in the length and with the tricks on file.
+pub spec fn history_is_right(state: State) -> Bool {
+  revisions_are_numbered(state) and newest_revisions_are_live(state) and solutions_won(state)
+}
+
+spec fn revisions_are_numbered(state: State) -> Bool {
+  every key: (Text, Int) {
+    (state.revisions.row(key) is not none)
+      == (state.levels.row(key.0) is some(level) and 1 <= key.1 <= level.revision)
+  }
+}
+
+spec fn newest_revisions_are_live(state: State) -> Bool {
+  every id: Text {
+    if state.levels.row(id) is some(level) {
+      state.revisions.row((id, level.revision))?.puzzle == level.design.puzzle
+    }
+  }
+}
+
+spec fn solutions_won(state: State) -> Bool {
+  every key: SolutionKey {
+    if state.solutions.row(key) is some(solution) {
+      state.revisions.row((key.0, solution.revision)) is some(played)
+        and game.win_of(played.puzzle, solution.moves) == solution.win
+    }
+  }
 }
 
 // No level claims to require a trick that its own solution, or any other, wins without.

@@ -25,6 +25,7 @@ pub fn save_draft(edit state: State, id: Str, draft: Pack) {
 
 // Releasing a pack again does nothing.
 pub fn release(edit state: State, id: Str) {
+  claim if succeeds and promises.history_is_right(old state) { promises.history_is_right(state) }
   claim if succeeds and promises.claims_are_true(old state) { promises.claims_are_true(state) }
   claim if succeeds and promises.records_are_right(old state) { promises.records_are_right(state) }
   claim if succeeds and promises.packs_are_in_order(old state) {
@@ -44,6 +45,7 @@ pub fn release(edit state: State, id: Str) {
   check_order(state, pack, known: [])
   for done, level_id in pack.levels {
     invariant identical(state, State { ..old state, levels: state.levels })
+    invariant if promises.history_is_right(old state) { promises.history_is_right(state) }
     invariant if promises.claims_are_true(old state) { promises.claims_are_true(state) }
     invariant if promises.records_are_right(old state) { promises.records_are_right(state) }
     invariant every other: Text {

@@ -13,6 +13,7 @@ import ./state {
 // `key` names the level, and is where the designer's solution is filed, so that later revisions
 // replay it too. Saving the current design again makes no new revision.
 pub fn save(edit state: State, key: SolutionKey, new: Design, now: Moment) -> Level {
+  claim if succeeds and promises.history_is_right(old state) { promises.history_is_right(state) }
   claim if succeeds and promises.claims_are_true(old state) { promises.claims_are_true(state) }
   claim if succeeds and promises.records_are_right(old state) { promises.records_are_right(state) }
   claim if succeeds and promises.packs_are_in_order(old state) {

@@ -23,8 +23,8 @@ ReceiptView is Json { writes_null = true }
 fn submit(caller: SignedIn<Text>, request: Request, id: Slug, sent: Submission) -> Response {
   database.write(request, caller, (state, tx) => {
     revision = sent.revision else access.level(state, tx.role, id).revision
-    puzzle = access.revision(state, tx.role, id, revision).puzzle
-    attempt = Attempt { moves: sent.moves, revision, puzzle }
+    _ = access.revision(state, tx.role, id, revision)
+    attempt = Attempt { moves: sent.moves, revision }
     key = new_solution_key(edit tx, id)
     Receipt { filed_as, win, win_now, bypassed, is_record } =
       submitting.submit(edit state, key, attempt, tx.now)

@@ -126,6 +126,7 @@ pub State is saved_state.Stored {
 
     // These are about rows that a change may not touch, so they're proved and never run.
     if not tx.skips_proof {
+      proved require if promises.history_is_right(before) { promises.history_is_right(after) }
       proved require if promises.claims_are_true(before) { promises.claims_are_true(after) }
       proved require if promises.records_are_right(before) { promises.records_are_right(after) }
       proved require if promises.packs_are_in_order(before) { promises.packs_are_in_order(after) }

@@ -18,7 +18,7 @@ const bay = Pack {
 }
 
 fn solve(edit state: State, member: Str) {
-  attempt = Attempt { moves: "r", revision: 1, puzzle: shove("@$.").puzzle }
+  attempt = Attempt { moves: "r", revision: 1 }
   _ = submitting.submit(edit state, ("a", member, "1"), attempt, Moment.epoch())
 }
 

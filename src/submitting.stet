@@ -3,7 +3,6 @@ import error
 import ./design
 import ./game { does_without, Moves, Trick, Win }
 import ./promises
-import ./puzzle { Puzzle }
 import ./state {
   beats, Best, Completion, Level, Record, RecordKey, Solution, SolutionKey, Solutions, State,
 }
@@ -11,7 +10,7 @@ import ./state {
 const max_solutions_each = 100
 
 // Some moves, and the revision that they were played on, which may not be the current one.
-pub data Attempt { moves: Moves, revision: Int, puzzle: Puzzle }
+pub data Attempt { moves: Moves, revision: Int }
 
 // A repeat is `filed_as` the solution that it repeats. `win_now` is how the moves do on the current
 // revision. `bypassed` is the tricks that the level claimed to require until now, and `is_record`
@@ -27,6 +26,7 @@ pub data Receipt {
 // Fails unless the moves win the revision that they were played on. A shortcut is kept like any
 // other solution, and the level stops claiming the tricks that it does without.
 pub fn submit(edit state: State, key: SolutionKey, attempt: Attempt, now: Moment) -> Receipt {
+  claim if succeeds and promises.history_is_right(old state) { promises.history_is_right(state) }
   claim if succeeds and promises.claims_are_true(old state) { promises.claims_are_true(state) }
   claim if succeeds and promises.records_are_right(old state) { promises.records_are_right(state) }
   claim if succeeds and promises.packs_are_in_order(old state) {
@@ -47,9 +47,9 @@ pub fn submit(edit state: State, key: SolutionKey, attempt: Attempt, now: Moment
   }
 
   (id, member, solution_id) = key
-  Attempt { moves, revision, puzzle } = attempt
+  Attempt { moves, revision } = attempt
   level = error.found(state.levels.get(id))
-  win = design.winning(puzzle, moves)
+  win = design.winning(error.found(state.revisions.get((id, revision))).puzzle, moves)
   win_now = game.win_of(level.design.puzzle, moves)
   is_ranked = level.release is some(release) and revision >= release.revision
   if find_repeat(state.solutions, (id, member), moves, is_ranked) is some(filed_as) {
