@@ -73,16 +73,43 @@ pub spec fn needs_all(puzzle: Puzzle, moves: Moves, tricks: [Trick]) -> Bool {
   }
 }
 
-// Each player with a ranked solution has credit for its level, and each record has its player's
-// best solution to the level as it is now.
+// A player has credit for a level just if they've won a released revision of it, and each record
+// has its player's best solution to the level as it is now.
 pub spec fn records_are_right(state: State) -> Bool {
-  everyone_has_credit(state) and bests_are_right(state)
+  only_released_wins_are_ranked(state)
+    and everyone_has_credit(state)
+    and all_credit_was_earned(state)
+    and bests_are_right(state)
+}
+
+spec fn only_released_wins_are_ranked(state: State) -> Bool {
+  every key: SolutionKey {
+    if state.solutions.row(key) is some(solution) and solution.is_ranked {
+      is_released_at(state.levels.row(key.0), solution.revision)
+    }
+  }
+}
+
+pub spec fn is_released_at(stored: Level?, revision: Int) -> Bool {
+  stored?.release is some(release) and release.revision <= revision
 }
 
 spec fn everyone_has_credit(state: State) -> Bool {
   every key: SolutionKey {
     if state.solutions.row(key) is some(solution) and solution.is_ranked {
       state.records.row((key.0, key.1)) is not none
+    }
+  }
+}
+
+spec fn all_credit_was_earned(state: State) -> Bool {
+  every key: RecordKey {
+    if state.records.row(key) is some(record) {
+      any id: Text {
+        state.solutions.row((key.0, key.1, id)) is some(solution)
+          and solution.is_ranked
+          and solution.revision == record.completed.revision
+      }
     }
   }
 }

@@ -80,6 +80,22 @@ pub type State {
 
 pub State is store.Tables
 
+// Whether players have been given this revision of a level.
+fn State.has_released(self, id: Str, revision: Int) -> Bool {
+  @levels.get(id)?.release is some(release)
+    and release.revision <= revision
+    and @revisions.has((id, revision))
+}
+
+// Whether a level's release starts at its newest revision, in a released pack that lists it.
+fn State.is_release_of(self, id: Str, level: Level) -> Bool {
+  level.release is some(release)
+    and release.revision == level.revision
+    and @packs.get(release.pack) is some(pack)
+    and pack.is_released
+    and pack.levels.any(listed => listed == id)
+}
+
 pub const database = saved_state.Database<State>.new()
 
 pub State is saved_state.Stored {
@@ -102,6 +118,16 @@ pub State is saved_state.Stored {
       packs.all_old_rows(before.packs, pack => not pack.is_released),
     )
 
+    releases_are_right = levels.all_changes(before.levels, (id, was, now) => {
+      now is some(level)
+        and (level.release == was?.release
+          or (was?.release is none and after.is_release_of(id, level)))
+    })
+
+    kept_releases =
+      tx.keeps_rule("a level is released with its pack, and for good", releases_are_right)
+    proved require kept_releases
+
     are_own =
       solutions.all_changes(before.solutions, ((_, member, _), _, _) => member == tx.user_id)
     tx.guard_rule("a member submits only their own solutions", are_own)
@@ -112,6 +138,17 @@ pub State is saved_state.Stored {
       solutions.all_old_rows(before.solutions, _ => false),
     )
     proved require kept_solutions
+
+    // A design's solution is for a revision that didn't exist before, so it's never ranked.
+    marks_are_right = solutions.all_changes(before.solutions, ((id, _, _), _, now) => {
+      now is not some(added) or added.is_ranked == before.has_released(id, added.revision)
+    })
+
+    kept_marks = tx.keeps_rule(
+      "a solution is ranked just if it was played on a released revision",
+      marks_are_right,
+    )
+    proved require kept_marks
 
     keeps_credit = records.all_changes(
       before.records,

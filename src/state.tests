@@ -60,6 +60,34 @@ test "a member submits only their own solutions, and they're kept for good" {
     == "a solution is kept for good"
 }
 
+test "a level is released with its pack, and for good" {
+  rule = "a level is released with its pack, and for good"
+  expect broken_by("dee", state => state.levels.remove("a")) == rule
+  release = each<Release?>(none, Release { pack: "bay", revision: 0 })
+  expect broken_by("dee", state => _ = state.levels.update("a", level => level.release = release))
+    == rule
+}
+
+test "a draft level is released only at its newest revision, by a released pack that lists it" {
+  (listed, is_released, revision) = (each<Slug>("a", "b"), each(true, false), each(0, 1))
+  broken = broken_by("dee", state => {
+    _ = revising.save(edit state, ("b", "dee", "2"), shove("@$."), Moment.epoch())
+    _ = state.levels.update("b", level => level.release = Release { pack: "cove", revision })
+    state.packs.put("cove", Pack { ..bay, levels: [listed], is_released })
+  })
+
+  is_fair = listed == "b" and is_released and revision == 1
+  expect broken == if is_fair { "none" } else { "a level is released with its pack, and for good" }
+}
+
+test "a solution is ranked just if it was played on a released revision" {
+  (revision, is_ranked) = (each(0, 1, 2), each(true, false))
+  added = Solution { moves: "r", revision, win: shove("@$.").win, is_ranked }
+  rule = "a solution is ranked just if it was played on a released revision"
+  expect broken_by("bo", state => state.solutions.put(("a", "bo", "2"), added))
+    == if is_ranked == (revision == 1) { "none" } else { rule }
+}
+
 test "a player never loses credit for a level" {
   rule = "a player never loses credit for a level"
   expect broken_by("dee", state => state.records.remove(("a", "ann"))) == rule

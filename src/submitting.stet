@@ -33,10 +33,14 @@ pub fn submit(edit state: State, key: SolutionKey, attempt: Attempt, now: Moment
     promises.packs_are_in_order(state)
   }
 
-  // Moves that are accepted are on file, and earn credit if they were played on a released
-  // revision.
+  // Moves that are accepted are on file under their sender. They're ranked, and earn credit, if
+  // they were played on a released revision.
   claim if succeeds {
-    result.filed_as.0 == key.0 and state.solutions.row(result.filed_as)?.moves == attempt.moves
+    (result.filed_as.0, result.filed_as.1) == (key.0, key.1)
+      and state.solutions.row(result.filed_as) is some(filed)
+      and filed.moves == attempt.moves
+      and filed.is_ranked
+        == promises.is_released_at((old state).levels.row(key.0), attempt.revision)
   }
 
   claim if succeeds
