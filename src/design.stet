@@ -30,6 +30,10 @@ pub fn Design.new(draft: Draft) -> Design {
   claim succeeds
     == (game.replay(draft.puzzle, draft.solution) is :won(win)
       and draft.requires.all(trick => win.tricks.has(trick)))
+  claim if succeeds {
+    (result.title, result.puzzle, result.solution, result.intended)
+      == (draft.title, draft.puzzle, draft.solution, draft.requires)
+  }
 
   win = winning(draft.puzzle, draft.solution)
   if draft.requires.first_where(trick => not win.tricks.has(trick)) is some(unused) {

@@ -7,6 +7,7 @@ import ./teaching
 pub proof fn a_new_server_keeps_them() {
   claim history_is_right(State {})
   claim claims_are_true(State {})
+  claim claims_are_whole(State {})
   claim records_are_right(State {})
   claim packs_are_in_order(State {})
 }
@@ -70,6 +71,28 @@ pub spec fn needs_all(puzzle: Puzzle, moves: Moves, tricks: [Trick]) -> Bool {
     every trick in tricks { win.tricks.has(trick) }
   } else {
     true
+  }
+}
+
+// A level requires only tricks that its design intends, and drops one only if a stored solution
+// wins without it.
+pub spec fn claims_are_whole(state: State) -> Bool {
+  every id: Text {
+    if state.levels.row(id) is some(level) {
+      (every trick in level.requires { level.design.intended.has(trick) })
+        and every trick in level.design.intended {
+          level.requires.has(trick) or is_bypassed(state.solutions, id, level.design.puzzle, trick)
+        }
+    }
+  }
+}
+
+pub spec fn is_bypassed(solutions: Solutions, id: Str, puzzle: Puzzle, trick: Trick) -> Bool {
+  any key: SolutionKey {
+    key.0 == id
+      and solutions.row(key) is some(solution)
+      and game.win_of(puzzle, solution.moves) is some(win)
+      and not win.tricks.has(trick)
   }
 }
 

@@ -27,6 +27,7 @@ pub fn save_draft(edit state: State, id: Str, draft: Pack) {
 pub fn release(edit state: State, id: Str) {
   claim if succeeds and promises.history_is_right(old state) { promises.history_is_right(state) }
   claim if succeeds and promises.claims_are_true(old state) { promises.claims_are_true(state) }
+  claim if succeeds and promises.claims_are_whole(old state) { promises.claims_are_whole(state) }
   claim if succeeds and promises.records_are_right(old state) { promises.records_are_right(state) }
   claim if succeeds and promises.packs_are_in_order(old state) {
     promises.packs_are_in_order(state)
@@ -47,6 +48,7 @@ pub fn release(edit state: State, id: Str) {
     invariant identical(state, State { ..old state, levels: state.levels })
     invariant if promises.history_is_right(old state) { promises.history_is_right(state) }
     invariant if promises.claims_are_true(old state) { promises.claims_are_true(state) }
+    invariant if promises.claims_are_whole(old state) { promises.claims_are_whole(state) }
     invariant if promises.records_are_right(old state) { promises.records_are_right(state) }
     invariant every other: Text {
       promises.uses_of(state.levels.row(other)) == promises.uses_of((old state).levels.row(other))

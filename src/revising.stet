@@ -15,10 +15,14 @@ import ./state {
 pub fn save(edit state: State, key: SolutionKey, new: Design, now: Moment) -> Level {
   claim if succeeds and promises.history_is_right(old state) { promises.history_is_right(state) }
   claim if succeeds and promises.claims_are_true(old state) { promises.claims_are_true(state) }
+  claim if succeeds and promises.claims_are_whole(old state) { promises.claims_are_whole(state) }
   claim if succeeds and promises.records_are_right(old state) { promises.records_are_right(state) }
   claim if succeeds and promises.packs_are_in_order(old state) {
     promises.packs_are_in_order(state)
   }
+
+  // The level has the design that was sent.
+  claim if succeeds { result.design == new and state.levels.row(key.0) == result }
 
   id = key.0
   refuse_shortcuts(state, id, new)

@@ -165,6 +165,7 @@ pub State is saved_state.Stored {
     if not tx.skips_proof {
       proved require if promises.history_is_right(before) { promises.history_is_right(after) }
       proved require if promises.claims_are_true(before) { promises.claims_are_true(after) }
+      proved require if promises.claims_are_whole(before) { promises.claims_are_whole(after) }
       proved require if promises.records_are_right(before) { promises.records_are_right(after) }
       proved require if promises.packs_are_in_order(before) { promises.packs_are_in_order(after) }
     }

@@ -28,6 +28,7 @@ pub data Receipt {
 pub fn submit(edit state: State, key: SolutionKey, attempt: Attempt, now: Moment) -> Receipt {
   claim if succeeds and promises.history_is_right(old state) { promises.history_is_right(state) }
   claim if succeeds and promises.claims_are_true(old state) { promises.claims_are_true(state) }
+  claim if succeeds and promises.claims_are_whole(old state) { promises.claims_are_whole(state) }
   claim if succeeds and promises.records_are_right(old state) { promises.records_are_right(state) }
   claim if succeeds and promises.packs_are_in_order(old state) {
     promises.packs_are_in_order(state)
@@ -67,7 +68,7 @@ pub fn submit(edit state: State, key: SolutionKey, attempt: Attempt, now: Moment
   }
 
   earns_something = is_ranked and was != record
-  bypassed = level.requires.filter(trick => does_without(win_now, trick))
+  bypassed = bypassed_by(win_now, level.requires)
 
   // The quota never keeps out credit, a record, or a shortcut that disproves the level's claim.
   is_over_quota = state.solutions.count_under((id, member)) >= max_solutions_each
@@ -77,9 +78,11 @@ pub fn submit(edit state: State, key: SolutionKey, attempt: Attempt, now: Moment
 
   state.solutions.insert(key, Solution { moves, revision, win, is_ranked })
   if earns_something { state.records.put((id, member), record) }
-  if not bypassed.is_empty() {
-    requires = level.requires.filter(trick => not does_without(win_now, trick))
-    state.levels.put(id, Level { ..level, requires })
+  if not bypassed.is_empty() { state.levels.put(id, withdrawn(level, bypassed)) }
+
+  // The new solution is the evidence against each trick that's withdrawn.
+  prove every trick in bypassed {
+    promises.is_bypassed(state.solutions, id, level.design.puzzle, trick)
   }
 
   prove if promises.packs_are_in_order(old state) { promises.packs_are_in_order(state) } by {
@@ -97,6 +100,23 @@ pub fn submit(edit state: State, key: SolutionKey, attempt: Attempt, now: Moment
     bypassed,
     is_record: is_ranked and record.best != was?.best,
   }
+}
+
+fn bypassed_by(win: Win?, requires: [Trick]) -> List<Trick> {
+  claim every trick: Trick {
+    result.has(trick) == (requires.has(trick) and win is some(won) and not won.tricks.has(trick))
+  }
+
+  requires.filter(trick => does_without(win, trick))
+}
+
+fn withdrawn(level: Level, bypassed: [Trick]) -> Level {
+  claim result == Level { ..level, requires: result.requires }
+  claim every trick: Trick {
+    result.requires.has(trick) == (level.requires.has(trick) and not bypassed.has(trick))
+  }
+
+  Level { ..level, requires: level.requires.filter(trick => not bypassed.has(trick)) }
 }
 
 fn find_repeat(
