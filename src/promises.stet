@@ -1,6 +1,7 @@
 // What's true of the stored data after every change. `State.rules` has each route prove it.
 import ./game { Moves, Trick }
 import ./puzzle { Puzzle }
+import ./standing { Effect, Standing, Tally }
 import ./state { Best, Level, Levels, Pack, RecordKey, Solution, SolutionKey, Solutions, State }
 import ./teaching
 
@@ -170,6 +171,58 @@ pub spec fn ranked_length(stored: Solution?, puzzle: Puzzle) -> Int? {
   } else {
     none
   }
+}
+
+// A change makes at most one revision. That lists each player who has credit for the level, with
+// the length of their record before and after, and its tally counts them. Nothing else is listed.
+pub spec fn revisions_are_reported(before: State, after: State) -> Bool {
+  effects_are_listed(before, after) and every key: (Text, Int) {
+    if is_new_revision(before, after, key) and after.revisions.row(key) is some(revision) {
+      counts_new_effects(revision.tally, before, after)
+        and every other: (Text, Int) { other == key or not is_new_revision(before, after, other) }
+    }
+  }
+}
+
+spec fn is_new_revision(before: State, after: State, key: (Text, Int)) -> Bool {
+  before.revisions.row(key) is none and after.revisions.row(key) is not none
+}
+
+spec fn effects_are_listed(before: State, after: State) -> Bool {
+  every key: (Text, Int, Text) {
+    is_listed_if(before, after, key, is_new_revision(before, after, (key.0, key.1)))
+  }
+}
+
+// If the row is due and its player had credit, it's new and says what became of their record.
+// Otherwise it's as it was.
+pub spec fn is_listed_if(
+  before: State,
+  after: State,
+  key: (Text, Int, Text),
+  is_due: Bool,
+) -> Bool {
+  if is_due and before.records.row((key.0, key.2)) is some(was) {
+    before.effects.row(key) is none
+      and after.effects.row(key) is some(effect)
+      and effect.before == was.best?.length
+      and effect.after == after.records.row((key.0, key.2))?.best?.length
+  } else {
+    after.effects.row(key) == before.effects.row(key)
+  }
+}
+
+pub spec fn counts_new_effects(tally: Tally, before: State, after: State) -> Bool {
+  every standing: Standing { tally.of(standing) == added_with(standing, before, after) }
+}
+
+// How many more rows have this standing.
+pub spec fn added_with(standing: Standing, before: State, after: State) -> Int? {
+  after.effects.sum_change(before.effects, effect => if effect.standing() == standing {
+    1
+  } else {
+    0
+  })
 }
 
 pub spec fn packs_are_in_order(state: State) -> Bool {

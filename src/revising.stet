@@ -5,7 +5,7 @@ import ./game { Moves, Trick }
 import ./promises
 import ./puzzle { Puzzle }
 import ./releasing
-import ./standing { Effect, Tally }
+import ./standing { Effect, Standing, Tally }
 import ./state {
   beats, Best, Level, Record, RecordKey, Revision, Solution, SolutionKey, Solutions, State,
 }
@@ -20,6 +20,8 @@ pub fn save(edit state: State, key: SolutionKey, new: Design, now: Moment) -> Le
   claim if succeeds and promises.packs_are_in_order(old state) {
     promises.packs_are_in_order(state)
   }
+
+  claim if succeeds { promises.revisions_are_reported(old state, state) }
 
   // The level has the design that was sent.
   claim if succeeds { result.design == new and state.levels.row(key.0) == result }
@@ -108,6 +110,11 @@ fn first_bypassed(new: Design, moves: Moves) -> Trick? {
 fn rank_again(edit state: State, id: Str, revision: Int, puzzle: Puzzle) -> Tally {
   claim identical(state, State { ..old state, records: state.records, effects: state.effects })
   claim every key: RecordKey { is_ranked_again(old state, state, key, key.0 == id, puzzle) }
+  claim every key: (Text, Int, Text) {
+    promises.is_listed_if(old state, state, key, key.0 == id and key.1 == revision)
+  }
+
+  claim promises.counts_new_effects(result, old state, state)
 
   var effects = List<Effect>()
   keys = state.records.all().under(id).keys()
@@ -120,6 +127,20 @@ fn rank_again(edit state: State, id: Str, revision: Int, puzzle: Puzzle) -> Tall
 
     invariant every other: RecordKey {
       is_ranked_again(old state, state, other, keys[..done].has(other), puzzle)
+    }
+
+    invariant every other: (Text, Int, Text) {
+      promises.is_listed_if(
+        old state,
+        state,
+        other,
+        other.1 == revision and keys[..done].has((other.0, other.2)),
+      )
+    }
+
+    invariant every wanted: Standing {
+      effects.count(effect => effect.standing() == wanted)
+        == promises.added_with(wanted, old state, state)
     }
 
     record = state.records.get(key) else panic("a record is never removed")

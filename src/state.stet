@@ -168,6 +168,7 @@ pub State is saved_state.Stored {
       proved require if promises.claims_are_whole(before) { promises.claims_are_whole(after) }
       proved require if promises.records_are_right(before) { promises.records_are_right(after) }
       proved require if promises.packs_are_in_order(before) { promises.packs_are_in_order(after) }
+      proved require promises.revisions_are_reported(before, after)
     }
   }
 }
