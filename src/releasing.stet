@@ -33,6 +33,11 @@ pub fn release(edit state: State, id: Str) {
     promises.packs_are_in_order(state)
   }
 
+  claim succeeds
+    == ((old state).packs.row(id) is some(drafted)
+      and (drafted.is_released or is_ready(old state, drafted)))
+  claim if succeeds { state.packs.row(id)?.is_released == true }
+
   pack = error.found(state.packs.get(id))
   if pack.is_released { return }
   if pack.levels.find_where(level_id => listed_level(state, level_id).release is not none)
@@ -82,11 +87,31 @@ pub fn release(edit state: State, id: Str) {
   }
 }
 
+// No other pack has released any of its levels, and it has none of the four flaws.
+spec fn is_ready(state: State, pack: Pack) -> Bool {
+  (every id in pack.levels { state.levels.row(id)?.release is none }) and is_flawless(state, pack)
+}
+
+spec fn is_flawless(state: State, pack: Pack) -> Bool {
+  teaching.is_in_order(pack.syllabus, promises.uses_in(state.levels, pack))
+    and teaching.has_no_skippable_lesson(pack.syllabus, lessons_in(state, pack))
+}
+
+spec fn lessons_in(state: State, pack: Pack) -> [Lesson] {
+  pack.levels.map(id => Lesson {
+    uses: promises.uses_of(state.levels.row(id)),
+    requires: state.levels.row(id)?.requires else [],
+  })
+}
+
 // Fails if the pack has a problem, apart from skippable lessons that are `known` already.
 pub fn check_order(state: State, pack: Pack, known: [Problem]) {
   claim if succeeds {
     teaching.is_in_order(pack.syllabus, promises.uses_in(state.levels, pack))
   }
+
+  claim if is_flawless(state, pack) { succeeds }
+  claim if succeeds and known.is_empty() { is_flawless(state, pack) }
 
   uses = pack.levels.map(id => listed_level(state, id).design.win.tricks)
   refuse_any(teaching.order_problems(pack.syllabus, uses))
@@ -94,7 +119,12 @@ pub fn check_order(state: State, pack: Pack, known: [Problem]) {
 }
 
 pub fn problems_of(state: State, pack: Pack) -> List<Problem> {
-  teaching.problems(pack.syllabus, pack.levels.map(id => lesson_of(listed_level(state, id))))
+  claim result.is_empty() == is_flawless(state, pack)
+
+  lessons = pack.levels.map(id => lesson_of(listed_level(state, id)))
+  prove lessons == lessons_in(state, pack)
+  prove lessons.map(lesson => lesson.uses) == promises.uses_in(state.levels, pack)
+  teaching.problems(pack.syllabus, lessons)
 }
 
 pub fn listed_level(state: State, id: Str) -> Level {

@@ -26,6 +26,11 @@ pub fn save(edit state: State, key: SolutionKey, new: Design, now: Moment) -> Le
   // The level has the design that was sent.
   claim if succeeds { result.design == new and state.levels.row(key.0) == result }
 
+  // A draft is refused only for a shortcut.
+  claim if (old state).levels.row(key.0)?.release is none {
+    succeeds == has_no_shortcut(old state, key.0, new)
+  }
+
   id = key.0
   refuse_shortcuts(state, id, new)
   current = state.levels.get(id)
@@ -51,6 +56,7 @@ pub fn save(edit state: State, key: SolutionKey, new: Design, now: Moment) -> Le
 fn replace_level(edit state: State, id: Str, level: Level) {
   proved require level.release == state.levels.row(id)?.release
   claim identical(state, State { ..old state, levels: state.levels })
+  claim if level.release is none { succeeds }
   claim if succeeds {
     state.levels.differs_only_at((old state).levels, id)
       and identical(state.levels.row(id), some(level))
@@ -78,12 +84,16 @@ fn replace_level(edit state: State, id: Str, level: Level) {
   }
 }
 
-fn refuse_shortcuts(state: State, id: Str, new: Design) {
-  claim succeeds == every key: SolutionKey {
+spec fn has_no_shortcut(state: State, id: Str, new: Design) -> Bool {
+  every key: SolutionKey {
     if key.0 == id and state.solutions.row(key) is some(solution) {
       promises.needs_all(new.puzzle, solution.moves, new.intended)
     }
   }
+}
+
+fn refuse_shortcuts(state: State, id: Str, new: Design) {
+  claim succeeds == has_no_shortcut(state, id, new)
 
   keys = state.solutions.all().under(id).keys()
   for done, key in keys {

@@ -51,6 +51,8 @@ pub fn submit(edit state: State, key: SolutionKey, attempt: Attempt, now: Moment
     state.records.row((key.0, key.1)) is not none
   }
 
+  claim if must_accept(old state, (key.0, key.1), attempt) { succeeds }
+
   (id, member, solution_id) = key
   Attempt { moves, revision } = attempt
   level = error.found(state.levels.get(id))
@@ -100,6 +102,19 @@ pub fn submit(edit state: State, key: SolutionKey, attempt: Attempt, now: Moment
     bypassed,
     is_record: is_ranked and record.best != was?.best,
   }
+}
+
+// The moves win the revision that they were played on. Their sender has fewer than 100 solutions to
+// the level, or they disprove one of its claims, earn credit or beat the sender's record.
+spec fn must_accept(state: State, sender: RecordKey, attempt: Attempt) -> Bool {
+  level = state.levels.row(sender.0) else return false
+  played = state.revisions.row((sender.0, attempt.revision)) else return false
+  if game.win_of(played.puzzle, attempt.moves) is none { return false }
+  if state.solutions.count_in(:under(sender)) < 100 { return true }
+  if not promises.needs_all(level.design.puzzle, attempt.moves, level.requires) { return true }
+  if not promises.is_released_at(level, attempt.revision) { return false }
+  record = state.records.row(sender) else return true
+  not promises.is_no_better(game.win_of(level.design.puzzle, attempt.moves)?.length, record.best)
 }
 
 fn bypassed_by(win: Win?, requires: [Trick]) -> List<Trick> {

@@ -42,7 +42,23 @@ spec fn is_taught_in_turn(teaches: [Trick], turn: Int, uses: [List<Trick>]) -> B
   }
 }
 
+// The first level to use each trick that's taught requires it.
+pub spec fn has_no_skippable_lesson(syllabus: Syllabus, lessons: [Lesson]) -> Bool {
+  opaque
+  every trick in syllabus.teaches {
+    every position, lesson in lessons {
+      if lesson.uses.has(trick) and not lesson.requires.has(trick) {
+        any earlier in 0..position { lessons[earlier].uses.has(trick) }
+      }
+    }
+  }
+}
+
 pub fn problems(syllabus: Syllabus, lessons: [Lesson]) -> List<Problem> {
+  claim result.is_empty()
+    == (is_in_order(syllabus, lessons.map(lesson => lesson.uses))
+      and has_no_skippable_lesson(syllabus, lessons))
+
   order_problems(syllabus, lessons.map(lesson => lesson.uses))
     + skippable_lessons(syllabus, lessons)
 }
@@ -94,6 +110,8 @@ fn misplaced_lesson(teaches: [Trick], turn: Size, uses: [List<Trick>]) -> Proble
 
 // A player could get past each of these levels without learning the trick that it introduces.
 fn skippable_lessons(syllabus: Syllabus, lessons: [Lesson]) -> List<Problem> {
+  claim result.is_empty() == has_no_skippable_lesson(syllabus, lessons)
+
   syllabus.teaches.filter_map(trick => {
     position = try lessons.find_where(lesson => lesson.uses.has(trick))
     if lessons[position].requires.has(trick) { return none }
