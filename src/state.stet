@@ -105,6 +105,7 @@ pub State is saved_state.Stored {
     // A new table won't compile until it's listed here.
     State { levels, solutions, packs, records, revisions, effects } = after
 
+    // A proof doesn't know which role a staff route's caller has, so these two are only guarded.
     // Anyone's shortcut can change what a level requires, but not its design.
     by_designer = tx.role >= access.designer_role
     designs_are_safe =
@@ -113,10 +114,12 @@ pub State is saved_state.Stored {
 
     packs_are_safe = packs.all_changes(before.packs, (_, _, _) => by_designer)
     tx.guard_rule("only the designer changes a pack", packs_are_safe)
-    tx.guard_rule(
+
+    kept_packs = tx.keeps_rule(
       "a released pack never changes",
       packs.all_old_rows(before.packs, pack => not pack.is_released),
     )
+    proved require kept_packs
 
     releases_are_right = levels.all_changes(before.levels, (id, was, now) => {
       now is some(level)
@@ -130,7 +133,8 @@ pub State is saved_state.Stored {
 
     are_own =
       solutions.all_changes(before.solutions, ((_, member, _), _, _) => member == tx.user_id)
-    tx.guard_rule("a member submits only their own solutions", are_own)
+    kept_own = tx.keeps_rule("a member submits only their own solutions", are_own)
+    proved require kept_own
 
     // One that a revision breaks may work again after the next, as a record or as a shortcut.
     kept_solutions = tx.keeps_rule(
@@ -159,7 +163,8 @@ pub State is saved_state.Stored {
 
     keeps_history = revisions.all_old_rows(before.revisions, _ => false)
       and effects.all_old_rows(before.effects, _ => false)
-    tx.guard_rule("a level's history never changes", keeps_history)
+    kept_history = tx.keeps_rule("a level's history never changes", keeps_history)
+    proved require kept_history
 
     // These are about rows that a change may not touch, so they're proved and never run.
     if not tx.skips_proof {
