@@ -1,20 +1,21 @@
 // The routes for a level's revisions.
 import json { Json }
 import server/http { IfSignedIn, Request }
+import server/members { Members }
 import server/verbs { Verbs }
 import ./access
 import ./accounts
 import ./paging { Listing, Wanted }
 import ./puzzle { Puzzle }
 import ./standing { Standing, Tally }
-import ./state { database, Slug }
+import ./state { database, Slug, State }
 
 pub fn add_routes(edit router: http.Router<Text>) {
   router.read("GET /levels/:id/revisions", list)
   router.read("GET /levels/:id/revisions/:number/records", effects)
 }
 
-data RevisionView is Json { revision: Int, at: Moment, puzzle: Puzzle, records: Tally }
+pub data RevisionView is Json { revision: Int, at: Moment, puzzle: Puzzle, records: Tally }
 
 fn list(
   visitor: IfSignedIn<Text>,
@@ -22,22 +23,29 @@ fn list(
   id: Slug,
   wanted: Wanted,
 ) -> Listing<RevisionView> {
-  database.read(request, state => {
-    first = access.first_revision(state, access.role_of(visitor), id)
-    rows = state.revisions.all().under(id).from((id, first)).reversed()
-    paging.listing(rows.page(wanted.from, wanted.limit, ((_, number), revision) => {
-      RevisionView {
-        revision: number,
-        at: revision.at,
-        puzzle: revision.puzzle,
-        records: revision.tally,
-      }
-    }))
-  })
+  database.read(request, state => list_for(state, visitor, id, wanted))
 }
 
-data EffectView { player: Text, standing: Standing, before: Int?, after: Int? }
-EffectView is Json { writes_null = true }
+pub fn list_for(
+  state: State,
+  visitor: IfSignedIn<Text>,
+  id: Slug,
+  wanted: Wanted,
+) -> Listing<RevisionView> {
+  first = access.first_revision(state, access.role_of(visitor), id)
+  rows = state.revisions.all().under(id).from((id, first)).reversed()
+  paging.listing(rows.page(wanted.from, wanted.limit, ((_, number), revision) => {
+    RevisionView {
+      revision: number,
+      at: revision.at,
+      puzzle: revision.puzzle,
+      records: revision.tally,
+    }
+  }))
+}
+
+pub data EffectView { player: Text, standing: Standing, before: Int?, after: Int? }
+pub EffectView is Json { writes_null = true }
 
 fn effects(
   visitor: IfSignedIn<Text>,
@@ -47,16 +55,25 @@ fn effects(
   wanted: Wanted,
 ) -> Listing<EffectView> {
   everyone = database.members()
-  database.read(request, state => {
-    _ = access.revision(state, access.role_of(visitor), id, number)
-    rows = state.effects.all().under((id, number))
-    paging.listing(rows.page(wanted.from, wanted.limit, ((_, _, member), effect) => {
-      EffectView {
-        player: accounts.name_of(everyone, member),
-        standing: effect.standing(),
-        before: effect.before,
-        after: effect.after,
-      }
-    }))
-  })
+  database.read(request, state => effects_for(state, everyone, visitor, id, number, wanted))
+}
+
+pub fn effects_for(
+  state: State,
+  everyone: Members,
+  visitor: IfSignedIn<Text>,
+  id: Slug,
+  number: Int,
+  wanted: Wanted,
+) -> Listing<EffectView> {
+  _ = access.revision(state, access.role_of(visitor), id, number)
+  rows = state.effects.all().under((id, number))
+  paging.listing(rows.page(wanted.from, wanted.limit, ((_, _, member), effect) => {
+    EffectView {
+      player: accounts.name_of(everyone, member),
+      standing: effect.standing(),
+      before: effect.before,
+      after: effect.after,
+    }
+  }))
 }

@@ -9,7 +9,7 @@ import ./game { Trick }
 import ./paging { Listing, Wanted }
 import ./puzzle { Puzzle }
 import ./revising
-import ./state { database, new_solution_key, Level, Slug }
+import ./state { database, new_solution_key, Level, Slug, State }
 
 pub fn add_routes(edit router: http.Router<Text>) {
   // A revision replays every solution to its level, all in one change.
@@ -45,15 +45,21 @@ pub fn view_of(id: Str, level: Level) -> LevelView {
 }
 
 fn list(visitor: IfSignedIn<Text>, request: Request, wanted: Wanted) -> Listing<LevelView> {
-  database.read(request, state => {
-    paging.listing(state.levels.all().page(wanted.from, wanted.limit, (id, level) => {
-      if access.can_see_level(access.role_of(visitor), level) { view_of(id, level) } else { none }
-    }))
-  })
+  database.read(request, state => list_for(state, visitor, wanted))
+}
+
+pub fn list_for(state: State, visitor: IfSignedIn<Text>, wanted: Wanted) -> Listing<LevelView> {
+  paging.listing(state.levels.all().page(wanted.from, wanted.limit, (id, level) => {
+    if access.can_see_level(access.role_of(visitor), level) { view_of(id, level) } else { none }
+  }))
 }
 
 fn show(visitor: IfSignedIn<Text>, request: Request, id: Slug) -> LevelView {
-  database.read(request, state => view_of(id, access.level(state, access.role_of(visitor), id)))
+  database.read(request, state => level_for(state, visitor, id))
+}
+
+pub fn level_for(state: State, visitor: IfSignedIn<Text>, id: Slug) -> LevelView {
+  view_of(id, access.level(state, access.role_of(visitor), id))
 }
 
 data DesignView is Json {

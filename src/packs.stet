@@ -59,23 +59,25 @@ fn check(_: Staff<Text>, request: Request, id: Slug) -> CheckView {
   database.read(request, state => check_view_of(state, id))
 }
 
-data PackSummary is Json { id: Text, title: Text, is_released: Bool, level_count: Int }
+pub data PackSummary is Json { id: Text, title: Text, is_released: Bool, level_count: Int }
 
 fn list(visitor: IfSignedIn<Text>, request: Request, wanted: Wanted) -> Listing<PackSummary> {
-  database.read(request, state => {
-    paging.listing(state.packs.all().page(wanted.from, wanted.limit, (id, pack) => {
-      if not access.can_see_pack(access.role_of(visitor), pack) { return none }
-      PackSummary {
-        id,
-        title: pack.title,
-        is_released: pack.is_released,
-        level_count: pack.levels.size,
-      }
-    }))
-  })
+  database.read(request, state => list_for(state, visitor, wanted))
 }
 
-data PackView is Json {
+pub fn list_for(state: State, visitor: IfSignedIn<Text>, wanted: Wanted) -> Listing<PackSummary> {
+  paging.listing(state.packs.all().page(wanted.from, wanted.limit, (id, pack) => {
+    if not access.can_see_pack(access.role_of(visitor), pack) { return none }
+    PackSummary {
+      id,
+      title: pack.title,
+      is_released: pack.is_released,
+      level_count: pack.levels.size,
+    }
+  }))
+}
+
+pub data PackView is Json {
   id: Text,
   title: Text,
   is_released: Bool,
@@ -85,17 +87,19 @@ data PackView is Json {
 }
 
 fn show(visitor: IfSignedIn<Text>, request: Request, id: Slug) -> PackView {
-  database.read(request, state => {
-    pack = access.pack(state, access.role_of(visitor), id)
-    PackView {
-      id,
-      title: pack.title,
-      is_released: pack.is_released,
-      assumes: pack.syllabus.assumes,
-      teaches: pack.syllabus.teaches,
-      levels: pack.levels.map(
-        level_id => levels.view_of(level_id, releasing.listed_level(state, level_id))
-      ),
-    }
-  })
+  database.read(request, state => pack_for(state, visitor, id))
+}
+
+pub fn pack_for(state: State, visitor: IfSignedIn<Text>, id: Slug) -> PackView {
+  pack = access.pack(state, access.role_of(visitor), id)
+  PackView {
+    id,
+    title: pack.title,
+    is_released: pack.is_released,
+    assumes: pack.syllabus.assumes,
+    teaches: pack.syllabus.teaches,
+    levels: pack.levels.map(
+      level_id => levels.view_of(level_id, releasing.listed_level(state, level_id))
+    ),
+  }
 }

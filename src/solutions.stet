@@ -1,12 +1,13 @@
 // The routes for solutions.
 import json { Json }
 import server/http { Request, Response, SignedIn, Staff }
+import server/members { Members }
 import server/verbs { Verbs }
 import ./access
 import ./accounts
 import ./game { Moves, Trick, Win }
 import ./paging { Listing, Wanted }
-import ./state { database, new_solution_key, Slug, Solution }
+import ./state { database, new_solution_key, Slug, Solution, State }
 import ./submitting { Attempt, Receipt }
 
 pub fn add_routes(edit router: http.Router<Text>) {
@@ -38,11 +39,11 @@ fn submit(caller: SignedIn<Text>, request: Request, id: Slug, sent: Submission) 
 }
 
 // `win` is for the revision that it was played on, and `win_now` is for the current one.
-data SolutionView { by: Text, moves: Text, revision: Int, win: Win, win_now: Win? }
-SolutionView is Json { writes_null = true }
+pub data SolutionView { by: Text, moves: Text, revision: Int, win: Win, win_now: Win? }
+pub SolutionView is Json { writes_null = true }
 
 // With `without`, the list has only the solutions that now win without that trick.
-data Filter is http.Query { without: Trick? }
+pub data Filter is http.Query { without: Trick? }
 
 fn list(
   caller: SignedIn<Text>,
@@ -52,19 +53,28 @@ fn list(
   wanted: Wanted,
 ) -> Listing<SolutionView> {
   everyone = database.members()
-  database.read(request, state => {
-    level = access.level(state, caller.role, id)
-    rows = access.solutions(state, caller, id)
-    paging.listing(rows.page(wanted.from, wanted.limit, ((_, member, _), solution) => {
-      win_now = game.win_of(level.design.puzzle, solution.moves)
-      if filter.without is some(trick) and not game.does_without(win_now, trick) { return none }
-      SolutionView {
-        by: accounts.name_of(everyone, member),
-        moves: solution.moves,
-        revision: solution.revision,
-        win: solution.win,
-        win_now,
-      }
-    }))
-  })
+  database.read(request, state => list_for(state, everyone, caller, id, filter, wanted))
+}
+
+pub fn list_for(
+  state: State,
+  everyone: Members,
+  caller: SignedIn<Text>,
+  id: Slug,
+  filter: Filter,
+  wanted: Wanted,
+) -> Listing<SolutionView> {
+  level = access.level(state, caller.role, id)
+  rows = access.solutions(state, caller, id)
+  paging.listing(rows.page(wanted.from, wanted.limit, ((_, member, _), solution) => {
+    win_now = game.win_of(level.design.puzzle, solution.moves)
+    if filter.without is some(trick) and not game.does_without(win_now, trick) { return none }
+    SolutionView {
+      by: accounts.name_of(everyone, member),
+      moves: solution.moves,
+      revision: solution.revision,
+      win: solution.win,
+      win_now,
+    }
+  }))
 }
