@@ -2,7 +2,7 @@
 import error
 import server/http
 import server/store
-import ./state { Level, Pack, Revision, Solution, SolutionKey, State }
+import ./state { Level, Pack, Revision, Solution, SolutionKey, Solutions, State }
 
 pub const player_role = 0
 pub const tester_role = 1
@@ -12,6 +12,11 @@ fn sees_drafts(role: Int) -> Bool { role >= tester_role }
 
 // Someone who hasn't signed in sees what a player does.
 pub fn role_of(visitor: http.IfSignedIn<Text>) -> Int { visitor.caller?.role else player_role }
+
+// What the claims mean by a guest or a player. It shares no code with what it checks.
+pub spec fn is_player(visitor: http.IfSignedIn<Text>) -> Bool {
+  visitor.caller is not some(caller) or caller.role == 0
+}
 
 pub fn can_see_level(role: Int, shown: Level) -> Bool {
   shown.release is not none or sees_drafts(role)
@@ -47,11 +52,19 @@ pub fn pack(state: State, role: Int, id: Str) -> Pack {
 
 // The designer sees everyone's solutions to a level, and anyone else sees only their own.
 pub fn solutions(
-  state: State,
+  stored: Solutions,
   caller: http.SignedIn<Text>,
   level_id: Str,
 ) -> store.Iter<SolutionKey, Solution> {
-  rows = state.solutions.all()
+  claim if caller.role < 2 {
+    every key: SolutionKey {
+      if result.plan.rows.get(key) is some(solution) {
+        key.0 == level_id and key.1 == caller.id and stored.row(key) == solution
+      }
+    }
+  }
+
+  rows = stored.all()
   if caller.role >= designer_role {
     rows.under(level_id)
   } else {

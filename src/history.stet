@@ -2,13 +2,15 @@
 import json { Json }
 import server/http { IfSignedIn, Request }
 import server/members { Members }
+import server/store
 import server/verbs { Verbs }
 import ./access
 import ./accounts
 import ./paging { Listing, Wanted }
+import ./promises
 import ./puzzle { Puzzle }
 import ./standing { Standing, Tally }
-import ./state { database, Slug, State }
+import ./state { database, Revision, Slug, State }
 
 pub fn add_routes(edit router: http.Router<Text>) {
   router.read("GET /levels/:id/revisions", list)
@@ -32,8 +34,26 @@ pub fn list_for(
   id: Slug,
   wanted: Wanted,
 ) -> Listing<RevisionView> {
+  claim if succeeds {
+    every item in result.items {
+      state.revisions.row((id, item.revision))
+          == Revision { puzzle: item.puzzle, at: item.at, tally: item.records }
+        and (promises.is_released_at(state.levels.row(id), item.revision)
+          or not access.is_player(visitor))
+    }
+  }
+
   first = access.first_revision(state, access.role_of(visitor), id)
-  rows = state.revisions.all().under(id).from((id, first)).reversed()
+  page_from(state.revisions, id, first, wanted)
+}
+
+fn page_from(
+  revisions: store.Table<(Text, Int), Revision>,
+  id: Str,
+  first: Int,
+  wanted: Wanted,
+) -> Listing<RevisionView> {
+  rows = revisions.all().under(id).from((id, first)).reversed()
   paging.listing(rows.page(wanted.from, wanted.limit, ((_, number), revision) => {
     RevisionView {
       revision: number,

@@ -49,6 +49,12 @@ fn list(visitor: IfSignedIn<Text>, request: Request, wanted: Wanted) -> Listing<
 }
 
 pub fn list_for(state: State, visitor: IfSignedIn<Text>, wanted: Wanted) -> Listing<LevelView> {
+  claim every item in result.items {
+    state.levels.row(item.id) is some(level)
+      and item == view_of(item.id, level)
+      and (level.release is not none or not access.is_player(visitor))
+  }
+
   paging.listing(state.levels.all().page(wanted.from, wanted.limit, (id, level) => {
     if access.can_see_level(access.role_of(visitor), level) { view_of(id, level) } else { none }
   }))

@@ -12,6 +12,7 @@ import ./accounts
 import ./history
 import ./levels
 import ./packs
+import ./privacy
 import ./records
 import ./solutions
 import ./state { database }

@@ -66,6 +66,13 @@ fn list(visitor: IfSignedIn<Text>, request: Request, wanted: Wanted) -> Listing<
 }
 
 pub fn list_for(state: State, visitor: IfSignedIn<Text>, wanted: Wanted) -> Listing<PackSummary> {
+  claim every item in result.items {
+    state.packs.row(item.id) is some(pack)
+      and (item.title, item.is_released, item.level_count)
+        == (pack.title, pack.is_released, pack.levels.size)
+      and (pack.is_released or not access.is_player(visitor))
+  }
+
   paging.listing(state.packs.all().page(wanted.from, wanted.limit, (id, pack) => {
     if not access.can_see_pack(access.role_of(visitor), pack) { return none }
     PackSummary {

@@ -7,7 +7,8 @@ import ./access
 import ./accounts
 import ./game { Moves, Trick, Win }
 import ./paging { Listing, Wanted }
-import ./state { database, new_solution_key, Slug, Solution, State }
+import ./puzzle { Puzzle }
+import ./state { database, new_solution_key, Slug, Solution, SolutionKey, State }
 import ./submitting { Attempt, Receipt }
 
 pub fn add_routes(edit router: http.Router<Text>) {
@@ -64,17 +65,44 @@ pub fn list_for(
   filter: Filter,
   wanted: Wanted,
 ) -> Listing<SolutionView> {
-  level = access.level(state, caller.role, id)
-  rows = access.solutions(state, caller, id)
-  paging.listing(rows.page(wanted.from, wanted.limit, ((_, member, _), solution) => {
-    win_now = game.win_of(level.design.puzzle, solution.moves)
-    if filter.without is some(trick) and not game.does_without(win_now, trick) { return none }
-    SolutionView {
-      by: accounts.name_of(everyone, member),
-      moves: solution.moves,
-      revision: solution.revision,
-      win: solution.win,
-      win_now,
+  // Anyone but the designer is shown only their own solutions.
+  claim if succeeds and caller.role < 2 {
+    every item in result.items {
+      any key: SolutionKey {
+        (key.0, key.1) == (id, caller.id)
+          and state.solutions.row(key) is some(own)
+          and state.levels.row(id) is some(level)
+          and item == view_of(everyone, level.design.puzzle, key, own, filter)
+      }
     }
-  }))
+  }
+
+  puzzle = access.level(state, caller.role, id).design.puzzle
+  rows = access.solutions(state.solutions, caller, id)
+  paging.listing(
+    rows.page(
+      wanted.from,
+      wanted.limit,
+      (key, solution) => view_of(everyone, puzzle, key, solution, filter),
+    )
+  )
+}
+
+// Returns none if the filter leaves the solution out.
+fn view_of(
+  everyone: Members,
+  puzzle: Puzzle,
+  key: SolutionKey,
+  solution: Solution,
+  filter: Filter,
+) -> SolutionView? {
+  win_now = game.win_of(puzzle, solution.moves)
+  if filter.without is some(trick) and not game.does_without(win_now, trick) { return none }
+  SolutionView {
+    by: accounts.name_of(everyone, key.1),
+    moves: solution.moves,
+    revision: solution.revision,
+    win: solution.win,
+    win_now,
+  }
 }

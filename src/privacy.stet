@@ -1,0 +1,176 @@
+// Proves that what's hidden from a player makes no difference to what they're sent. Nothing calls
+// this code. Each function makes a reply, changes one hidden row, and makes the reply again.
+//
+// A proof can't compare two walks of a table that has changed. So the one list that walks the
+// hidden row's table is only shown to refuse in the same way, and its `list_for` claims that each
+// item comes from a row that the caller may see.
+import error
+import server/http { IfSignedIn, SignedIn }
+import server/members { Members }
+import server/store
+import ./design { Design }
+import ./history { EffectView, RevisionView }
+import ./levels { LevelView }
+import ./packs { PackSummary, PackView }
+import ./paging { Listing, Wanted }
+import ./promises
+import ./records { OwnRecord, Ranked }
+import ./solutions { Filter, SolutionView }
+import ./state { Level, Pack, Revision, Slug, Solution, SolutionKey, State }
+
+// Each GET that a player may send, with its inputs.
+pub type Get =
+  | levels(IfSignedIn<Text>, Wanted)
+  | level(IfSignedIn<Text>, Slug)
+  | packs(IfSignedIn<Text>, Wanted)
+  | pack(IfSignedIn<Text>, Slug)
+  | revisions(IfSignedIn<Text>, Slug, Wanted)
+  | effects(IfSignedIn<Text>, Slug, Int, Wanted)
+  | ranking(IfSignedIn<Text>, Slug, Wanted)
+  | records(SignedIn<Text>, Wanted)
+  | solutions(SignedIn<Text>, Slug, Filter, Wanted)
+
+type Reply =
+  | levels(Listing<LevelView>)
+  | level(LevelView)
+  | packs(Listing<PackSummary>)
+  | pack(PackView)
+  | revisions(Listing<RevisionView>)
+  | effects(Listing<EffectView>)
+  | ranking(Listing<Ranked>)
+  | records(Listing<OwnRecord>)
+  | solutions(Listing<SolutionView>)
+  | refused(error.Error)
+
+fn reply_to(state: State, everyone: Members, get: Get) -> Reply {
+  match get {
+    :levels(by, wanted) => Reply.levels(levels.list_for(state, by, wanted))
+    :level(by, id) => :level(levels.level_for(state, by, id))
+    :packs(by, wanted) => :packs(packs.list_for(state, by, wanted))
+    :pack(by, id) => :pack(packs.pack_for(state, by, id))
+    :revisions(by, id, wanted) => :revisions(history.list_for(state, by, id, wanted))
+    :effects(by, id, number, wanted) =>
+      :effects(history.effects_for(state, everyone, by, id, number, wanted))
+    :ranking(by, id, wanted) => :ranking(records.ranking_for(state, everyone, by, id, wanted))
+    :records(by, wanted) => :records(records.records_for(state, by, wanted))
+    :solutions(by, id, filter, wanted) =>
+      :solutions(solutions.list_for(state, everyone, by, id, filter, wanted))
+  } catch refusal {
+    :refused(refusal)
+  }
+}
+
+// A guest or a player. This doesn't call access.stet, or a mistake there would change the rule
+// along with the code.
+fn is_from_player(get: Get) -> Bool {
+  match get {
+    :levels(by, _)
+      | :level(by, _)
+      | :packs(by, _)
+      | :pack(by, _)
+      | :revisions(by, _, _)
+      | :effects(by, _, _, _)
+      | :ranking(by, _, _) => by.caller is not some(caller) or caller.role == 0
+    :records(by, _) | :solutions(by, _, _, _) => by.role == 0
+  }
+}
+
+fn set_row<K: store.SavedKey, V: Copy + Owned>(edit rows: store.Table<K, V>, key: K, row: V?) {
+  if row is some(value) { rows.put(key, value) } else { rows.remove(key) }
+}
+
+// Adding, changing or removing a level that isn't released.
+pub fn draft_levels_are_hidden(
+  edit state: State,
+  everyone: Members,
+  get: Get,
+  id: Str,
+  other: Level?,
+) -> ProofOnly<Bool> fails nothing {
+  proved require promises.packs_are_in_order(state)  // so a released pack lists no draft
+  claim result
+
+  is_draft = state.levels.get(id)?.release is none and other?.release is none
+  if not (is_draft and is_from_player(get)) { return proof_only(true) }
+
+  before = reply_to(state, everyone, get)
+  set_row(edit state.levels, id, other)
+  after = reply_to(state, everyone, get)
+  proof_only(identical(before, after) or (before is :levels(_) and after is :levels(_)))
+}
+
+// Adding, changing or removing a pack that isn't released.
+pub fn draft_packs_are_hidden(
+  edit state: State,
+  everyone: Members,
+  get: Get,
+  id: Str,
+  other: Pack?,
+) -> ProofOnly<Bool> fails nothing {
+  claim result
+
+  is_draft = state.packs.get(id)?.is_released != true and other?.is_released != true
+  if not (is_draft and is_from_player(get)) { return proof_only(true) }
+
+  before = reply_to(state, everyone, get)
+  set_row(edit state.packs, id, other)
+  after = reply_to(state, everyone, get)
+  proof_only(identical(before, after) or (before is :packs(_) and after is :packs(_)))
+}
+
+// Adding, changing or removing a revision from before its level's release.
+pub fn draft_revisions_are_hidden(
+  edit state: State,
+  everyone: Members,
+  get: Get,
+  key: (Text, Int),
+  other: Revision?,
+) -> ProofOnly<Bool> fails nothing {
+  claim result
+
+  is_draft = state.levels.get(key.0)?.release is not some(release) or key.1 < release.revision
+  if not (is_draft and is_from_player(get)) { return proof_only(true) }
+
+  before = reply_to(state, everyone, get)
+  set_row(edit state.revisions, key, other)
+  after = reply_to(state, everyone, get)
+  proof_only(identical(before, after) or (before is :revisions(_) and after is :revisions(_)))
+}
+
+// Adding, changing or removing anyone's solution. This holds for testers too.
+pub fn solutions_are_hidden(
+  edit state: State,
+  everyone: Members,
+  get: Get,
+  key: SolutionKey,
+  other: Solution?,
+) -> ProofOnly<Bool> fails nothing {
+  claim result
+
+  before = reply_to(state, everyone, get)
+  set_row(edit state.solutions, key, other)
+  after = reply_to(state, everyone, get)
+  proof_only(identical(before, after) or (before is :solutions(_) and after is :solutions(_)))
+}
+
+// Swapping the designer's solution for another that's as long. This holds for testers too.
+pub fn designers_moves_are_hidden(
+  edit state: State,
+  everyone: Members,
+  get: Get,
+  id: Str,
+  other: Design,
+) -> ProofOnly<Bool> fails nothing {
+  claim result
+
+  level = state.levels.get(id) else return proof_only(true)
+  was = level.design
+  looks_alike =
+    (other.title, other.puzzle, other.win.length) == (was.title, was.puzzle, was.win.length)
+  if not looks_alike { return proof_only(true) }
+
+  before = reply_to(state, everyone, get)
+  state.levels.put(id, Level { ..level, design: other })
+  after = reply_to(state, everyone, get)
+  proof_only(identical(before, after) or (before is :levels(_) and after is :levels(_)))
+}
