@@ -18,6 +18,10 @@ import ./solutions
 import ./state { database }
 
 fn add_routes(edit router: http.Router<Text>) {
+  claim before http.Router.adds(_, route, _) {
+    route.entry is :staff or privacy.is_open_route(route.text)
+  }
+
   accounts.add_routes(edit router)
   history.add_routes(edit router)
   levels.add_routes(edit router)

@@ -15,8 +15,17 @@ import ./packs { PackSummary, PackView }
 import ./paging { Listing, Wanted }
 import ./promises
 import ./records { OwnRecord, Ranked }
-import ./solutions { Filter, SolutionView }
+import ./solutions { Filter, SolutionView, Submission }
 import ./state { Level, Pack, Revision, Slug, Solution, SolutionKey, State }
+
+// The routes that aren't the designer's alone. main.stet claims that there are no others, so a new
+// one has to be listed here. If it reads the stored data, give it a case in `Get` too.
+pub spec fn is_open_route(route: Str) -> Bool {
+  route is "GET /levels" | "GET /levels/:id" | "GET /packs" | "GET /packs/:id"
+    | "GET /levels/:id/revisions" | "GET /levels/:id/revisions/:number/records"
+    | "GET /levels/:id/ranking" | "GET /me/records" | "GET /levels/:id/solutions"
+    | "POST /levels/:id/solutions" | "POST /join" | "POST /login" | "POST /logout" | "GET /healthz"
+}
 
 // Each GET that a player may send, with its inputs.
 pub type Get =
@@ -173,4 +182,21 @@ pub fn designers_moves_are_hidden(
   state.levels.put(id, Level { ..level, design: other })
   after = reply_to(state, everyone, get)
   proof_only(identical(before, after) or (before is :levels(_) and after is :levels(_)))
+}
+
+// A player who sends moves for a draft, or for a revision from before the release, is told just
+// what they would be if there were no such level. The moves aren't replayed.
+pub fn drafts_take_no_moves(state: State, id: Slug, sent: Submission) -> ProofOnly<Bool>
+    fails nothing {
+  claim result
+
+  is_draft = state.levels.get(id)?.release is not some(release)
+    or (sent.revision is some(number) and number < release.revision)
+  if not is_draft { return proof_only(true) }
+
+  _ = solutions.attempt_for(state, 0, id, sent) catch refusal {
+    return proof_only(identical(refusal, error.not_found()))
+  }
+
+  proof_only(false)
 }

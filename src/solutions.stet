@@ -7,6 +7,7 @@ import ./access
 import ./accounts
 import ./game { Moves, Trick, Win }
 import ./paging { Listing, Wanted }
+import ./promises
 import ./puzzle { Puzzle }
 import ./state { database, new_solution_key, Slug, Solution, SolutionKey, State }
 import ./submitting { Attempt, Receipt }
@@ -17,16 +18,14 @@ pub fn add_routes(edit router: http.Router<Text>) {
 }
 
 // A player's game may have fetched the level before its latest revision.
-data Submission is Json { moves: Moves, revision: Int? }
+pub data Submission is Json { moves: Moves, revision: Int? }
 
 data ReceiptView { win: Win, win_now: Win?, bypassed: List<Trick>, is_record: Bool }
 ReceiptView is Json { writes_null = true }
 
 fn submit(caller: SignedIn<Text>, request: Request, id: Slug, sent: Submission) -> Response {
   database.write(request, caller, (state, tx) => {
-    revision = sent.revision else access.level(state, tx.role, id).revision
-    _ = access.revision(state, tx.role, id, revision)
-    attempt = Attempt { moves: sent.moves, revision }
+    attempt = attempt_for(state, tx.role, id, sent)
     key = new_solution_key(edit tx, id)
     Receipt { filed_as, win, win_now, bypassed, is_record } =
       submitting.submit(edit state, key, attempt, tx.now)
@@ -37,6 +36,24 @@ fn submit(caller: SignedIn<Text>, request: Request, id: Slug, sent: Submission) 
       is_record,
     })
   })
+}
+
+pub fn attempt_for(state: State, role: Int, id: Slug, sent: Submission) -> Attempt {
+  claim succeeds
+    == (state.levels.row(id) is some(level) and {
+      revision = sent.revision else level.revision
+      state.revisions.row((id, revision)) is not none
+        and if role >= 1 { revision >= 1 } else { promises.is_released_at(level, revision) }
+    })
+
+  claim if succeeds {
+    result.moves == sent.moves
+      and result.revision == (sent.revision else state.levels.row(id)?.revision)
+  }
+
+  revision = sent.revision else access.level(state, role, id).revision
+  _ = access.revision(state, role, id, revision)
+  Attempt { moves: sent.moves, revision }
 }
 
 // `win` is for the revision that it was played on, and `win_now` is for the current one.
