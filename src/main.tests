@@ -330,6 +330,11 @@ test "players don't see the revisions from before a level's release" {
     expect rows(guest.get("/levels/shove/revisions"), "revision") == "2"
     expect guest.get("/levels/shove/revisions/1/records").status() == 404
     expect rows(dee.get("/levels/shove/revisions"), "revision") == "2, 1"
+
+    // Nor can they get there with the designer's cursor.
+    next = dee.get("/levels/shove/revisions?limit=1").text_at("next")
+    expect rows(dee.get("/levels/shove/revisions?from={next}"), "revision") == "1"
+    expect rows(guest.get("/levels/shove/revisions?from={next}"), "revision") == ""
   })
 }
 
@@ -476,6 +481,71 @@ test "players can't tell that there's a draft" {
       _ = dee.put("/levels/secret", draft("@$-.", "rr"))
       dee.put("/packs/hidden", pack("secret", "push"))
     })
+  })
+}
+
+// A cursor has a row's key, and so is only sent once a list has a second page.
+test "a ranking's cursor doesn't tell that there's a draft" {
+  two_worlds.run(with_bay, worlds => {
+    (dee, ann, bo) = (log_in("dee"), sign_up("ann"), sign_up("bo"))
+    _ = worlds.secretly(owner: dee, outsiders: [ann, anonymous()], () => {
+      dee.put("/levels/secret", draft("@$-.", "rr"))
+    })
+
+    for (player, moves) in [(ann, "r"), (ann, "wr"), (bo, "wwr")] {
+      _ = submit(player, "shove", moves)
+    }
+
+    worlds.also_get(["/levels/shove/ranking?limit=1", "/levels/shove/solutions?limit=1"])
+  })
+}
+
+test "players can't tell what a level was before its release" {
+  two_worlds.run(with_bay, worlds => {
+    (dee, ann) = (log_in("dee"), sign_up("ann"))
+    _ = worlds.secretly_either(
+      owner: dee,
+      outsiders: [ann, anonymous()],
+      () => dee.put("/levels/new", draft("@$-.", "rr")),
+      () => dee.put("/levels/new", draft("@$--.", "rrr")),
+    )
+
+    _ = dee.put("/levels/new", draft("@$.", "r", "push"))
+    _ = dee.put("/packs/cove", pack("new", "push"))
+    expect dee.post("/packs/cove/release", "").status() == 200
+    _ = ann.post("/levels/new/solutions", `{"moves":"rr","revision":1}`)
+    worlds.also_get(["/levels/new/revisions?limit=1", "/levels/new/revisions/1/records"])
+  })
+}
+
+test "members can't tell which moves a player won with, even by sending the same ones" {
+  two_worlds.run(with_bay, worlds => {
+    (dee, ann, bo) = (log_in("dee"), sign_up("ann"), sign_up("bo"))
+    tess = new_tester(dee, "tess")
+    _ = worlds.secretly_either(
+      owner: bo,
+      outsiders: [ann, tess, anonymous()],
+      () => submit(bo, "drift", "rlw"),
+      () => submit(bo, "drift", "rdu"),
+    )
+
+    for member in [ann, tess] { expect submit(member, "drift", "rlw").status() == 201 }
+    worlds.also_get(["/levels/drift/solutions?without=climb", "/levels/drift/ranking?limit=1"])
+  })
+}
+
+test "members can't tell which moves the designer won with, even by sending the same ones" {
+  two_worlds.run(with_bay, worlds => {
+    (dee, ann) = (log_in("dee"), sign_up("ann"))
+    tess = new_tester(dee, "tess")
+    _ = worlds.secretly_either(
+      owner: dee,
+      outsiders: [ann, tess, anonymous()],
+      () => dee.put("/levels/drift", draft(sealed_beach, "rlw", "float")),
+      () => dee.put("/levels/drift", draft(sealed_beach, "rwl", "float")),
+    )
+
+    for member in [ann, tess] { expect submit(member, "drift", "rlw").status() == 201 }
   })
 }
 
