@@ -559,6 +559,15 @@ const opening: List<Action> = [
   :draft_pack(:q, :b_then_a, :push_then_float),
 ]
 
+// A level that requires two tricks is released, and a tester then wins its earlier draft.
+const redrawn: List<Action> = [
+  :revise(:a, Sketch { beach: :sealed, solution: :strolling, intent: :nothing }),
+  :revise(:a, Sketch { beach: :leaky, solution: :strolling, intent: :climbing }),
+  :draft_pack(:p, :only_a, :anything),
+  :release(:p),
+  :solve(:a, :ann, :strolling, back: 1),
+]
+
 test "the server agrees with a plain list of what was submitted" (actions: Actions) {
   set_time_limit(5m)
   with_server(() => _ = model.compare(opening + actions))
@@ -567,13 +576,20 @@ test "the server agrees with a plain list of what was submitted" (actions: Actio
 test "the server agrees with the plain list through long stories, which reach every outcome" {
   set_time_limit(5m)
   var seen = Set<Text>()
-  starts: List<List<Action>> = [[], opening, opening + [:release(:p)], opening + [:release(:q)]]
-  for seed in 0..8 {
+  starts: List<List<Action>> = [
+    [],
+    opening,
+    opening + [:release(:q)],
+    opening + [:release(:p)],
+    redrawn,
+  ]
+  for seed in 0..10 {
     story = starts[seed % starts.size] + model.long_story(u64(seed), 80)
     with_server(() => seen.add_all(model.compare(story)))
   }
 
   expect seen.keys().sorted() == [
+    "a partial shortcut",
     "a shortcut",
     "broken",
     "crash",
@@ -582,6 +598,7 @@ test "the server agrees with the plain list through long stories, which reach ev
     "draft 409 released",
     "draft 422 unknown_level",
     "late credit",
+    "late on a draft",
     "longer",
     "release 200",
     "release 404 not_found",

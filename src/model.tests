@@ -320,7 +320,11 @@ fn solve(
   expect reply.json_at("is_record") == "{level.best(by, beach) != was.best(by, beach)}"
   expect reply.int_at("win.length") == route.length
   expect (reply.json_at("win_now") != "null") == wins(beach, route)
-  if not bypassed.is_empty() { return "a shortcut" }
+  if not bypassed.is_empty() {
+    return if level.requires().is_empty() { "a shortcut" } else { "a partial shortcut" }
+  }
+
+  if level.released_at is some(released) and revision < released { return "late on a draft" }
   if back > 0 and level.credit(by) != was.credit(by) { "late credit" } else { outcome }
 }
 
