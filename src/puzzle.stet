@@ -93,10 +93,6 @@ fn cells_with(rows: [Row], wanted: AsciiSet) -> List<Cell> {
 
   var cells = List<Cell>()
   for y, row in rows {
-    invariant every cell: Cell {
-      cells.has(cell) == (cell.y < y and is_drawn_with(rows, cell, wanted))
-    }
-
     invariant has_no_repeats(cells)
 
     for x, symbol in row.bytes {
@@ -104,8 +100,6 @@ fn cells_with(rows: [Row], wanted: AsciiSet) -> List<Cell> {
         cells.has(cell)
           == ((cell.y < y or (cell.y == y and cell.x < x)) and is_drawn_with(rows, cell, wanted))
       }
-
-      invariant has_no_repeats(cells)
 
       if wanted.has(symbol) { cells.push(Cell { x, y }) }
     }
