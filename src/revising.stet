@@ -26,6 +26,18 @@ pub fn save(edit state: State, key: SolutionKey, new: Design, now: Moment) -> Le
   // The level has the design that was sent.
   claim if succeeds { result.design == new and state.levels.row(key.0) == result }
 
+  // Only a changed design makes a revision, and its solution is filed for later ones to replay.
+  claim if succeeds {
+    if (old state).levels.row(key.0)?.design == new {
+      identical(state, old state)
+    } else {
+      result.revision == ((old state).levels.row(key.0)?.revision else 0) + 1
+        and state.solutions.row(key) is some(filed)
+        and filed.moves == new.solution
+        and not filed.is_ranked
+    }
+  }
+
   // A draft is refused only for a shortcut.
   claim if (old state).levels.row(key.0)?.release is none {
     succeeds == has_no_shortcut(old state, key.0, new)
