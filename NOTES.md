@@ -17,11 +17,13 @@ SPEC.md is a short brief, so these were decided without the owner.
 
 ## Rules that must always hold
 1. Every released level has a stored solution that wins when it's replayed.
-2. A level never claims to require a trick if any submitted solution wins without it.
-3. A player who has completed a level never loses that credit.
+2. A level never claims to require a trick if any submitted solution wins without it, and gives up
+   a claim for no other reason than that or a revision.
+3. Only a win on a released revision earns credit or is ranked, and a player never loses that credit.
 4. A ranking has only solutions that win the level as it is now, and has each player's shortest.
 5. A released pack introduces its tricks in order.
 6. Only the designer changes levels and packs. Players see no drafts, and nobody else's moves.
+7. Each revision says truly what became of every player's record, and that never changes.
 
 ## Other rules
 - Even a draft level needs a solution that wins, and that uses each trick in its `requires`.

@@ -103,28 +103,80 @@ limits allow. A revision that needs over 60 s or writes over 64 MiB is refused, 
 
 ## What's proved
 
-These hold of the stored data after any request. They take the store library at its word.
+The proofs take the store library at its word, and say nothing of a request that panics or runs out
+of time, which saves nothing.
+
+### The stored data
+
+These hold after any request, on a server that started empty. Nothing checks them of data that came
+from elsewhere.
 
 - Every level has a stored solution that wins when it's replayed.
-- No level claims to require a trick that a stored solution wins without. Every solution that's
-  accepted is stored, and none is ever removed.
-- An accepted win on a released revision earns completion credit, which is never lost or altered.
+- A level requires exactly those of its design's tricks that no stored solution wins without. No
+  solution is ever removed or altered.
+- A level has all of its revisions, and the newest has the level's own puzzle. Each stored solution
+  wins the revision that it was played on. A revision never changes.
+- A solution is ranked exactly if it was played on a revision that was already released, so never if
+  it came with a design or was played on a draft. It's filed under the member who sent it.
+- A player has completion credit exactly if they have a ranked solution. Credit names a revision
+  that they won, and is never lost or altered.
 - A player's record is their shortest ranked solution that wins the current revision, and is empty
   only if none does.
-- A released pack has no `unplanned`, `never_used` or `too_early` trick, however it's revised.
+- A revision lists each player who has credit, and nobody else, with the length of their record
+  before and after. A record `stands` exactly if it's no longer than before, and the tally counts
+  each standing.
+- A level is released only with a pack that lists it, and stays released. A released pack never
+  changes, and has no `unplanned`, `never_used` or `too_early` trick, however its levels are revised.
 
-It's also proved that from a legal position, no move or tide loses a crate, or puts one on a wall,
-a rock, another crate or the player. Reading the starting position is only tested.
+### What's accepted
+
+These are proved of the functions that the routes call. That the routes pass on what was sent, and
+report the result, is only tested.
+
+- A win on a revision that its sender may see is accepted and stored. The quota of 100 is the one
+  exception, and never keeps out credit, a record, or a shortcut that disproves a claim.
+- A draft level whose solution wins with the tricks that it requires is refused only for a shortcut.
+  A design that's accepted is stored as it was sent.
+- A draft pack is released exactly if it has none of the four flaws, and none of its levels is taken.
+
+### What's private
+
+- Adding, changing or removing a draft level, a draft pack or a revision from before a release makes
+  no difference to a guest's or a player's reply to any GET, including a refusal. Moves that a player
+  sends for a draft get the same 404 as for no level.
+- In the same way, outside the designer's own routes, no reply to a GET depends on a stored solution,
+  or on the moves in a design, apart from how many they are.
+- Those proofs stop short at the list that walks the hidden rows: `/levels`, `/packs`, or a level's
+  `revisions` or `solutions`. There it's proved that a refusal doesn't depend on them, and that each
+  item is made from a row that the caller may see, which for a solution means their own. Which items
+  are on which page, and `next`, are only tested.
+- The routes that the table above gives to the designer, and any that's added without being listed
+  in src/privacy.stet, are for staff only.
+
+They trust sign-in, and each handler to send what its `…_for` function returns. They don't cover
+timing, the reply to an accepted solution, or what's meant to be public: a record's length, the
+tricks that a shortcut took out of `requires`, and a revision's number, which counts the drafts too.
+
+### The game
+
+A replay starts with the player and the crates where they're drawn. No move or tide loses a crate, or
+puts one on a wall, a rock, another crate or the player.
 
 ## What's only tested
 
-- That the replay follows the game's rules and names the right tricks, which the proofs above take as
-  given. It's compared with a separate model on 10,000 random beaches.
-- That good solutions, revisions and packs are accepted, and that `skippable` lessons are found.
-- The replies, including the order of a ranking and what a revision did to each record. The whole
-  server is compared with a plain list of submissions.
-- Who may see what, racing requests, crashes and disk faults. The built server is run with a pack of
-  200 of the largest levels.
+- That the replay follows the game's other rules and names the right tricks, which the proofs above
+  take as given. It's compared with a separate model on 10,000 random beaches.
+- Which revisions of a released level are accepted, including that one can't make a lesson
+  `skippable`. So is saving a draft pack, and which problems its check lists.
+- That the replies show what's stored, including a ranking's order and rank numbers, and each
+  revision's records. The whole server is compared with a plain model of two levels, two packs and
+  four members, through late wins, shortcuts, changes of role and crashes. The quota has tests of
+  its own.
+- That a secret can't be told from any reply, even to a write, by running scenes with and without it.
+- Sign-in and roles, racing requests and disk faults. The built server is run with a pack of 200 of
+  the largest levels.
 
-Each change is also checked at run time: only the designer changes a design or a pack, a released
-pack and a level's history never change, and members submit only as themselves.
+## What's checked at run time
+
+A change to a design or a pack is refused unless it's the designer's. That's checked on every change,
+and isn't proved.
