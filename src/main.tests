@@ -68,6 +68,13 @@ test "a member sees drafts only while they're a tester, and never their solution
   })
 }
 
+test "nobody joins with an email address, which couldn't be made a tester" {
+  with_server(() => {
+    login = json.object().put("name", "tess@example.com").put("password", "a long password")
+    expect anonymous().post("/join", login.finish()).status() == 400
+  })
+}
+
 test "levels are listed a page at a time" {
   with_server(() => {
     dee = log_in("dee")
