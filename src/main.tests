@@ -3,7 +3,7 @@ import json
 import tasks
 import server/access_test { Customer }
 import server/request_search
-import server/scenarios { anonymous, kill, start }
+import server/scenarios { anonymous, as_user, kill, start }
 import server/two_worlds
 import ./helpers {
   around, designer_settings, draft, draft_bay, pack, ranking, rows, release_bay, leaky_beach,
@@ -72,6 +72,27 @@ test "nobody joins with an email address, which couldn't be made a tester" {
   with_server(() => {
     login = json.object().put("name", "tess@example.com").put("password", "a long password")
     expect anonymous().post("/join", login.finish()).status() == 400
+  })
+}
+
+test "whatever name a member joins with, the designer can let them test, and stop them" {
+  with_server(() => {
+    dee = log_in("dee")
+    _ = dee.put("/levels/shove", draft("@$.", "r"))
+    var joined = Set<Text>()
+    for symbol in List.filled_by(95, i => "{Char(u8(32 + i))}") + ["é", "ß", "＠", "🌊"] {
+      for name in ["{symbol}a", "a{symbol}b", "a{symbol}b@c.org"] {
+        login = json.object().put("name", name).put("password", "a long password")
+        reply = anonymous().post("/join", login.finish())
+        if reply.status() is 400 | 409 { continue }
+        joined.add(name)
+        (member, path) = (as_user(name).with_login(reply), "/testers/{name.percent_encode()}")
+        expect dee.put(path, "").status() == 204 and member.get("/levels/shove").status() == 200
+        expect dee.delete(path).status() == 204 and member.get("/levels/shove").status() == 404
+      }
+    }
+
+    expect ["a b", "a.b", "a_b", "a%b", "@a", "éa"].all(name => joined.has(name))
   })
 }
 
