@@ -46,5 +46,6 @@ SPEC.md is a short brief, so these were decided without the owner.
 - A member may keep 100 solutions to a level. Past that, one is accepted only if it earns credit,
   beats their record, or disproves a trick that the level claims.
 - Nothing can be deleted, including an account. Members' names are public in rankings.
+- A new member's name can't look like an email address, so it has no @ after its first character.
 - A pack has up to 200 levels, a title has up to 80 characters, and an id has up to 40 lower-case
   letters, digits and hyphens.
