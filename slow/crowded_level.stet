@@ -1,0 +1,54 @@
+// Revises a level whose solutions take a long time to replay, while a player goes on submitting.
+// The store gives up on a change that keeps another waiting for 10 s.
+import exec
+import json
+import settings
+import tasks
+import web
+import /test/built { largest_level, longest_solution, send, signed_in, start }
+
+const player_count = 590  // One address may sign up 600 at once.
+const solutions_each = 100
+const longest_wait = 5s
+
+// No two players have the same moves, so each solution needs a replay of its own.
+fn solution_of(player: Int, variant: Int) -> Text {
+  "w".repeat(player) + "du" + "w".repeat(variant) + "du" + "w".repeat(995 - player - variant) + "r"
+}
+
+fn submit(player: web.Client, moves: Str) {
+  _ = send(player, "POST", "/levels/crowded/solutions", json.object().put("moves", moves).finish())
+}
+
+fn keep_submitting(player: web.Client) {
+  for variant in 0..solutions_each {
+    began = Clock.monotonic()
+    submit(player, longest_solution(variant))
+    if Clock.monotonic() - began > longest_wait { panic("a player had to wait for the replays") }
+    _ = Timer.sleep(300ms)
+  }
+}
+
+fn main() {
+  url = settings.url("URL") else panic("URL isn't set")
+  server = start()
+  dee = signed_in(url, "/login", "dee")
+  _ = send(dee, "PUT", "/levels/crowded", largest_level(""))
+  pack = `{"title":"Busy","levels":["crowded"],"assumes":["push","block"]}`
+  _ = send(dee, "PUT", "/packs/busy", pack)
+  _ = send(dee, "POST", "/packs/busy/release", `{}`)
+
+  _ = tasks.map_index(player_count, max_tasks: 16, number => {
+    player = signed_in(url, "/join", "player{number}")
+    for variant in 0..solutions_each { submit(player, solution_of(number, variant)) }
+  })
+
+  latecomer = signed_in(url, "/join", "latecomer")
+  submit(latecomer, longest_solution(0))
+  revision = web.Request { method: "PUT", body: :json(largest_level("#")), timeout: 10m }
+  _ = tasks.all(() => dee.request("/levels/crowded", revision), () => keep_submitting(latecomer))
+
+  latest = json.parse(dee.get("/levels/crowded/revisions").body).at("items").item(0)
+  if latest.at("records").at("stands").int() != player_count + 1 { panic("a record is lost") }
+  _ = exec.stop(server, :term, 10s)
+}
