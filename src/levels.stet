@@ -8,6 +8,7 @@ import ./design { Design, Draft }
 import ./game { Trick }
 import ./paging { Listing, Wanted }
 import ./puzzle { Puzzle }
+import ./replays { Replays }
 import ./revising
 import ./state { database, new_solution_key, Level, Slug, State }
 
@@ -90,9 +91,10 @@ fn show_design(_: Staff<Text>, request: Request, id: Slug) -> DesignView {
 
 fn save(designer: Staff<Text>, request: Request, id: Slug, draft: Draft) -> Response {
   checked = Design(draft)
+  replays = database.read(request, state => Replays(state.solutions, id, checked.puzzle))
   database.write(request, designer, (state, tx) => {
     is_new = not state.levels.has(id)
-    level = revising.save(edit state, new_solution_key(edit tx, id), checked, tx.now)
+    level = revising.save(edit state, new_solution_key(edit tx, id), checked, replays, tx.now)
     http.json_of(if is_new { 201 } else { 200 }, design_view_of(id, level))
   })
 }

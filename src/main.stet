@@ -14,8 +14,12 @@ import ./levels
 import ./packs
 import ./privacy
 import ./records
+import ./replays
 import ./solutions
 import ./state { database }
+
+// A level's solutions are replayed in a read, which keeps nobody waiting, and never in a change.
+claim before replays.Replays.new(_, _, _) inside saved_state.Database.read { true }
 
 fn add_routes(edit router: http.Router<Text>) {
   claim before http.Router.adds(_, route, _) {

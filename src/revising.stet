@@ -5,6 +5,7 @@ import ./game { Moves, Trick }
 import ./promises
 import ./puzzle { Puzzle }
 import ./releasing
+import ./replays { Replays }
 import ./standing { Effect, Standing, Tally }
 import ./state {
   beats, Best, Level, Record, RecordKey, Revision, Solution, SolutionKey, Solutions, State,
@@ -12,7 +13,18 @@ import ./state {
 
 // `key` names the level, and is where the designer's solution is filed, so that later revisions
 // replay it too. Saving the current design again makes no new revision.
-pub fn save(edit state: State, key: SolutionKey, new: Design, now: Moment) -> Level {
+pub fn save(
+  edit state: State,
+  key: SolutionKey,
+  new: Design,
+  replays: Replays,
+  now: Moment,
+) -> Level {
+  require replays.puzzle == new.puzzle
+
+  // Other writers aren't kept waiting for a replay that's been made already.
+  claim before game.replay(_, moves) { not replays.has(moves) }
+
   claim if succeeds and promises.history_is_right(old state) { promises.history_is_right(state) }
   claim if succeeds and promises.claims_are_true(old state) { promises.claims_are_true(state) }
   claim if succeeds and promises.claims_are_whole(old state) { promises.claims_are_whole(state) }

@@ -3,6 +3,7 @@
 import ./design { Draft }
 import ./puzzle { Row, Tide }
 import ./releasing
+import ./replays { Replays }
 import ./revising
 import ./submitting { Attempt }
 
@@ -17,6 +18,12 @@ const bay = Pack {
   syllabus: Syllabus { assumes: [:push], teaches: [] },
 }
 
+fn draft_level(edit state: State, key: SolutionKey) {
+  drawn = shove("@$.")
+  replays = Replays(state.solutions, key.0, drawn.puzzle)
+  _ = revising.save(edit state, key, drawn, replays, Moment.epoch())
+}
+
 fn solve(edit state: State, member: Str) {
   attempt = Attempt { moves: "r", revision: 1 }
   _ = submitting.submit(edit state, ("a", member, "1"), attempt, Moment.epoch())
@@ -26,7 +33,7 @@ fn solve(edit state: State, member: Str) {
 // Dee is the designer.
 fn broken_by(member: Str, make_edit: fn(edit State)) -> Text {
   var before = State {}
-  _ = revising.save(edit before, ("a", "dee", "0"), shove("@$."), Moment.epoch())
+  draft_level(edit before, ("a", "dee", "0"))
   releasing.save_draft(edit before, "bay", bay)
   releasing.release(edit before, "bay")
   solve(edit before, "ann")
@@ -71,7 +78,7 @@ test "a level is released with its pack, and for good" {
 test "a draft level is released only at its newest revision, by a released pack that lists it" {
   (listed, is_released, revision) = (each<Slug>("a", "b"), each(true, false), each(0, 1))
   broken = broken_by("dee", state => {
-    _ = revising.save(edit state, ("b", "dee", "2"), shove("@$."), Moment.epoch())
+    draft_level(edit state, ("b", "dee", "2"))
     _ = state.levels.update("b", level => level.release = Release { pack: "cove", revision })
     state.packs.put("cove", Pack { ..bay, levels: [listed], is_released })
   })
