@@ -97,9 +97,19 @@ A list is `{"items":[…],"next":…}`. Pass `next` as `?from=`, and up to 200 a
 `unknown_level` with 422, and `shortcut`, `out_of_order`, `released`, `level_taken` or
 `too_many_solutions` with 409.
 
-A revision is one change, and other writes wait for it. For a level with 100,000 players and a
-100-move solution each, that's about 2 s, or 25 s with the slowest beach and solutions that the
-limits allow. A revision that needs over 60 s or writes over 64 MiB is refused, and saves nothing.
+A revision first replays its level's solutions, which keeps nobody waiting. It then ranks them all
+in one change, and other writes wait for that. These were measured on the slowest beach that the
+limits allow:
+
+| The level's solutions | A revision takes | Other writes wait |
+|-|-|-|
+| 100,000 of 1,000 moves | 15 s | 1 s |
+| 500,000 of 100 moves | 13 s | 3 s |
+| 500,000 of 1,000 moves | 100 s | 4 s |
+
+A revision fails, and saves nothing, if it keeps another write waiting for 10 s, writes over 64 MiB,
+or needs over 1 GiB of memory. It needs up to 1.5 KB for each solution, so leave room for that in
+`STET_MEMORY`. At 800,000 of the longest, a level can't be revised.
 
 ## What's proved
 
@@ -137,6 +147,8 @@ report the result, is only tested.
   exception, and never keeps out credit, a record, or a shortcut that disproves a claim.
 - A draft level whose solution wins with the tricks that it requires is refused only for a shortcut.
   A design that's accepted is stored as it was sent.
+- A revision's change repeats none of the replays that were made ahead of it, and those give the
+  same answers as new ones would.
 - A draft pack is released exactly if it has none of the four flaws, and none of its levels is taken.
 
 ### What's private
@@ -175,6 +187,11 @@ puts one on a wall, a rock, another crate or the player.
 - That a secret can't be told from any reply, even to a write, by running scenes with and without it.
 - Sign-in and roles, racing requests and disk faults. The built server is run with a pack of 200 of
   the largest levels.
+- That a crowded level can be revised while people play. The gate doesn't run that script, so after
+  `stet build`, run it with:
+
+      PROGRAM=$PWD/tmp/main PORT=8090 URL=http://127.0.0.1:8090 DATA=$(mktemp -d) \
+        stet run slow/crowded_level.stet
 
 ## What's checked at run time
 

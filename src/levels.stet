@@ -13,8 +13,8 @@ import ./revising
 import ./state { database, new_solution_key, Level, Slug, State }
 
 pub fn add_routes(edit router: http.Router<Text>) {
-  // A revision replays every solution to its level, all in one change.
-  router.with(http.Options { cpu: 60s, time_limit: 90s, memory: 1 << 30 }, group => {
+  // A revision replays every solution to its level, and then ranks them all in one change.
+  router.with(http.Options { cpu: 60s, time_limit: 10m, memory: 1 << 30 }, group => {
     group.write("PUT /levels/:id", save)
   })
 
@@ -91,7 +91,9 @@ fn show_design(_: Staff<Text>, request: Request, id: Slug) -> DesignView {
 
 fn save(designer: Staff<Text>, request: Request, id: Slug, draft: Draft) -> Response {
   checked = Design(draft)
-  replays = database.read(request, state => Replays(state.solutions, id, checked.puzzle))
+
+  // This is as large as the level's solutions, so it's frozen to keep the read from copying it.
+  replays = database.read(request, state => Frozen.of(Replays(state.solutions, id, checked.puzzle)))
   database.write(request, designer, (state, tx) => {
     is_new = not state.levels.has(id)
     level = revising.save(edit state, new_solution_key(edit tx, id), checked, replays, tx.now)

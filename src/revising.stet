@@ -56,7 +56,7 @@ pub fn save(
   }
 
   id = key.0
-  refuse_shortcuts(state, id, new)
+  refuse_shortcuts(state, id, new, replays)
   current = state.levels.get(id)
   if current is some(same) and same.design == new { return same }
 
@@ -70,7 +70,7 @@ pub fn save(
     is_ranked: false,
   })
 
-  tally = rank_again(edit state, id, revision, new.puzzle)
+  tally = rank_again(edit state, id, revision, replays)
   state.revisions.insert((id, revision), Revision { puzzle: new.puzzle, at: now, tally })
   level
 }
@@ -116,7 +116,8 @@ spec fn has_no_shortcut(state: State, id: Str, new: Design) -> Bool {
   }
 }
 
-fn refuse_shortcuts(state: State, id: Str, new: Design) {
+fn refuse_shortcuts(state: State, id: Str, new: Design, replays: Replays) {
+  proved require replays.puzzle == new.puzzle
   claim succeeds == has_no_shortcut(state, id, new)
 
   keys = state.solutions.all().under(id).keys()
@@ -127,23 +128,26 @@ fn refuse_shortcuts(state: State, id: Str, new: Design) {
     }
 
     solution = state.solutions.get(key) else panic("a solution is never removed")
-    if first_bypassed(new, solution.moves) is some(bypassed) {
+    if first_bypassed(new.intended, solution.moves, replays) is some(bypassed) {
       fail error.conflict("A submitted solution wins without {bypassed}.", code: "shortcut")
     }
   }
 }
 
-fn first_bypassed(new: Design, moves: Moves) -> Trick? {
-  claim (result is none) == promises.needs_all(new.puzzle, moves, new.intended)
+fn first_bypassed(tricks: [Trick], moves: Moves, replays: Replays) -> Trick? {
+  claim (result is none) == promises.needs_all(replays.puzzle, moves, tricks)
 
-  win = game.win_of(new.puzzle, moves)
-  new.intended.first_where(trick => game.does_without(win, trick))
+  win = replays.win_of(moves)
+  tricks.first_where(trick => game.does_without(win, trick))
 }
 
 // Finds each player's best solution on the revised puzzle, and notes what became of their record.
-fn rank_again(edit state: State, id: Str, revision: Int, puzzle: Puzzle) -> Tally {
+fn rank_again(edit state: State, id: Str, revision: Int, replays: Replays) -> Tally {
   claim identical(state, State { ..old state, records: state.records, effects: state.effects })
-  claim every key: RecordKey { is_ranked_again(old state, state, key, key.0 == id, puzzle) }
+  claim every key: RecordKey {
+    is_ranked_again(old state, state, key, key.0 == id, replays.puzzle)
+  }
+
   claim every key: (Text, Int, Text) {
     promises.is_listed_if(old state, state, key, key.0 == id and key.1 == revision)
   }
@@ -160,7 +164,7 @@ fn rank_again(edit state: State, id: Str, revision: Int, puzzle: Puzzle) -> Tall
     })
 
     invariant every other: RecordKey {
-      is_ranked_again(old state, state, other, keys[..done].has(other), puzzle)
+      is_ranked_again(old state, state, other, keys[..done].has(other), replays.puzzle)
     }
 
     invariant every other: (Text, Int, Text) {
@@ -178,7 +182,7 @@ fn rank_again(edit state: State, id: Str, revision: Int, puzzle: Puzzle) -> Tall
     }
 
     record = state.records.get(key) else panic("a record is never removed")
-    best = best_of(state.solutions, key, puzzle)
+    best = best_of(state.solutions, key, replays)
     effect = Effect { before: record.best?.length, after: best?.length }
     if best != record.best { state.records.put(key, Record { ..record, best }) }
     state.effects.insert((id, revision, key.1), effect)
@@ -208,7 +212,8 @@ spec fn is_ranked_again(
   }
 }
 
-fn best_of(solutions: Solutions, player: RecordKey, puzzle: Puzzle) -> Best? {
+fn best_of(solutions: Solutions, player: RecordKey, replays: Replays) -> Best? {
+  spec puzzle = replays.puzzle
   claim promises.is_best(solutions, player, puzzle, result)
 
   var best: Best? = none
@@ -225,7 +230,7 @@ fn best_of(solutions: Solutions, player: RecordKey, puzzle: Puzzle) -> Best? {
 
     solution = solutions.get(key) else panic("a solution is never removed")
     if not solution.is_ranked { continue }
-    win = game.win_of(puzzle, solution.moves) else continue
+    win = replays.win_of(solution.moves) else continue
     if beats(win, best) { best = Best { solution_id: key.2, length: win.length } }
   }
 
