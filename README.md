@@ -147,6 +147,7 @@ report the result, is only tested.
   exception, and never keeps out credit, a record, or a shortcut that disproves a claim.
 - A draft level whose solution wins with the tricks that it requires is refused only for a shortcut.
   A design that's accepted is stored as it was sent.
+- A revision is refused if it would give a flaw to a released pack that has none.
 - A revision's change repeats none of the replays that were made ahead of it, and those give the
   same answers as new ones would.
 - A draft pack is released exactly if it has none of the four flaws, and none of its levels is taken.
@@ -178,8 +179,9 @@ puts one on a wall, a rock, another crate or the player.
 
 - That the replay follows the game's other rules and names the right tricks, which the proofs above
   take as given. It's compared with a separate model on 10,000 random beaches.
-- Which revisions of a released level are accepted, including that one can't make a lesson
-  `skippable`. So is saving a draft pack, and which problems its check lists.
+- That a fair revision of a released level is accepted, and that once a shortcut has made one lesson
+  `skippable`, a revision can't do so to another. So is saving a draft pack, and which problems its
+  check lists.
 - That the replies show what's stored, including a ranking's order and rank numbers, and each
   revision's records. The whole server is compared with a plain model of two levels, two packs and
   four members, through late wins, shortcuts, changes of role and crashes. The quota has tests of

@@ -92,7 +92,7 @@ spec fn is_ready(state: State, pack: Pack) -> Bool {
   (every id in pack.levels { state.levels.row(id)?.release is none }) and is_flawless(state, pack)
 }
 
-spec fn is_flawless(state: State, pack: Pack) -> Bool {
+pub spec fn is_flawless(state: State, pack: Pack) -> Bool {
   teaching.is_in_order(pack.syllabus, promises.uses_in(state.levels, pack))
     and teaching.has_no_skippable_lesson(pack.syllabus, lessons_in(state, pack))
 }

@@ -50,6 +50,8 @@ pub fn save(
     }
   }
 
+  claim if succeeds { keeps_pack_flawless(old state, state, key.0) }
+
   // A draft is refused only for a shortcut.
   claim if (old state).levels.row(key.0)?.release is none {
     succeeds == has_no_shortcut(old state, key.0, new)
@@ -81,6 +83,7 @@ fn replace_level(edit state: State, id: Str, level: Level) {
   proved require level.release == state.levels.row(id)?.release
   claim identical(state, State { ..old state, levels: state.levels })
   claim if level.release is none { succeeds }
+  claim if succeeds { keeps_pack_flawless(old state, state, id) }
   claim if succeeds {
     state.levels.differs_only_at((old state).levels, id)
       and identical(state.levels.row(id), some(level))
@@ -106,6 +109,14 @@ fn replace_level(edit state: State, id: Str, level: Level) {
       promises.pack_stays_sound((old state).levels, state.levels, pack_id, state.packs.row(pack_id))
     }
   }
+}
+
+// If the level's released pack had none of the four flaws, it still has none. So only a shortcut
+// can give it a lesson that players may skip.
+spec fn keeps_pack_flawless(before: State, after: State, id: Str) -> Bool {
+  release = before.levels.row(id)?.release else return true
+  pack = before.packs.row(release.pack) else return true
+  not releasing.is_flawless(before, pack) or releasing.is_flawless(after, pack)
 }
 
 spec fn has_no_shortcut(state: State, id: Str, new: Design) -> Bool {
