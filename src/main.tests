@@ -3,7 +3,7 @@ import json
 import tasks
 import server/access_test { Customer }
 import server/request_search
-import server/scenarios { anonymous, as_user, kill, start }
+import server/scenarios { anonymous, as_user, kill, start, wait }
 import server/two_worlds
 import ./helpers {
   around, designer_settings, draft, draft_bay, pack, ranking, rows, release_bay, leaky_beach,
@@ -45,6 +45,27 @@ test "a level is saved only with a solution that wins, and uses the tricks that 
     level = dee.get("/levels/a")
     expect level.json_at("requires") == `["float"]` and level.int_at("par") == 3
     expect not level.contains("rww")
+  })
+}
+
+test "the tide runs the way that the designer says, and players are told which" {
+  with_server(() => {
+    dee = log_in("dee")
+    beaches = [
+      ("up", "..- ==- $$@"),
+      ("down", "$$@ ==- ..-"),
+      ("left", ".=$@ .=$-"),
+      ("right", "@$=. -$=."),
+    ]
+
+    for (needed, beach) in beaches {
+      for (toward, _) in beaches {
+        reply = dee.put("/levels/a", draft(beach, "www", "convoy").replace("right", toward))
+        if toward != needed { expect refusal(reply) == "422 not_a_win" }
+      }
+
+      expect dee.get("/levels/a").text_at("puzzle.tide.toward") == needed
+    }
   })
 }
 
@@ -299,6 +320,24 @@ test "a revision keeps everyone's credit, but ranks only the solutions that stil
   })
 }
 
+test "credit has the time of the first win, and a revision has the time that it was saved" {
+  with_server(() => {
+    (dee, ann) = (log_in("dee"), sign_up("ann"))
+    release_bay(dee)
+    for moves in ["wr", "r"] {
+      wait(1h)
+      _ = submit(ann, "shove", moves)
+    }
+
+    wait(1h)
+    _ = dee.put("/levels/shove", draft("@$.-", "r", "push"))
+    expect ann.get("/me/records").text_at("items.0.completed.at").starts_with("2027-03-01T10:00")
+    revisions = ann.get("/levels/shove/revisions")
+    expect revisions.text_at("items.0.at").starts_with("2027-03-01T12:00")
+    expect revisions.text_at("items.1.at").starts_with("2027-03-01T09:00")
+  })
+}
+
 test "the quota doesn't keep out a player's new record" {
   with_server(() => {
     release_bay(log_in("dee"))
@@ -525,6 +564,25 @@ test "a ranking's cursor doesn't tell that there's a draft" {
     }
 
     worlds.also_get(["/levels/shove/ranking?limit=1", "/levels/shove/solutions?limit=1"])
+  })
+}
+
+// The drafts sort before, between and after the rows that players see.
+test "the pages of levels and packs don't tell that there's a draft" {
+  two_worlds.run(with_bay, worlds => {
+    (dee, ann) = (log_in("dee"), sign_up("ann"))
+    _ = dee.put("/packs/cove", pack("spare", "float"))
+    expect dee.post("/packs/cove/release", "").status() == 200
+    for id in ["buoy", "eel", "wreck"] {
+      _ = worlds.secretly(owner: dee, outsiders: [ann, anonymous()], () => {
+        _ = dee.put("/levels/{id}", draft("@$.", "r"))
+        dee.put("/packs/{id}", pack(id, "push"))
+      })
+    }
+
+    for limit in 1..=3 {
+      worlds.also_get(["/levels?limit={limit}", "/packs?limit={limit}"])
+    }
   })
 }
 
