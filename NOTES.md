@@ -14,6 +14,23 @@ SPEC.md is a short brief, so these were decided without the owner.
 4. **Does a win on an older revision count if it arrives after the level was revised?** Here it earns
    completion credit, since players keep the packs that they fetched. It's ranked only if it also
    wins the current revision.
+5. **Does a solution that's refused for the quota count as submitted?** Here it doesn't. So if a
+   tester who has 100 solutions sends one that skips a trick that the level isn't claiming just
+   then, it's refused, and a revision may go on to claim that trick. The claim stands until someone
+   sends that shortcut again. The alternative is no quota for testers and the designer, whose own
+   revisions count toward hers. A player's shortcut could still be lost that way.
+6. **Should strangers be able to store this much?** Here anyone may join, and nobody can be banned
+   or have a solution removed. By beating their own record one move at a time, a member can keep
+   1,000 solutions to each level, or 1 MB. So one member can fill a small server's memory, after
+   which every new solution gets 507, and some hundreds can crowd a level until it can't be revised.
+   The alternatives are a daily limit for each member, joining by invitation, or letting the designer
+   remove an account with its solutions, which would make an exception to rules 2 and 3.
+7. **How does the designer recover from a stolen password?** Here she can't. No route changes a
+   password, and `DESIGNER_PASSWORD` is read only when the account is made. A new `DESIGNER_NAME`
+   adds a second designer, who can't demote the first. The alternative is a route that changes a
+   password and ends that member's sessions.
+8. **May players know how many drafts a level had?** Here a revision's number counts them. The
+   alternative is to number a level's revisions afresh at its release.
 
 ## Rules that must always hold
 1. Every released level has a stored solution that wins when it's replayed.

@@ -109,7 +109,8 @@ limits allow:
 
 A revision fails, and saves nothing, if it keeps another write waiting for 10 s, writes over 64 MiB,
 or needs over 1 GiB of memory. It needs up to 1.5 KB for each solution, so leave room for that in
-`STET_MEMORY`. At 800,000 of the longest, a level can't be revised.
+`STET_MEMORY`. At 800,000 of the longest, a level can't be revised. The designer's `?without=` search
+replays them too, and gets 504 after 30 s, which is about 200,000 of the longest.
 
 ## What's proved
 
