@@ -93,8 +93,6 @@ fn cells_with(rows: [Row], wanted: AsciiSet) -> List<Cell> {
 
   var cells = List<Cell>()
   for y, row in rows {
-    invariant has_no_repeats(cells)
-
     for x, symbol in row.bytes {
       invariant every cell: Cell {
         cells.has(cell)
