@@ -194,6 +194,20 @@ test "a member has up to 100 solutions to a level, but can always show a shortcu
   })
 }
 
+test "a tester's shortcut is kept however many solutions she has, and stops a later claim" {
+  with_server(() => {
+    dee = log_in("dee")
+    tess = new_tester(dee, "tess")
+    _ = dee.put("/levels/drift", draft(leaky_beach, "www"))
+    for waits in 3..=402 {
+      expect submit(tess, "drift", "w".repeat(waits)).status() == 201
+    }
+
+    expect submit(tess, "drift", around).status() == 201
+    expect refusal(dee.put("/levels/drift", draft(leaky_beach, "www", "float"))) == "409 shortcut"
+  })
+}
+
 test "anyone can fetch a pack once it's released, and it's then fixed" {
   with_server(() => {
     (dee, guest) = (log_in("dee"), anonymous())
