@@ -47,13 +47,13 @@ pub fn attempt_for(state: State, role: Int, id: Slug, sent: Submission) -> Attem
     })
 
   claim if succeeds {
-    result.moves == sent.moves
+    (result.moves, result.role) == (sent.moves, role)
       and result.revision == (sent.revision else state.levels.row(id)?.revision)
   }
 
   revision = sent.revision else access.level(state, role, id).revision
   _ = access.revision(state, role, id, revision)
-  Attempt { moves: sent.moves, revision }
+  Attempt { moves: sent.moves, revision, role }
 }
 
 // `win` is for the revision that it was played on, and `win_now` is for the current one.

@@ -25,7 +25,7 @@ fn draft_level(edit state: State, key: SolutionKey) {
 }
 
 fn solve(edit state: State, member: Str) {
-  attempt = Attempt { moves: "r", revision: 1 }
+  attempt = Attempt { moves: "r", revision: 1, role: access.player_role }
   _ = submitting.submit(edit state, ("a", member, "1"), attempt, Moment.epoch())
 }
 

@@ -9,8 +9,9 @@ import ./state {
 
 const max_solutions_each = 100
 
-// Some moves, and the revision that they were played on, which may not be the current one.
-pub data Attempt { moves: Moves, revision: Int }
+// Some moves, and the revision that they were played on, which may not be the current one. `role`
+// is their sender's, at the time of sending.
+pub data Attempt { moves: Moves, revision: Int, role: Int }
 
 // A repeat is `filed_as` the solution that it repeats. `win_now` is how the moves do on the current
 // revision. `bypassed` is the tricks that the level claimed to require until now, and `is_record`
@@ -54,7 +55,7 @@ pub fn submit(edit state: State, key: SolutionKey, attempt: Attempt, now: Moment
   claim if must_accept(old state, (key.0, key.1), attempt) { succeeds }
 
   (id, member, solution_id) = key
-  Attempt { moves, revision } = attempt
+  Attempt { moves, revision, .. } = attempt
   level = error.found(state.levels.get(id))
   win = design.winning(error.found(state.revisions.get((id, revision))).puzzle, moves)
   win_now = game.win_of(level.design.puzzle, moves)
@@ -104,12 +105,14 @@ pub fn submit(edit state: State, key: SolutionKey, attempt: Attempt, now: Moment
   }
 }
 
-// The moves win the revision that they were played on. Their sender has fewer than 100 solutions to
-// the level, or they disprove one of its claims, earn credit or beat the sender's record.
+// The moves win the revision that they were played on. Their sender is a tester or the designer, or
+// has fewer than 100 solutions to the level, or they disprove one of its claims, earn credit or
+// beat the sender's record.
 spec fn must_accept(state: State, sender: RecordKey, attempt: Attempt) -> Bool {
   level = state.levels.row(sender.0) else return false
   played = state.revisions.row((sender.0, attempt.revision)) else return false
   if game.win_of(played.puzzle, attempt.moves) is none { return false }
+  if attempt.role >= 1 { return true }
   if state.solutions.count_in(:under(sender)) < 100 { return true }
   if not promises.needs_all(level.design.puzzle, attempt.moves, level.requires) { return true }
   if not promises.is_released_at(level, attempt.revision) { return false }
