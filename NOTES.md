@@ -14,11 +14,8 @@ SPEC.md is a short brief, so these were decided without the owner.
 4. **Does a win on an older revision count if it arrives after the level was revised?** Here it earns
    completion credit, since players keep the packs that they fetched. It's ranked only if it also
    wins the current revision.
-5. **Does a solution that's refused for the quota count as submitted?** Here it doesn't. So if a
-   tester who has 100 solutions sends one that skips a trick that the level isn't claiming just
-   then, it's refused, and a revision may go on to claim that trick. The claim stands until someone
-   sends that shortcut again. The alternative is no quota for testers and the designer, whose own
-   revisions count toward hers. A player's shortcut could still be lost that way.
+5. **Does a solution that's refused for the quota count as submitted?** The owner has settled that
+   it doesn't, since the player is told that it wasn't kept.
 6. **Should strangers be able to store this much?** Here anyone may join, and nobody can be banned
    or have a solution removed. By beating their own record one move at a time, a member can keep
    1,000 solutions to each level, or 1 MB. So one member can fill a small server's memory, after
@@ -41,6 +38,7 @@ SPEC.md is a short brief, so these were decided without the owner.
 5. A released pack introduces its tricks in order.
 6. Only the designer changes levels and packs. Players see no drafts, and nobody else's moves.
 7. Each revision says truly what became of every player's record, and that never changes.
+8. A tester's or the designer's win is never refused for a limit on how many they have.
 
 ## Other rules
 - Even a draft level needs a solution that wins, and that uses each trick in its `requires`.
@@ -60,8 +58,10 @@ SPEC.md is a short brief, so these were decided without the owner.
 - Equally short solutions share a rank, and the earliest is listed first.
 - A record `stands` if its player has any working solution that's at least as short as before.
 - Sending the same solution again changes nothing, and gets 200 and not 201.
-- A member may keep 100 solutions to a level. Past that, one is accepted only if it earns credit,
+- A player may keep 100 solutions to a level. Past that, one is accepted only if it earns credit,
   beats their record, or disproves a trick that the level claims.
+- A sender's role at the time of sending decides whether they have a quota. What they stored as a
+  tester counts toward it if they become a player.
 - Nothing can be deleted, including an account. Members' names are public in rankings.
 - A new member's name can't look like an email address, so it has no @ after its first character.
 - A pack has up to 200 levels, a title has up to 80 characters, and an id has up to 40 lower-case

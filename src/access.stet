@@ -10,6 +10,9 @@ pub const designer_role = 2
 
 fn sees_drafts(role: Int) -> Bool { role >= tester_role }
 
+// Testers and the designer may store any number of solutions, since one may be a shortcut.
+pub fn has_limits(role: Int) -> Bool { role < tester_role }
+
 // Someone who hasn't signed in sees what a player does.
 pub fn role_of(visitor: http.IfSignedIn<Text>) -> Int { visitor.caller?.role else player_role }
 

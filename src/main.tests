@@ -180,17 +180,34 @@ test "the designer's own earlier solution can be a shortcut" {
   })
 }
 
-test "a member has up to 100 solutions to a level, but can always show a shortcut" {
+test "a player has up to 100 solutions to a level, but can always show a shortcut" {
   with_server(() => {
-    dee = log_in("dee")
-    tess = new_tester(dee, "tess")
-    _ = dee.put("/levels/a", draft(leaky_beach, "www", "float"))
+    release_bay(log_in("dee"))
+    ann = sign_up("ann")
     for extra in 0..100 {
-      expect submit(tess, "a", "w".repeat(3 + extra)).status() == 201
+      expect submit(ann, "drift", "w".repeat(3 + extra)).status() == 201
     }
 
-    expect refusal(submit(tess, "a", "rdu")) == "409 too_many_solutions"
-    expect submit(tess, "a", around).status() == 201
+    expect refusal(submit(ann, "drift", "rdu")) == "409 too_many_solutions"
+    expect submit(ann, "drift", around).status() == 201
+  })
+}
+
+test "the designer has no quota, and nor has a tester until she becomes a player" {
+  with_server(() => {
+    dee = log_in("dee")
+    release_bay(dee)
+    tess = new_tester(dee, "tess")
+    for extra in 0..101 {
+      for member in [dee, tess] {
+        expect submit(member, "drift", "w".repeat(3 + extra)).status() == 201
+      }
+    }
+
+    _ = dee.delete("/testers/tess")
+    expect refusal(submit(tess, "drift", "rdu")) == "409 too_many_solutions"
+    _ = dee.put("/testers/tess", "")
+    expect submit(tess, "drift", "rdu").status() == 201
   })
 }
 

@@ -1,5 +1,6 @@
 // Taking in a solution from a tester or a player.
 import error
+import ./access
 import ./design
 import ./game { does_without, Moves, Trick, Win }
 import ./promises
@@ -55,7 +56,7 @@ pub fn submit(edit state: State, key: SolutionKey, attempt: Attempt, now: Moment
   claim if must_accept(old state, (key.0, key.1), attempt) { succeeds }
 
   (id, member, solution_id) = key
-  Attempt { moves, revision, .. } = attempt
+  Attempt { moves, revision, role } = attempt
   level = error.found(state.levels.get(id))
   win = design.winning(error.found(state.revisions.get((id, revision))).puzzle, moves)
   win_now = game.win_of(level.design.puzzle, moves)
@@ -75,7 +76,7 @@ pub fn submit(edit state: State, key: SolutionKey, attempt: Attempt, now: Moment
 
   // The quota never keeps out credit, a record, or a shortcut that disproves the level's claim.
   is_over_quota = state.solutions.count_under((id, member)) >= max_solutions_each
-  if is_over_quota and not earns_something and bypassed.is_empty() {
+  if access.has_limits(role) and is_over_quota and not earns_something and bypassed.is_empty() {
     fail error.conflict("You have too many solutions to this level.", code: "too_many_solutions")
   }
 
