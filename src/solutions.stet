@@ -13,7 +13,8 @@ import ./state { database, new_solution_key, Slug, Solution, SolutionKey, State 
 import ./submitting { Attempt, Receipt }
 
 pub fn add_routes(edit router: http.Router<Text>) {
-  router.write("POST /levels/:id/solutions", submit)
+  // The search for a repeat reads all of the sender's solutions to the level.
+  router.with(http.Options { cpu: 10s }, group => group.write("POST /levels/:id/solutions", submit))
   router.read("GET /levels/:id/solutions", list)
 }
 

@@ -151,11 +151,10 @@ fn find_repeat(
       and same.is_ranked == is_ranked
   }
 
-  for key in solutions.all().under(player).keys() {
-    if solutions.get(key) is some(earlier)
-        and earlier.moves == moves
-        and earlier.is_ranked == is_ranked {
-      return key
+  // A tester may have any number of these, so they're read in place.
+  for row in solutions.all().under(player) {
+    if row.read(earlier => earlier.moves == moves and earlier.is_ranked == is_ranked) {
+      return row.key()
     }
   }
 
