@@ -1,6 +1,6 @@
 // What the scenes share.
 import json
-import server/scenarios { Reply, TestClient, anonymous, as_user }
+import server/scenarios { Reply, TestClient, anonymous, as_user, checkpoint }
 
 pub const designer_settings: List<Text> = ["DESIGNER_NAME=dee", "DESIGNER_PASSWORD=dee password"]
 
@@ -65,6 +65,21 @@ pub fn release_bay(designer: TestClient) {
   draft_bay(designer)
   expect designer.post("/packs/bay/release", "").status() == 200
 }
+
+// Releases four copies of a level that `waits_then_push` wins, and then "drift".
+pub fn release_steps(designer: TestClient) {
+  for id in ["a", "b", "c", "d"] {
+    expect designer.put("/levels/{id}", draft("@$.", "r")).status() == 201
+  }
+
+  expect designer.put("/levels/drift", draft(leaky_beach, "www", "float")).status() == 201
+  expect designer.put("/packs/steps", pack("a b c d drift", "float", "push")).status() == 201
+  expect designer.post("/packs/steps/release", "").status() == 200
+}
+
+pub fn waits_then_push(length: Int) -> Text { "w".repeat(length - 1) + "r" }
+
+pub fn until_midnight() -> Duration { Duration.from_ms(86_400_000 - checkpoint().at % 86_400_000) }
 
 // Some fields of each item of a list, as in "1 ann 3, 2 bo 4".
 pub fn rows(reply: Reply, fields: Str, list: Str = "items") -> Text {

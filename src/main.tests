@@ -3,11 +3,12 @@ import json
 import tasks
 import server/access_test { Customer }
 import server/request_search
-import server/scenarios { anonymous, as_user, kill, start, wait }
+import server/scenarios { TestClient, anonymous, as_user, move_clock, kill, start, wait }
 import server/two_worlds
 import ./helpers {
   around, designer_settings, draft, draft_bay, pack, ranking, rows, release_bay, leaky_beach,
-  log_in, new_tester, refusal, sealed_beach, sign_up, submit,
+  log_in, new_tester, refusal, sealed_beach, sign_up, submit, release_steps, until_midnight,
+  waits_then_push,
 }
 import ./model { Action, Sketch }
 
@@ -379,6 +380,49 @@ test "the quota doesn't keep out a player's new record" {
 
     expect refusal(submit(ann, "shove", "wrw")) == "409 too_many_solutions"
     expect submit(ann, "shove", "r").status() == 201
+  })
+}
+
+// Stores 100 solutions to each of these levels, from 101 moves down to 2.
+fn beat_own_records(member: TestClient, levels: [Str]) {
+  for id in levels {
+    for length in reverse 2..=101 {
+      expect submit(member, id, waits_then_push(length)).status() == 201
+    }
+  }
+}
+
+test "past 300 solutions in a day, a player stores only those that earn credit or disprove a claim" {
+  with_server(() => {
+    release_steps(log_in("dee"))
+    (ann, bob) = (sign_up("ann"), sign_up("bob"))
+    beat_own_records(ann, ["a", "b", "c"])
+    expect refusal(submit(ann, "a", "r")) == "429 daily_limit"
+    expect ranking("a") == "1 ann 2"
+    expect submit(bob, "a", "r").status() == 201
+
+    // A repeat, and every other refusal, comes first.
+    expect submit(ann, "a", "wr").status() == 200
+    expect refusal(submit(ann, "a", "l")) == "422 blocked_move"
+    expect refusal(submit(ann, "a", waits_then_push(201))) == "409 too_many_solutions"
+
+    expect submit(ann, "d", "wr").status() == 201
+    expect refusal(submit(ann, "d", "r")) == "429 daily_limit"
+    expect submit(ann, "drift", "www").status() == 201
+    expect refusal(submit(ann, "drift", "wwww")) == "429 daily_limit"
+    shortcut = submit(ann, "drift", around)
+    expect shortcut.status() == 201 and shortcut.json_at("bypassed") == `["float"]`
+
+    kill()
+    start([])
+    expect refusal(submit(ann, "a", "r")) == "429 daily_limit"
+
+    // The wait is rounded up to whole seconds.
+    move_clock(until_midnight() - 1_500ms)
+    expect submit(ann, "a", "r").header("retry-after") == "2"
+    move_clock(until_midnight())
+    record = submit(ann, "a", "r")
+    expect record.status() == 201 and record.json_at("is_record") == "true"
   })
 }
 
