@@ -10,6 +10,7 @@ import ./helpers {
   log_in, new_tester, refusal, sealed_beach, sign_up, submit, release_steps, until_midnight,
   waits_then_push,
 }
+import ./limits_model
 import ./model { Action, Sketch }
 
 with scenarios
@@ -780,5 +781,27 @@ test "the server agrees with the plain list through long stories, which reach ev
     "solve 422 blocked_move",
     "stands",
     "still_broken",
+  ]
+}
+
+test "the quota and the daily limit agree with a plain list of what was stored" {
+  set_time_limit(5m)
+  var seen = Set<Text>()
+  for seed in 0..4 {
+    with_server(() => seen.add_all(limits_model.compare(u64(seed), 20)))
+  }
+
+  expect seen.keys().sorted() == [
+    "a disproof",
+    "a disproof past 300",
+    "a repeat",
+    "both limits",
+    "credit",
+    "credit past 300",
+    "no limits",
+    "no limits past 300",
+    "the daily limit",
+    "the quota",
+    "within the limits",
   ]
 }

@@ -76,9 +76,18 @@ pub type State {
   pub revisions: store.Table<(Text, Int), Revision> = store.Table(),  // by level and number
   // by level, revision and member
   pub effects: store.Table<(Text, Int, Text), Effect> = store.Table(),
+  // How many solutions were stored, by member and the start of a UTC day.
+  pub daily_counts: store.Table<(Text, Moment), Int> = store.Table(),
 }
 
 pub State is store.Tables
+
+pub fn start_of_day(now: Moment) -> Moment { now.round_down(24h) }
+
+// How many solutions have been stored for a member on the UTC day of `now`.
+pub fn State.stored_today(self, member: Str, now: Moment) -> Int {
+  @daily_counts.get((member, start_of_day(now))) else 0
+}
 
 // Whether players have been given this revision of a level.
 fn State.has_released(self, id: Str, revision: Int) -> Bool {
@@ -101,9 +110,19 @@ pub const database = saved_state.Database<State>.new()
 pub State is saved_state.Stored {
   keeps_members = true
 
+  // Each solution counts toward its sender's day, whatever their role and whichever route stored
+  // it.
+  fn add_to_change(before: State, edit after: State, edit tx: Tx) {
+    added = after.solutions.size() - before.solutions.size()
+    if added > 0 {
+      count = before.stored_today(tx.user_id, tx.now) + added
+      after.daily_counts.put((tx.user_id, start_of_day(tx.now)), count)
+    }
+  }
+
   fn rules(before: State, after: State, edit tx: Tx) {
     // A new table won't compile until it's listed here.
-    State { levels, solutions, packs, records, revisions, effects } = after
+    State { levels, solutions, packs, records, revisions, effects, daily_counts: _ } = after
 
     // A proof doesn't know which role a staff route's caller has, so these two are only guarded.
     // Anyone's shortcut can change what a level requires, but not its design.
@@ -153,6 +172,18 @@ pub State is saved_state.Stored {
       marks_are_right,
     )
     proved require kept_marks
+
+    // A player can change a level only by disproving one of its claims.
+    is_within_limit = solutions.all_changes(before.solutions, ((id, member, _), _, _) => {
+      tx.role >= access.tester_role
+        or after.stored_today(member, tx.now) <= 300
+        or (records.has((id, member)) and not before.records.has((id, member)))
+        or levels.get(id) != before.levels.get(id)
+    })
+
+    kept_limit =
+      tx.keeps_rule("past 300 in a day, a player stores only credit or a disproof", is_within_limit)
+    proved require kept_limit
 
     keeps_credit = records.all_changes(
       before.records,

@@ -30,16 +30,16 @@ fn solve(edit state: State, member: Str) {
 }
 
 // Returns the rule that's broken if `member` makes this edit, once Ann has solved a released level.
-// Dee is the designer.
-fn broken_by(member: Str, make_edit: fn(edit State)) -> Text {
+// Dee is the designer, and anyone else has `role`.
+fn broken_by(member: Str, role: Int = access.tester_role, make_edit: fn(edit State)) -> Text {
   var before = State {}
   draft_level(edit before, ("a", "dee", "0"))
   releasing.save_draft(edit before, "bay", bay)
   releasing.release(edit before, "bay")
   solve(edit before, "ann")
 
-  role = if member == "dee" { access.designer_role } else { access.tester_role }
-  var after = copy before, tx = saved_state.fake_tx(member, Moment.epoch(), role)
+  own_role = if member == "dee" { access.designer_role } else { role }
+  var after = copy before, tx = saved_state.fake_tx(member, Moment.epoch(), own_role)
   make_edit(edit after)
   saved_state.run_rules(before, after, edit tx)
   tx.broken_rule.map(broken => "{broken.text()}") else "none"
@@ -93,6 +93,17 @@ test "a solution is ranked just if it was played on a released revision" {
   rule = "a solution is ranked just if it was played on a released revision"
   expect broken_by("bo", state => state.solutions.put(("a", "bo", "2"), added))
     == if is_ranked == (revision == 1) { "none" } else { rule }
+}
+
+test "past 300 in a day, a player stores only credit or a disproof" {
+  (count, role) = (each(300, 301), each(access.player_role, access.tester_role))
+  added = Solution { moves: "r", revision: 1, win: shove("@$.").win, is_ranked: true }
+  broken = broken_by("ann", role, state => {
+    for i in 0..count { state.solutions.insert(("a", "ann", "extra {i}"), added) }
+  })
+
+  rule = "past 300 in a day, a player stores only credit or a disproof"
+  expect broken == if count == 301 and role == access.player_role { rule } else { "none" }
 }
 
 test "a player never loses credit for a level" {
