@@ -16,12 +16,8 @@ SPEC.md is a short brief, so these were decided without the owner.
    wins the current revision.
 5. **Does a solution that's refused for the quota count as submitted?** The owner has settled that
    it doesn't, since the player is told that it wasn't kept.
-6. **Should strangers be able to store this much?** Here anyone may join, and nobody can be banned
-   or have a solution removed. By beating their own record one move at a time, a member can keep
-   1,000 solutions to each level, or 1 MB. So one member can fill a small server's memory, after
-   which every new solution gets 507, and some hundreds can crowd a level until it can't be revised.
-   The alternatives are a daily limit for each member, joining by invitation, or letting the designer
-   remove an account with its solutions, which would make an exception to rules 2 and 3.
+6. **Should strangers be able to store this much?** The owner has settled on a daily limit for each
+   player. Anyone may still join, and nothing is removed.
 7. **How does the designer recover from a stolen password?** Here she can't. No route changes a
    password, and `DESIGNER_PASSWORD` is read only when the account is made. A new `DESIGNER_NAME`
    adds a second designer, who can't demote the first. The alternative is a route that changes a
@@ -39,10 +35,12 @@ SPEC.md is a short brief, so these were decided without the owner.
 6. Only the designer changes levels and packs. Players see no drafts, and nobody else's moves.
 7. Each revision says truly what became of every player's record, and that never changes.
 8. A tester's or the designer's win is never refused for a limit on how many they have.
+9. Past 300 in a day, a player stores only solutions that earn credit or disprove a claim, and no
+   limit ever keeps those out.
 
 ## Other rules
 - Even a draft level needs a solution that wins, and that uses each trick in its `requires`.
-- Moves that don't win are refused and not kept. Nor is a solution that's refused for the quota, so
+- Moves that don't win are refused and not kept. Nor is a solution that's refused for a limit, so
   neither is replayed by a later revision.
 - A revision that claims a trick is refused if any stored solution wins it without that trick. That
   includes the designer's earlier solutions, and those that an earlier revision broke.
@@ -60,8 +58,11 @@ SPEC.md is a short brief, so these were decided without the owner.
 - Sending the same solution again changes nothing, and gets 200 and not 201.
 - A player may keep 100 solutions to a level. Past that, one is accepted only if it earns credit,
   beats their record, or disproves a trick that the level claims.
-- A sender's role at the time of sending decides whether they have a quota. What they stored as a
-  tester counts toward it if they become a player.
+- The daily limit is over all levels, by UTC day, and keeps out even a new record. Repeats and
+  refusals don't count toward it, and every other refusal comes before it. Solutions that were
+  stored before there was a limit count toward no day.
+- A sender's role at the time of sending decides whether they have the quota and the daily limit.
+  What they stored as a tester counts toward both if they become a player.
 - Nothing can be deleted, including an account. Members' names are public in rankings.
 - A new member's name can't look like an email address, so it has no @ after its first character.
 - A pack has up to 200 levels, a title has up to 80 characters, and an id has up to 40 lower-case

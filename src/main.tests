@@ -427,6 +427,32 @@ test "past 300 solutions in a day, a player stores only those that earn credit o
   })
 }
 
+test "what a tester stored counts toward the day's limit once she's a player" {
+  with_server(() => {
+    dee = log_in("dee")
+    release_steps(dee)
+    tess = new_tester(dee, "tess")
+    beat_own_records(tess, ["a", "b", "c"])
+    expect submit(tess, "a", "r").status() == 201
+    _ = dee.delete("/testers/tess")
+    expect refusal(submit(tess, "b", "r")) == "429 daily_limit"
+  })
+}
+
+test "of solutions that race for a player's 300th place, just one is stored" {
+  set_time_limit(5m)
+  with_server(() => {
+    release_steps(log_in("dee"))
+    ann = sign_up("ann")
+    beat_own_records(ann, ["a", "b"])
+    for length in 2..=100 { _ = submit(ann, "c", waits_then_push(length)) }
+
+    ids = ["a", "b", "c"]
+    replies = simulate(only: [], () => tasks.map_index(3, i => submit(ann, ids[i], "r")))
+    expect replies.map(reply => reply.status()).sorted() == [201, 429, 429]
+  })
+}
+
 test "each revision shows whose records still stand" {
   with_server(() => {
     (dee, guest) = (log_in("dee"), anonymous())

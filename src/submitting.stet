@@ -6,9 +6,11 @@ import ./game { does_without, Moves, Trick, Win }
 import ./promises
 import ./state {
   beats, Best, Completion, Level, Record, RecordKey, Solution, SolutionKey, Solutions, State,
+  start_of_day,
 }
 
 const max_solutions_each = 100
+const max_solutions_a_day = 300
 
 // Some moves, and the revision that they were played on, which may not be the current one. `role`
 // is their sender's, at the time of sending.
@@ -53,7 +55,7 @@ pub fn submit(edit state: State, key: SolutionKey, attempt: Attempt, now: Moment
     state.records.row((key.0, key.1)) is not none
   }
 
-  claim if must_accept(old state, (key.0, key.1), attempt) { succeeds }
+  claim if must_accept(old state, (key.0, key.1), attempt, now) { succeeds }
 
   (id, member, solution_id) = key
   Attempt { moves, revision, role } = attempt
@@ -74,10 +76,10 @@ pub fn submit(edit state: State, key: SolutionKey, attempt: Attempt, now: Moment
   earns_something = is_ranked and was != record
   bypassed = bypassed_by(win_now, level.requires)
 
-  // The quota never keeps out credit, a record, or a shortcut that disproves the level's claim.
-  is_over_quota = state.solutions.count_under((id, member)) >= max_solutions_each
-  if access.has_limits(role) and is_over_quota and not earns_something and bypassed.is_empty() {
-    fail error.conflict("You have too many solutions to this level.", code: "too_many_solutions")
+  // No limit keeps out credit, or a shortcut that disproves the level's claim.
+  earns_credit = is_ranked and was is none
+  if access.has_limits(role) and not earns_credit and bypassed.is_empty() {
+    check_limits(state, (id, member), is_record: earns_something, now: now)
   }
 
   state.solutions.insert(key, Solution { moves, revision, win, is_ranked })
@@ -106,19 +108,34 @@ pub fn submit(edit state: State, key: SolutionKey, attempt: Attempt, now: Moment
   }
 }
 
+// A new record is let past the quota, but not the daily limit.
+fn check_limits(state: State, player: RecordKey, is_record: Bool, now: Moment) {
+  if not is_record and state.solutions.count_under(player) >= max_solutions_each {
+    fail error.conflict("You have too many solutions to this level.", code: "too_many_solutions")
+  }
+
+  if state.stored_today(player.1, now) >= max_solutions_a_day {
+    refusal = error.new(429, "You've stored too many solutions today.", code: "daily_limit")
+    fail error.with_retry_after(refusal, start_of_day(now) + 24h - now)
+  }
+}
+
 // The moves win the revision that they were played on. Their sender is a tester or the designer, or
-// has fewer than 100 solutions to the level, or they disprove one of its claims, earn credit or
-// beat the sender's record.
-spec fn must_accept(state: State, sender: RecordKey, attempt: Attempt) -> Bool {
+// they disprove one of the level's claims, or earn credit. Or else the sender has stored fewer than
+// 300 today, and has fewer than 100 for the level or is beating their record.
+spec fn must_accept(state: State, sender: RecordKey, attempt: Attempt, now: Moment) -> Bool {
   level = state.levels.row(sender.0) else return false
   played = state.revisions.row((sender.0, attempt.revision)) else return false
   if game.win_of(played.puzzle, attempt.moves) is none { return false }
   if attempt.role >= 1 { return true }
-  if state.solutions.count_in(:under(sender)) < 100 { return true }
   if not promises.needs_all(level.design.puzzle, attempt.moves, level.requires) { return true }
-  if not promises.is_released_at(level, attempt.revision) { return false }
-  record = state.records.row(sender) else return true
-  not promises.is_no_better(game.win_of(level.design.puzzle, attempt.moves)?.length, record.best)
+  is_ranked = promises.is_released_at(level, attempt.revision)
+  record = state.records.row(sender)
+  if is_ranked and record is none { return true }
+  if (state.daily_counts.row((sender.1, now.round_down(24h))) else 0) >= 300 { return false }
+  length = game.win_of(level.design.puzzle, attempt.moves)?.length
+  state.solutions.count_in(:under(sender)) < 100
+    or (is_ranked and not promises.is_no_better(length, record?.best))
 }
 
 fn bypassed_by(win: Win?, requires: [Trick]) -> List<Trick> {
