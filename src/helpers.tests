@@ -13,6 +13,10 @@ pub fn log_in(name: Str) -> TestClient {
     .with_login(anonymous().post("/login", "name={name}&password={name}+password", :form))
 }
 
+pub fn try_password(name: Str, password: Str) -> Reply {
+  anonymous().post("/login", json.object().put("name", name).put("password", password).finish())
+}
+
 // The rows and the tricks are separated by spaces. The tide runs to the right, every third move.
 pub fn draft(rows: Str, solution: Str, requires: Str = "") -> Text {
   tide = json.object().put("period", 3).put("toward", "right")

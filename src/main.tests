@@ -3,12 +3,14 @@ import json
 import tasks
 import server/access_test { Customer }
 import server/request_search
-import server/scenarios { TestClient, anonymous, as_user, move_clock, kill, start, wait }
+import server/scenarios {
+  TestClient, anonymous, as_user, checkpoint, move_clock, kill, start, wait,
+}
 import server/two_worlds
 import ./helpers {
   around, designer_settings, draft, draft_bay, pack, ranking, rows, release_bay, leaky_beach,
-  log_in, new_tester, refusal, sealed_beach, sign_up, submit, release_steps, until_midnight,
-  waits_then_push,
+  log_in, new_tester, refusal, sealed_beach, sign_up, submit, release_steps, try_password,
+  until_midnight, waits_then_push,
 }
 import ./limits_model
 import ./model { Action, Sketch }
@@ -28,6 +30,42 @@ test "only the designer drafts a level, and it survives a crash" {
     kill()
     start([])
     expect dee.put("/levels/shove", shove).status() == 200
+  })
+}
+
+test "a start with a new password for the designer ends her old one, and her sessions" {
+  with_server(() => {
+    dee = log_in("dee")
+    draft_bay(dee)
+    levels = dee.get("/levels").body
+    start(["DESIGNER_PASSWORD=dee password"])
+    expect dee.get("/levels/drift/design").status() == 200
+
+    start(["DESIGNER_PASSWORD=her new password"])
+    expect dee.put("/levels/shove", draft("@$.-", "r")).status() == 401
+    expect try_password("dee", "dee password").status() == 401
+    recovered = as_user("dee").with_login(try_password("dee", "her new password"))
+    expect recovered.get("/levels").body == levels
+
+    since = checkpoint()
+    start(["DESIGNER_PASSWORD=x"])
+    expect since.exit_codes() == [0, 2] and since.was_logged("DESIGNER_PASSWORD")
+
+    start(["DESIGNER_PASSWORD="])
+    expect try_password("dee", "her new password").status() == 200
+    expect recovered.get("/levels/drift/design").status() == 200
+  })
+}
+
+test "a start that names a player or a tester as the designer leaves their account alone" {
+  with_server(() => {
+    ann = if each(true, false) { sign_up("ann") } else { new_tester(log_in("dee"), "ann") }
+    role = try_password("ann", "ann password").int_at("role")
+    start(["DESIGNER_NAME=ann", "DESIGNER_PASSWORD=not her password"])
+    expect ann.get("/me/records").status() == 200
+    expect try_password("ann", "ann password").int_at("role") == role
+    expect try_password("ann", "not her password").status() == 401
+    expect ann.put("/levels/shove", draft("@$.", "r")).status() == 403
   })
 }
 
