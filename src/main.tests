@@ -14,6 +14,7 @@ import ./helpers {
 }
 import ./limits_model
 import ./model { Action, Sketch }
+import ./starts_model
 
 with scenarios
 
@@ -868,4 +869,13 @@ test "the quota and the daily limit agree with a plain list of what was stored" 
     "the quota",
     "within the limits",
   ]
+}
+
+type Starts = List<starts_model.Start> where it.size <= 4
+
+test "after any starts, a member has just their latest password, and its sessions" (
+  starts: Starts,
+) {
+  set_time_limit(5m)
+  with_server(() => starts_model.compare(starts))
 }
