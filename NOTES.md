@@ -18,10 +18,8 @@ SPEC.md is a short brief, so these were decided without the owner.
    it doesn't, since the player is told that it wasn't kept.
 6. **Should strangers be able to store this much?** The owner has settled on a daily limit for each
    player. Anyone may still join, and nothing is removed.
-7. **How does the designer recover from a stolen password?** Here she can't. No route changes a
-   password, and `DESIGNER_PASSWORD` is read only when the account is made. A new `DESIGNER_NAME`
-   adds a second designer, who can't demote the first. The alternative is a route that changes a
-   password and ends that member's sessions.
+7. **How does the designer recover from a stolen password?** The owner has settled on a restart with
+   a new `DESIGNER_PASSWORD`.
 8. **May players know how many drafts a level had?** Here a revision's number counts them. The
    alternative is to number a level's revisions afresh at its release.
 
@@ -37,6 +35,8 @@ SPEC.md is a short brief, so these were decided without the owner.
 8. A tester's or the designer's win is never refused for a limit on how many they have.
 9. Past 300 in a day, a player stores only solutions that earn credit or disprove a claim, and no
    limit ever keeps those out.
+10. After a start with a new designer's password, neither her old password nor any old token of
+    hers works.
 
 ## Other rules
 - Even a draft level needs a solution that wins, and that uses each trick in its `requires`.
@@ -63,6 +63,9 @@ SPEC.md is a short brief, so these were decided without the owner.
   stored before there was a limit count toward no day.
 - A sender's role at the time of sending decides whether they have the quota and the daily limit.
   What they stored as a tester counts toward both if they become a player.
+- An empty `DESIGNER_PASSWORD` counts as not set, and without `DESIGNER_NAME` it's ignored. One that
+  `/join` would refuse stops the start whoever the name belongs to. So does one that's blank, or has
+  a control character such as a line break.
 - Nothing can be deleted, including an account. Members' names are public in rankings.
 - A new member's name can't look like an email address, so it has no @ after its first character.
 - A pack has up to 200 levels, a title has up to 80 characters, and an id has up to 40 lower-case

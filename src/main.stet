@@ -9,6 +9,7 @@ import server/members
 import server/saved_state
 import ./access
 import ./accounts
+import ./designer
 import ./history
 import ./levels
 import ./packs
@@ -51,13 +52,9 @@ fn main() {
 
   // Check the settings first, since opening the data may upgrade it, and that can't be undone.
   http_config.validate(host)
+  login = designer.login_from_settings()
   with saved_state.Store = database.open() {
-    members.add_admin_from_env(
-      "DESIGNER_NAME",
-      "DESIGNER_PASSWORD",
-      database,
-      role: access.designer_role,
-    )
+    designer.set_up(login)
     cores.each(config.core_count(port), _ => {
       http.serve(
         host,

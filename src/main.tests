@@ -4,7 +4,8 @@ import tasks
 import server/access_test { Customer }
 import server/request_search
 import server/scenarios {
-  TestClient, anonymous, as_user, checkpoint, move_clock, kill, start, wait,
+  TestClient, anonymous, as_user, checkpoint, count_writes_containing, set_disk_fault, move_clock,
+  kill, start, wait,
 }
 import server/two_worlds
 import ./helpers {
@@ -55,6 +56,59 @@ test "a start with a new password for the designer ends her old one, and her ses
     start(["DESIGNER_PASSWORD="])
     expect try_password("dee", "her new password").status() == 200
     expect recovered.get("/levels/drift/design").status() == 200
+    expect count_writes_containing("her new password") == 0
+  })
+}
+
+test "if a new password can't be saved, the server doesn't go on serving with the old one" {
+  with_server(() => {
+    dee = log_in("dee")
+    kill()
+    set_disk_fault(each(:full, :error))
+    since = checkpoint()
+    start(["DESIGNER_PASSWORD=her new password"])
+    expect since.exit_codes() == [1]
+    expect dee.get("/me/records").end is :refused
+
+    set_disk_fault(:ok)
+    start([])
+    expect dee.get("/me/records").status() == 401
+    expect try_password("dee", "her new password").status() == 200
+  })
+}
+
+// Starts as releases did before they kept `password_hashes`.
+fn earlier_main() {
+  with saved_state.Store = database.open() {
+    members.add_admin_from_env("DESIGNER_NAME", "DESIGNER_PASSWORD", database, role: 2)
+    http_config = http.Config { staff_role: 2 }
+    http.serve(
+      "127.0.0.1",
+      8090,
+      http_config,
+      sign_in,
+      routes: add_routes,
+      store: database.upkeep(),
+    )
+  }
+}
+
+fn either_main() -> u8 {
+  if settings.has("UPGRADED") { return main() }
+  earlier_main() catch _ { return 1 }
+  0
+}
+
+test "a password that was stolen before the upgrade is replaced too" {
+  scenarios.run(either_main, settings: designer_settings, () => {
+    dee = log_in("dee")
+    start(["UPGRADED=1", "DESIGNER_PASSWORD="])
+    expect dee.get("/me/records").status() == 200
+
+    start(["DESIGNER_PASSWORD=her new password"])
+    expect dee.get("/me/records").status() == 401
+    expect try_password("dee", "dee password").status() == 401
+    expect try_password("dee", "her new password").status() == 200
   })
 }
 

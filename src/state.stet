@@ -78,6 +78,7 @@ pub type State {
   pub effects: store.Table<(Text, Int, Text), Effect> = store.Table(),
   // How many solutions were stored, by member and the start of a UTC day.
   pub daily_counts: store.Table<(Text, Moment), Int> = store.Table(),
+  pub password_hashes: store.Table<Text, Text> = store.Table(),  // by designer's id
 }
 
 pub State is store.Tables
@@ -122,7 +123,16 @@ pub State is saved_state.Stored {
 
   fn rules(before: State, after: State, edit tx: Tx) {
     // A new table won't compile until it's listed here.
-    State { levels, solutions, packs, records, revisions, effects, daily_counts: _ } = after
+    State {
+      levels,
+      solutions,
+      packs,
+      records,
+      revisions,
+      effects,
+      daily_counts: _,
+      password_hashes: _,
+    } = after
 
     // A proof doesn't know which role a staff route's caller has, so these two are only guarded.
     // Anyone's shortcut can change what a level requires, but not its design.
