@@ -1,13 +1,16 @@
 // Signing up, logging in and choosing testers.
 import error
+import json { Json }
 import server/http { Anyone, NoLimit, Request, Response, SignedIn, Staff }
 import server/members
 import server/verbs { Verbs }
 import ./access
+import ./paging { Listing, Wanted }
 import ./state { database }
 
 pub fn add_routes(edit router: http.Router<Text>) {
   router.write("POST /logout", log_out)
+  router.read("GET /testers", list_testers)
   router.write("PUT /testers/:name", add_tester)
   router.write("DELETE /testers/:name", remove_tester)
 
@@ -37,6 +40,27 @@ fn log_in(_: Anyone<NoLimit>, request: Request) -> Response {
 
 fn log_out(caller: SignedIn<Text>, request: Request) -> Response {
   members.log_out(request, caller, database)
+}
+
+data Tester is Json { name: Text }
+
+fn list_testers(_: Staff<Text>, request: Request, wanted: Wanted) -> Listing<Tester> {
+  everyone = database.members()
+  request.compute(() => testers_in(everyone, wanted))
+}
+
+// Members are read one at a time, so that `next` can point at the first tester who doesn't fit.
+fn testers_in(everyone: members.Members, wanted: Wanted) -> Listing<Tester> {
+  var items = List<Tester>(), cursor = wanted.from
+  loop {
+    page = everyone.list(after: cursor, limit: 1)
+    if page.items is [member] and member.role == access.tester_role {
+      if items.size == wanted.limit { return Listing { items, next: cursor } }
+      items.push(Tester { name: member.name })
+    }
+
+    cursor = page.next else return Listing { items, next: none }
+  }
 }
 
 fn add_tester(designer: Staff<Text>, request: Request, name: Str) -> Response {

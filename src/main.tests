@@ -184,6 +184,34 @@ test "a member sees drafts only while they're a tester, and never their solution
   })
 }
 
+test "only the designer lists the testers" {
+  with_server(() => {
+    dee = log_in("dee")
+    expect dee.get("/testers").body == `{"items":[],"next":null}`
+    (tess, _) = (new_tester(dee, "tess"), new_tester(dee, "tom"))
+    _ = dee.delete("/testers/tom")
+    expect dee.get("/testers").body == `{"items":[{"name":"tess"}],"next":null}`
+    expect tess.get("/testers").status() == 403 and anonymous().get("/testers").status() == 401
+  })
+}
+
+test "testers are listed a page at a time, whichever players joined between them" {
+  with_server(() => {
+    dee = log_in("dee")
+    for name in ["ann", "tess", "tom", "bo", "cy", "tia", "di", "ty", "ed"] {
+      _ = if name.starts_with("t") { new_tester(dee, name) } else { sign_up(name) }
+    }
+
+    first = dee.get("/testers?limit=2")
+    second = dee.get("/testers?limit=2&from={first.text_at("next")}")
+    expect rows(first, "name") == "tess, tom" and rows(second, "name") == "tia, ty"
+    expect second.json_at("next") == "null"
+
+    // As in any list, a cursor that wasn't given out gets the first page.
+    expect rows(dee.get("/testers?limit=2&from=zzz"), "name") == "tess, tom"
+  })
+}
+
 test "nobody joins with an email address, which couldn't be made a tester" {
   with_server(() => {
     login = json.object().put("name", "tess@example.com").put("password", "a long password")
@@ -712,8 +740,8 @@ fn set_up_player(name: Str) -> Customer {
     people: [player],
     staff: [dee],
     staff_only: [
-      "/testers/*", "PUT /levels/:id", "/levels/:id/design", "PUT /packs/:id", "/packs/:id/check",
-      "/packs/:id/release",
+      "GET /testers", "/testers/*", "PUT /levels/:id", "/levels/:id/design", "PUT /packs/:id",
+      "/packs/:id/check", "/packs/:id/release",
     ],
     leavers: [(spare, spare.new_request("POST", "/logout", ""))],
   }

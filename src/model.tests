@@ -257,6 +257,8 @@ pub fn compare(actions: [Action]) -> Set<Text> {
     for member in Member.all { compare_lists(model, member, clients[Int(member)]) }
     for id in LevelId.all { compare_level(model, id, clients) }
     for id in PackId.all { compare_pack(model, id, dee) }
+    testers = Member.all.filter(member => member is not :dee and model.testers.has(member))
+    expect rows(dee.get("/testers"), "name") == testers.map(member => member.name).join(", ")
   }
 
   for level in model.levels {
