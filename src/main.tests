@@ -4,8 +4,8 @@ import tasks
 import server/access_test { Customer }
 import server/request_search
 import server/scenarios {
-  TestClient, anonymous, as_user, checkpoint, count_writes_containing, set_disk_fault, move_clock,
-  kill, start, wait,
+  TestClient, anonymous, as_user, checkpoint, count_writes_containing, set_disk_fault, stored_rows,
+  move_clock, kill, start, wait,
 }
 import server/two_worlds
 import ./helpers {
@@ -545,6 +545,21 @@ test "past 300 solutions in a day, a player stores only those that earn credit o
     move_clock(until_midnight())
     record = submit(ann, "a", "r")
     expect record.status() == 201 and record.json_at("is_record") == "true"
+  })
+}
+
+test "a repeat or a refusal stores nothing, even under a new idempotency key" {
+  with_server(() => {
+    release_bay(log_in("dee"))
+    ann = sign_up("ann")
+    first = ann.with_header("idempotency-key", "first")
+    expect submit(first, "shove", "r").status() == 201
+
+    stored = stored_rows().size
+    expect submit(ann.with_header("idempotency-key", "second"), "shove", "r").status() == 200
+    expect submit(ann.with_header("idempotency-key", "third"), "shove", "l").status() == 422
+    expect submit(first, "shove", "r").status() == 201
+    expect stored_rows().size == stored
   })
 }
 
