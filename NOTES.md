@@ -55,7 +55,8 @@ SPEC.md is a short brief, so these were decided without the owner.
 - A level's `par` is the length of the designer's solution.
 - Equally short solutions share a rank, and the earliest is listed first.
 - A record `stands` if its player has any working solution that's at least as short as before.
-- Sending the same solution again changes nothing, and gets 200 and not 201.
+- Sending the same solution again changes nothing, and gets 200 and not 201. It doesn't use up its
+  `Idempotency-Key`.
 - A player may keep 100 solutions to a level. Past that, one is accepted only if it earns credit,
   beats their record, or disproves a trick that the level claims.
 - The daily limit is over all levels, by UTC day, and keeps out even a new record. Repeats and

@@ -30,12 +30,11 @@ fn submit(caller: SignedIn<Text>, request: Request, id: Slug, sent: Submission) 
     key = new_solution_key(edit tx, id)
     Receipt { filed_as, win, win_now, bypassed, is_record } =
       submitting.submit(edit state, key, attempt, tx.now)
-    http.json_of(if filed_as == key { 201 } else { 200 }, ReceiptView {
-      win,
-      win_now,
-      bypassed,
-      is_record,
-    })
+
+    // No limit counts a repeat, so it mustn't store even its idempotency key.
+    is_new = filed_as == key
+    if not is_new { tx.rollback() }
+    http.json_of(if is_new { 201 } else { 200 }, ReceiptView { win, win_now, bypassed, is_record })
   })
 }
 
