@@ -1,27 +1,26 @@
 # Notes
 
 ## Open questions
-SPEC.md is a short brief, so these were decided without the owner.
+- **May the first start on data from an earlier release sign the designer out?** Here it does if
+  `DESIGNER_PASSWORD` is set, even to the password that she has, which goes on working. The accounts
+  library compares a password only in a login, so the server compares with a hash of its own, and
+  that data has none. It happens once for each designer. The alternative is for the server to open
+  a private port at that start and log in to itself.
 
-1. **Are these the game's real rules?** SPEC.md gives neither the moves nor the tricks. Here the tide
-   comes in after every few moves, and floats each crate that lies against a low wall over it. The
-   tricks are push, climb, float, block and convoy. Settle this before real data is stored, since
-   every stored solution depends on it.
-2. **What does "in order" mean?** Here each pack lists the tricks that it teaches, and its levels'
-   own solutions have to bring them in one at a time, in that order.
-3. **What if a player finds a shortcut in a released level?** Here the solution counts, the level
-   stops claiming the trick, and the pack stays released.
-4. **Does a win on an older revision count if it arrives after the level was revised?** Here it earns
-   completion credit, since players keep the packs that they fetched. It's ranked only if it also
-   wins the current revision.
-5. **Does a solution that's refused for the quota count as submitted?** The owner has settled that
-   it doesn't, since the player is told that it wasn't kept.
-6. **Should strangers be able to store this much?** The owner has settled on a daily limit for each
-   player. Anyone may still join, and nothing is removed.
-7. **How does the designer recover from a stolen password?** The owner has settled on a restart with
-   a new `DESIGNER_PASSWORD`.
-8. **May players know how many drafts a level had?** Here a revision's number counts them. The
-   alternative is to number a level's revisions afresh at its release.
+## Settled questions
+1. **The game's rules** are those in README.md, with the tricks push, climb, float, block and convoy.
+   Every stored solution depends on them.
+2. **"In order"** means that each pack lists the tricks that it teaches, and its levels' own
+   solutions bring them in one at a time, in that order.
+3. **A player's shortcut in a released level** counts. The level stops claiming the trick, and the
+   pack stays released.
+4. **A late win on an older revision** earns completion credit, since players keep the packs that
+   they fetched. It's ranked only if it also wins the current revision.
+5. **A player's refused solution** doesn't count as submitted, since they're told that it wasn't kept.
+6. **What strangers may store** is bounded by a daily limit for each player. Anyone may join, and
+   nothing is removed.
+7. **The designer recovers from a stolen password** by restarting with a new `DESIGNER_PASSWORD`.
+8. **Players may know how many drafts a level had.** A revision's number counts them.
 
 ## Rules that must always hold
 1. Every released level has a stored solution that wins when it's replayed.
@@ -57,13 +56,7 @@ SPEC.md is a short brief, so these were decided without the owner.
 - A record `stands` if its player has any working solution that's at least as short as before.
 - Sending the same solution again changes nothing, and gets 200 and not 201. It doesn't use up its
   `Idempotency-Key`.
-- A player may keep 100 solutions to a level. Past that, one is accepted only if it earns credit,
-  beats their record, or disproves a trick that the level claims.
-- The daily limit is over all levels, by UTC day, and keeps out even a new record. Repeats and
-  refusals don't count toward it, and every other refusal comes before it. Solutions that were
-  stored before there was a limit count toward no day.
-- A sender's role at the time of sending decides whether they have the quota and the daily limit.
-  What they stored as a tester counts toward both if they become a player.
+- Solutions that were stored before there was a daily limit count toward no day.
 - An empty `DESIGNER_PASSWORD` counts as not set, and without `DESIGNER_NAME` it's ignored. One that
   `/join` would refuse stops the start whoever the name belongs to. So does one that's blank, or has
   a control character such as a line break.

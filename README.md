@@ -13,6 +13,12 @@ is revised.
 That makes the designer's account on the first run. It listens on `HOST` and `PORT` (127.0.0.1 and
 8080), and keeps its data in `DATA` (data/). Set `HOSTS` to its public names when you deploy it.
 
+If her password is stolen, restart with a new `DESIGNER_PASSWORD`. That replaces it and ends all her
+sessions, before any request is served. Then check `GET /testers` for any that the thief made. If the
+password is the same or isn't set, her password and sessions stay, except that the first start that
+sets it on an earlier release's data signs her out. A password that `/join` would refuse stops the
+start, and changes nothing. If `DESIGNER_NAME` is a player's or a tester's, that account is left alone.
+
 In another shell, Dee releases a level that's meant to need the tide:
 
     api=127.0.0.1:8080
@@ -77,6 +83,7 @@ own solutions have one of these problems:
 |-|-|-|
 | `POST /join`, `POST /login` | anyone | Takes `name` and `password`, and returns a bearer `token` |
 | `POST /logout` | members | Ends the session |
+| `GET /testers` | designer | Each tester's `name`, in the order that they joined |
 | `PUT`, `DELETE /testers/:name` | designer | Lets a member see and solve drafts, or stops that |
 | `PUT /levels/:id` | designer | Drafts or revises a level: `title`, `puzzle`, `solution`, `requires` |
 | `GET /levels/:id/design` | designer | Her solution, the tricks it `uses`, and those `bypassed` |
@@ -94,8 +101,28 @@ own solutions have one of these problems:
 
 A list is `{"items":[…],"next":…}`. Pass `next` as `?from=`, and up to 200 as `?limit=`. A refusal is
 `{"error":CODE,"message":…}`, where the code is `blocked_move`, `not_a_win`, `trick_not_used` or
-`unknown_level` with 422, and `shortcut`, `out_of_order`, `released`, `level_taken` or
-`too_many_solutions` with 409.
+`unknown_level` with 422, `shortcut`, `out_of_order`, `released`, `level_taken` or
+`too_many_solutions` with 409, and `daily_limit` with 429.
+
+## Limits
+
+A player has two limits. Neither keeps out a solution that earns completion credit, or that disproves
+a trick that the level claims. Repeats and refusals don't count.
+
+- **100 solutions to a level.** Past that, one gets `too_many_solutions` unless it beats their record.
+- **300 solutions in a UTC day,** over all levels. Past that, even a new record gets `daily_limit`,
+  with the seconds until midnight UTC in `Retry-After`. Nothing is stored, so the game can send it
+  again then. Every other refusal comes before this one.
+
+So in a day one player's account can store 300 solutions, which is about 0.5 MB at most. Beyond that
+it can store one for each released level that it hasn't completed, and one for each claim that it
+disproves. **Anyone may join and nothing is removed, so many accounts can still fill a server.** With
+`STET_MEMORY=64M` that takes about 38,000 of the longest solutions, or 130 accounts in a day. New
+solutions then get 507, and logins get 503, until you raise it.
+
+Testers and the designer have neither limit. The sender's role at the time of sending decides, and
+what a tester stored counts toward both if they become a player. Other writes wait while a solution
+is compared with its sender's others for that level, which takes 0.2 s for 100,000 of the longest.
 
 A revision first replays its level's solutions, which keeps nobody waiting. It then ranks them all
 in one change, and other writes wait for that. These were measured on the slowest beach that the
@@ -136,6 +163,8 @@ from elsewhere.
 - A revision lists each player who has credit, and nobody else, with the length of their record
   before and after. A record `stands` exactly if it's no longer than before, and the tally counts
   each standing.
+- Once a player's count for the day is 300, they store a solution only if it earns credit or changes
+  the level, as a disproof does. That the count is right is only tested.
 - A level is released only with a pack that lists it, and stays released. A released pack never
   changes, and has no `unplanned`, `never_used` or `too_early` trick, however its levels are revised.
 
@@ -144,8 +173,9 @@ from elsewhere.
 These are proved of the functions that the routes call. That the routes pass on what was sent, and
 report the result, is only tested.
 
-- A win on a revision that its sender may see is accepted and stored. The quota of 100 is the one
-  exception, and never keeps out credit, a record, or a shortcut that disproves a claim.
+- A win on a revision that its sender may see is accepted and stored. A player's two limits are the
+  only exceptions. Neither applies to a tester or the designer, or keeps out credit or a shortcut
+  that disproves a claim, and the quota of 100 never keeps out a record.
 - A draft level whose solution wins with the tricks that it requires is refused only for a shortcut.
   A design that's accepted is stored as it was sent.
 - A revision is refused if it would give a flaw to a released pack that has none.
@@ -185,8 +215,11 @@ puts one on a wall, a rock, another crate or the player.
   check lists.
 - That the replies show what's stored, including a ranking's order and rank numbers, and each
   revision's records. The whole server is compared with a plain model of two levels, two packs and
-  four members, through late wins, shortcuts, changes of role and crashes. The quota has tests of
-  its own.
+  four members, through late wins, shortcuts, changes of role and crashes.
+- That the quota refuses what it should, which limit's refusal comes first, and `Retry-After`. The
+  limits are compared with a model of their own, through changes of role, crashes and midnights.
+- That a start with a new password ends the designer's old one and her sessions, and nobody else's.
+  That's compared with a model, after random runs of starts.
 - That a secret can't be told from any reply, even to a write, by running scenes with and without it.
 - Sign-in and roles, racing requests and disk faults. The built server is run with a pack of 200 of
   the largest levels.
