@@ -60,6 +60,7 @@
 - An empty `DESIGNER_PASSWORD` counts as not set, and without `DESIGNER_NAME` it's ignored. One that
   `/join` would refuse stops the start whoever the name belongs to. So does one that's blank, or has
   a control character such as a line break.
+- A start that can't compare or save her password, for lack of memory or disk, says why and stops.
 - Nothing can be deleted, including an account. Members' names are public in rankings.
 - A new member's name can't look like an email address, so it has no @ after its first character.
 - A pack has up to 200 levels, a title has up to 80 characters, and an id has up to 40 lower-case

@@ -111,8 +111,7 @@ pub const database = saved_state.Database<State>.new()
 pub State is saved_state.Stored {
   keeps_members = true
 
-  // Each solution counts toward its sender's day, whatever their role and whichever route stored
-  // it.
+  // Each solution counts toward its sender's day, whatever their role or the route.
   fn add_to_change(before: State, edit after: State, edit tx: Tx) {
     added = after.solutions.size() - before.solutions.size()
     if added > 0 {
