@@ -2,11 +2,15 @@
 import error
 import server/http
 import server/store
-import ./state { Level, Pack, Revision, Solution, SolutionKey, Solutions, State }
+import server/verbs
+import ./state { Level, Pack, Revision, Solution, SolutionKey, Solutions, State, Trial }
 
 pub const player_role = 0
 pub const tester_role = 1
 pub const designer_role = 2
+
+// A caller who is a tester or the designer.
+pub type Tester = verbs.HasRole<Text, tester_role>
 
 fn sees_drafts(role: Int) -> Bool { role >= tester_role }
 
@@ -51,6 +55,16 @@ pub fn pack(state: State, role: Int, id: Str) -> Pack {
   found = error.found(state.packs.get(id))
   if not can_see_pack(role, found) { fail error.not_found() }
   found
+}
+
+// A player is refused whether or not there's a trial.
+pub fn check_sees_trials(role: Int) {
+  if not sees_drafts(role) { fail error.forbidden() }
+}
+
+pub fn trial(state: State, role: Int, level_id: Str) -> Trial {
+  check_sees_trials(role)
+  error.found(state.trials.get(level_id))
 }
 
 // The designer sees everyone's solutions to a level, and anyone else sees only their own.

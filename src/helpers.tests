@@ -48,6 +48,10 @@ pub const around = "dldrrdru"
 // The same beach, with a rock in the way of that.
 pub const sealed_beach = "-@--- -$=.- --#-- -----"
 
+// The same beach, with a rock that stops `around` but not `far_around`.
+pub const rocky_beach = "-@--- #$=.- ----- -----"
+pub const far_around = "drddllurrdru"
+
 // Each list is separated by spaces.
 pub fn pack(levels: Str, teaches: Str = "", assumes: Str = "") -> Text {
   json.object()
@@ -68,6 +72,18 @@ pub fn draft_bay(designer: TestClient) {
 pub fn release_bay(designer: TestClient) {
   draft_bay(designer)
   expect designer.post("/packs/bay/release", "").status() == 200
+}
+
+// Releases "drift" alone, in a pack that teaches float and assumes nothing.
+pub fn release_drift(designer: TestClient) {
+  expect designer.put("/levels/drift", draft(leaky_beach, "www", "float")).status() == 201
+  expect designer.put("/packs/bay", pack("drift", "float")).status() == 201
+  expect designer.post("/packs/bay/release", "").status() == 200
+}
+
+// Stages a trial of "drift" that's meant to require float.
+pub fn stage(designer: TestClient, beach: Str) -> Reply {
+  designer.put("/levels/drift/trial", draft(beach, "www", "float"))
 }
 
 // Releases four copies of a level that `waits_then_push` wins, and then "drift".

@@ -18,6 +18,7 @@ import ./records
 import ./replays
 import ./solutions
 import ./state { database }
+import ./trials
 
 // A level's solutions are replayed in a read, which keeps nobody waiting, and never in a change.
 claim before replays.Replays.new(_, _, _) inside saved_state.Database.read { true }
@@ -33,6 +34,7 @@ fn add_routes(edit router: http.Router<Text>) {
   packs.add_routes(edit router)
   records.add_routes(edit router)
   solutions.add_routes(edit router)
+  trials.add_routes(edit router)
   router.health("/healthz", () => true)
 }
 

@@ -11,7 +11,7 @@ import server/two_worlds
 import ./helpers {
   around, designer_settings, draft, draft_bay, pack, ranking, rows, release_bay, leaky_beach,
   log_in, new_tester, refusal, sealed_beach, sign_up, submit, release_steps, try_password,
-  until_midnight, waits_then_push,
+  until_midnight, waits_then_push, release_drift, rocky_beach, stage,
 }
 import ./limits_model
 import ./model { Action, Sketch }
@@ -730,6 +730,90 @@ test "whatever fails, a revision is saved whole or not at all, and a retry is ha
   })
 }
 
+// Ann has pushed the crate around, so the released "drift" claims nothing, and Bob has waited. The
+// scene is given the designer, a tester and Ann.
+fn with_drift_solved(scene: fn(TestClient, TestClient, TestClient)) {
+  with_server(() => {
+    (dee, ann, bob) = (log_in("dee"), sign_up("ann"), sign_up("bob"))
+    release_drift(dee)
+    expect submit(ann, "drift", around).status() == 201
+    expect submit(bob, "drift", "www").status() == 201
+    scene(dee, new_tester(dee, "tess"), ann)
+  })
+}
+
+test "testers see a trial without its solution, and players see no change" {
+  with_drift_solved((dee, tess, ann) => {
+    public = ["/levels/drift", "/packs/bay", "/levels/drift/ranking", "/levels/drift/revisions"]
+    before = public.map(path => ann.get(path).body)
+    staged = stage(dee, rocky_beach)
+    expect staged.status() == 201
+    expect staged.body
+      == `{"level":"drift","trial":1,"title":"A beach","puzzle":`
+        + `{"rows":["-@---","#$=.-","-----","-----"],"tide":{"period":3,"toward":"right"}},`
+        + `"par":3,"intends":["float"]}`
+    expect tess.get("/levels/drift/trial").body == staged.body
+    expect tess.get("/trials").body == `{"items":[` + staged.body + `],"next":null}`
+    expect public.map(path => ann.get(path).body) == before
+  })
+}
+
+test "a trial's routes refuse those who may not use them, whether or not there's a trial" {
+  with_drift_solved((dee, tess, ann) => {
+    if each(true, false) { _ = stage(dee, rocky_beach) }
+    for (client, status) in [(ann, 403), (anonymous(), 401)] {
+      expect client.get("/trials").status() == status
+      expect client.get("/levels/drift/trial").status() == status
+      expect client.get("/levels/lost/trial").status() == status
+    }
+
+    for (client, status) in [(tess, 403), (ann, 403), (anonymous(), 401)] {
+      expect stage(client, sealed_beach).status() == status
+      expect client.delete("/levels/drift/trial").status() == status
+    }
+  })
+}
+
+test "a trial needs a released level and a sound design, and a refusal uses up no number" {
+  with_server(() => {
+    dee = log_in("dee")
+    release_drift(dee)
+    sound = draft(sealed_beach, "www", "float")
+    _ = dee.put("/levels/spare", sound)
+    expect refusal(dee.put("/levels/spare/trial", sound)) == "409 not_released"
+    expect dee.put("/levels/lost/trial", sound).status() == 404
+    expect refusal(dee.put("/levels/drift/trial", draft(sealed_beach, "w", "float")))
+      == "422 not_a_win"
+    expect refusal(dee.put("/levels/drift/trial", draft(sealed_beach, "www", "push")))
+      == "422 trick_not_used"
+    expect dee.get("/levels/drift/trial").status() == 404
+    expect stage(dee, sealed_beach).int_at("trial") == 1
+  })
+}
+
+test "each level numbers its own trials, and reuses no number after a drop or a crash" {
+  with_server(() => {
+    dee = log_in("dee")
+    release_bay(dee)
+    expect dee.put("/levels/shove/trial", draft("@$-.", "rr")).status() == 201
+    expect stage(dee, rocky_beach).status() == 201
+    for _ in 0..2 {
+      replaced = stage(dee, sealed_beach)
+      expect replaced.status() == 200 and replaced.int_at("trial") == 2
+    }
+
+    expect dee.delete("/levels/drift/trial").status() == 204
+    expect dee.delete("/levels/drift/trial").status() == 404
+    kill()
+    start([])
+    expect stage(dee, sealed_beach).status() == 201
+
+    first = dee.get("/trials?limit=1")
+    expect rows(first, "level trial") == "drift 3"
+    expect rows(dee.get("/trials?from={first.text_at("next")}"), "level trial") == "shove 1"
+  })
+}
+
 // The server starts with a released pack, and a level that's still a draft.
 fn with_bay(scene: fn()) {
   with_server(() => {
@@ -748,6 +832,7 @@ fn set_up_player(name: Str) -> Customer {
   )
   _ = dee.put("/levels/drift", draft(sealed_beach, "www", "float"))
   _ = submit(player, "drift", "www")
+  _ = stage(dee, rocky_beach)
   _ = dee.put("/testers/{name}", "")
   _ = dee.delete("/testers/{name}")
   _ = dee.put("/packs/cove", pack("spare", "float"))
@@ -756,7 +841,7 @@ fn set_up_player(name: Str) -> Customer {
     staff: [dee],
     staff_only: [
       "GET /testers", "/testers/*", "PUT /levels/:id", "/levels/:id/design", "PUT /packs/:id",
-      "/packs/:id/check", "/packs/:id/release",
+      "/packs/:id/check", "/packs/:id/release", "GET /trials", "/levels/:id/trial/*",
     ],
     leavers: [(spare, spare.new_request("POST", "/logout", ""))],
   }

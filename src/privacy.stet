@@ -16,15 +16,17 @@ import ./paging { Listing, Wanted }
 import ./promises
 import ./records { OwnRecord, Ranked }
 import ./solutions { Filter, SolutionView, Submission }
-import ./state { Level, Pack, Revision, Slug, Solution, SolutionKey, State }
+import ./state { Level, Pack, Revision, Slug, Solution, SolutionKey, State, Trial }
+import ./trials { TrialView }
 
 // The routes that aren't the designer's alone. main.stet claims that there are no others, so a new
 // one has to be listed here. If it reads the stored data, give it a case in `Get` too.
 pub spec fn is_open_route(route: Str) -> Bool {
   route is "GET /levels" | "GET /levels/:id" | "GET /packs" | "GET /packs/:id"
     | "GET /levels/:id/revisions" | "GET /levels/:id/revisions/:number/records"
-    | "GET /levels/:id/ranking" | "GET /me/records" | "GET /levels/:id/solutions"
-    | "POST /levels/:id/solutions" | "POST /join" | "POST /login" | "POST /logout" | "GET /healthz"
+    | "GET /levels/:id/ranking" | "GET /me/records" | "GET /levels/:id/solutions" | "GET /trials"
+    | "GET /levels/:id/trial" | "POST /levels/:id/solutions" | "POST /join" | "POST /login"
+    | "POST /logout" | "GET /healthz"
 }
 
 // Each GET that a player may send, with its inputs.
@@ -38,6 +40,8 @@ pub type Get =
   | ranking(IfSignedIn<Text>, Slug, Wanted)
   | records(SignedIn<Text>, Wanted)
   | solutions(SignedIn<Text>, Slug, Filter, Wanted)
+  | trials(SignedIn<Text>, Wanted)
+  | trial(SignedIn<Text>, Slug)
 
 type Reply =
   | levels(Listing<LevelView>)
@@ -49,6 +53,8 @@ type Reply =
   | ranking(Listing<Ranked>)
   | records(Listing<OwnRecord>)
   | solutions(Listing<SolutionView>)
+  | trials(Listing<TrialView>)
+  | trial(TrialView)
   | refused(error.Error)
 
 fn reply_to(state: State, everyone: Members, get: Get) -> Reply {
@@ -64,6 +70,8 @@ fn reply_to(state: State, everyone: Members, get: Get) -> Reply {
     :records(by, wanted) => :records(records.records_for(state, by, wanted))
     :solutions(by, id, filter, wanted) =>
       :solutions(solutions.list_for(state, everyone, by, id, filter, wanted))
+    :trials(by, wanted) => :trials(trials.list_for(state, by, wanted))
+    :trial(by, id) => :trial(trials.trial_for(state, by, id))
   } catch refusal {
     :refused(refusal)
   }
@@ -80,7 +88,7 @@ fn is_from_player(get: Get) -> Bool {
       | :revisions(by, _, _)
       | :effects(by, _, _, _)
       | :ranking(by, _, _) => by.caller is not some(caller) or caller.role == 0
-    :records(by, _) | :solutions(by, _, _, _) => by.role == 0
+    :records(by, _) | :solutions(by, _, _, _) | :trials(by, _) | :trial(by, _) => by.role == 0
   }
 }
 
@@ -144,6 +152,25 @@ pub fn draft_revisions_are_hidden(
   set_row(edit state.revisions, key, other)
   after = reply_to(state, everyone, get)
   proof_only(identical(before, after) or (before is :revisions(_) and after is :revisions(_)))
+}
+
+// Staging, replacing or dropping a trial.
+pub fn trials_are_hidden(
+  edit state: State,
+  everyone: Members,
+  get: Get,
+  id: Str,
+  other: Trial?,
+  count: Int?,
+) -> ProofOnly<Bool> fails nothing {
+  claim result
+
+  if not is_from_player(get) { return proof_only(true) }
+
+  before = reply_to(state, everyone, get)
+  set_row(edit state.trials, id, other)
+  set_row(edit state.trial_counts, id, count)
+  proof_only(identical(before, reply_to(state, everyone, get)))
 }
 
 // Adding, changing or removing anyone's solution. This holds for testers too.

@@ -24,6 +24,9 @@ pub data Release { pack: Text, revision: Int }
 
 pub data Revision { puzzle: Puzzle, at: Moment, tally: Tally }
 
+// A design that's staged for a released level, and that only testers and the designer can see.
+pub data Trial { number: Int, design: Design }
+
 pub type LevelIds = List<Slug>
   where 1 <= it.size <= 200, "must have 1 to 200 levels",
     Set.of(it).size == it.size, "can't have a level twice"
@@ -79,6 +82,9 @@ pub type State {
   // How many solutions were stored, by member and the start of a UTC day.
   pub daily_counts: store.Table<(Text, Moment), Int> = store.Table(),
   pub password_hashes: store.Table<Text, Text> = store.Table(),  // by designer's id
+  pub trials: store.Table<Text, Trial> = store.Table(),          // by level
+  // How many trials each level has had, including those that are gone.
+  pub trial_counts: store.Table<Text, Int> = store.Table(),
 }
 
 pub State is store.Tables
@@ -89,6 +95,8 @@ pub fn start_of_day(now: Moment) -> Moment { now.round_down(24h) }
 pub fn State.stored_today(self, member: Str, now: Moment) -> Int {
   @daily_counts.get((member, start_of_day(now))) else 0
 }
+
+pub fn State.trials_staged(self, id: Str) -> Int { @trial_counts.get(id) else 0 }
 
 // Whether players have been given this revision of a level.
 fn State.has_released(self, id: Str, revision: Int) -> Bool {
@@ -131,9 +139,11 @@ pub State is saved_state.Stored {
       effects,
       daily_counts: _,
       password_hashes: _,
+      trials,
+      trial_counts,
     } = after
 
-    // A proof doesn't know which role a staff route's caller has, so these two are only guarded.
+    // A proof doesn't know which role a staff route's caller has, so these three are only guarded.
     // Anyone's shortcut can change what a level requires, but not its design.
     by_designer = tx.role >= access.designer_role
     designs_are_safe =
@@ -142,6 +152,20 @@ pub State is saved_state.Stored {
 
     packs_are_safe = packs.all_changes(before.packs, (_, _, _) => by_designer)
     tx.guard_rule("only the designer changes a pack", packs_are_safe)
+
+    trials_are_safe = trials.all_changes(before.trials, (_, _, _) => by_designer)
+    tx.guard_rule("only the designer changes a trial", trials_are_safe)
+
+    // So a number only ever names one design.
+    numbers_are_new = trials.all_changes(before.trials, (id, _, now) => {
+      now is not some(trial) or before.trials_staged(id) < trial.number <= after.trials_staged(id)
+    })
+      and trial_counts.all_changes(before.trial_counts, (id, _, _) => {
+        before.trials_staged(id) <= after.trials_staged(id)
+      })
+
+    kept_numbers = tx.keeps_rule("a trial's number is never reused", numbers_are_new)
+    proved require kept_numbers
 
     kept_packs = tx.keeps_rule(
       "a released pack never changes",

@@ -30,13 +30,15 @@ fn solve(edit state: State, member: Str) {
 }
 
 // Returns the rule that's broken if `member` makes this edit, once Ann has solved a released level.
-// Dee is the designer, and anyone else has `role`.
+// That has a trial. Dee is the designer, and anyone else has `role`.
 fn broken_by(member: Str, role: Int = access.tester_role, make_edit: fn(edit State)) -> Text {
   var before = State {}
   draft_level(edit before, ("a", "dee", "0"))
   releasing.save_draft(edit before, "bay", bay)
   releasing.release(edit before, "bay")
   solve(edit before, "ann")
+  before.trials.put("a", Trial { number: 1, design: shove("@$.#") })
+  before.trial_counts.put("a", 1)
 
   own_role = if member == "dee" { access.designer_role } else { role }
   var after = copy before, tx = saved_state.fake_tx(member, Moment.epoch(), own_role)
@@ -53,6 +55,26 @@ test "only the designer changes a level's design or a pack" {
   expect broken_by("bo", state => state.packs.put("cove", bay))
     == "only the designer changes a pack"
   expect broken_by("dee", state => state.packs.put("cove", bay)) == "none"
+}
+
+fn put_trial(edit state: State, number: Int, count: Int) {
+  state.trials.put("a", Trial { number, design: shove("@$.-") })
+  state.trial_counts.put("a", count)
+}
+
+test "only the designer changes a trial" {
+  expect broken_by("bo", state => put_trial(edit state, 2, 2))
+    == "only the designer changes a trial"
+  expect broken_by("bo", state => state.trials.remove("a")) == "only the designer changes a trial"
+  expect broken_by("dee", state => state.trials.remove("a")) == "none"
+}
+
+test "a trial's number is never reused" {
+  rule = "a trial's number is never reused"
+  expect broken_by("dee", state => put_trial(edit state, 2, 2)) == "none"
+  expect broken_by("dee", state => put_trial(edit state, 1, each(1, 2))) == rule
+  expect broken_by("dee", state => put_trial(edit state, 2, 1)) == rule
+  expect broken_by("dee", state => state.trial_counts.remove("a")) == rule
 }
 
 test "a released pack never changes" {
