@@ -814,6 +814,25 @@ test "each level numbers its own trials, and reuses no number after a drop or a 
   })
 }
 
+test "the designer's solution to a trial is a submitted one, which can disprove a live claim" {
+  with_server(() => {
+    dee = log_in("dee")
+    release_drift(dee)
+    for _ in 0..2 {
+      _ = dee.put("/levels/drift/trial", draft(leaky_beach, around))
+    }
+
+    expect anonymous().get("/levels/drift").json_at("requires") == "[]"
+    expect ranking("drift") == "" and dee.get("/me/records").int_at("items.size") == 0
+
+    _ = dee.delete("/levels/drift/trial")
+    listed = dee.get("/levels/drift/solutions")
+    expect rows(listed, "moves revision") == "www 1, {around} null"
+    expect not listed.json_at("items.0").contains("trial") and listed.int_at("items.1.trial") == 1
+    expect refusal(dee.put("/levels/drift", draft(leaky_beach, "www", "float"))) == "409 shortcut"
+  })
+}
+
 // The server starts with a released pack, and a level that's still a draft.
 fn with_bay(scene: fn()) {
   with_server(() => {

@@ -14,7 +14,7 @@ pub proof fn a_new_server_keeps_them() {
 }
 
 // Each level has every revision from the first to its newest, which has the level's own puzzle.
-// Each solution wins the revision that it was played on, in the length and with the tricks on file.
+// A solution that was played on a revision wins it, in the length and with the tricks on file.
 pub spec fn history_is_right(state: State) -> Bool {
   revisions_are_numbered(state) and newest_revisions_are_live(state) and solutions_won(state)
 }
@@ -37,8 +37,10 @@ spec fn newest_revisions_are_live(state: State) -> Bool {
 spec fn solutions_won(state: State) -> Bool {
   every key: SolutionKey {
     if state.solutions.row(key) is some(solution) {
-      state.revisions.row((key.0, solution.revision)) is some(played)
-        and game.win_of(played.puzzle, solution.moves) == solution.win
+      if solution.revision is some(number) {
+        state.revisions.row((key.0, number)) is some(played)
+          and game.win_of(played.puzzle, solution.moves) == solution.win
+      }
     }
   }
 }
@@ -109,7 +111,7 @@ pub spec fn records_are_right(state: State) -> Bool {
 spec fn only_released_wins_are_ranked(state: State) -> Bool {
   every key: SolutionKey {
     if state.solutions.row(key) is some(solution) and solution.is_ranked {
-      is_released_at(state.levels.row(key.0), solution.revision)
+      solution.revision is some(played) and is_released_at(state.levels.row(key.0), played)
     }
   }
 }

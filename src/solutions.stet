@@ -56,8 +56,17 @@ pub fn attempt_for(state: State, role: Int, id: Slug, sent: Submission) -> Attem
   Attempt { moves: sent.moves, revision, role }
 }
 
-// `win` is for the revision that it was played on, and `win_now` is for the current one.
-pub data SolutionView { by: Text, moves: Text, revision: Int, win: Win, win_now: Win? }
+// `win` is for the revision or the trial that it was played on, and `win_now` is for the current
+// revision. `trial` is left out unless it was played on one.
+pub data SolutionView {
+  by: Text,
+  moves: Text,
+  revision: Int?,
+  trial: Int??,
+  win: Win,
+  win_now: Win?,
+}
+
 pub SolutionView is Json { writes_null = true }
 
 // With `without`, the list has only the solutions that now win without that trick.
@@ -119,6 +128,7 @@ fn view_of(
     by: accounts.name_of(everyone, key.1),
     moves: solution.moves,
     revision: solution.revision,
+    trial: if solution.trial is none { none } else { some(solution.trial) },
     win: solution.win,
     win_now,
   }

@@ -33,9 +33,10 @@ pub type LevelIds = List<Slug>
 
 pub data Pack { title: Title, levels: LevelIds, syllabus: Syllabus, is_released: Bool = false }
 
-// `win` is how the moves won the revision that they were played on. A solution isn't ranked if it
-// came with a design, was played on a draft, or came before the level was released.
-pub data Solution { moves: Moves, revision: Int, win: Win, is_ranked: Bool }
+// `win` is how the moves won the revision or the trial that they were played on. A solution isn't
+// ranked if it came with a design, was played on a draft or a trial, or came before the release.
+pub data Solution { moves: Moves, revision: Int?, win: Win, is_ranked: Bool, trial: Int? = none }
+  where (revision is none) != (trial is none)
 
 // A level's id, a member's id and the solution's own id. Those are in the order of submission.
 pub type SolutionKey = (Text, Text, Text)
@@ -197,7 +198,8 @@ pub State is saved_state.Stored {
 
     // A design's solution is for a revision that didn't exist before, so it's never ranked.
     marks_are_right = solutions.all_changes(before.solutions, ((id, _, _), _, now) => {
-      now is not some(added) or added.is_ranked == before.has_released(id, added.revision)
+      now is not some(added)
+        or added.is_ranked == (added.revision is some(played) and before.has_released(id, played))
     })
 
     kept_marks = tx.keeps_rule(

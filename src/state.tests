@@ -117,6 +117,14 @@ test "a solution is ranked just if it was played on a released revision" {
     == if is_ranked == (revision == 1) { "none" } else { rule }
 }
 
+test "a solution to a trial is never ranked" {
+  is_ranked = each(true, false)
+  added = Solution { moves: "r", revision: none, trial: 1, win: shove("@$.").win, is_ranked }
+  rule = "a solution is ranked just if it was played on a released revision"
+  expect broken_by("bo", state => state.solutions.put(("a", "bo", "2"), added))
+    == if is_ranked { rule } else { "none" }
+}
+
 test "past 300 in a day, a player stores only credit or a disproof" {
   (count, role) = (each(300, 301), each(access.player_role, access.tester_role))
   added = Solution { moves: "r", revision: 1, win: shove("@$.").win, is_ranked: true }

@@ -82,8 +82,37 @@ pub fn submit(edit state: State, key: SolutionKey, attempt: Attempt, now: Moment
     check_limits(state, (id, member), is_record: earns_something, now: now)
   }
 
-  state.solutions.insert(key, Solution { moves, revision, win, is_ranked })
+  keep(edit state, key, Solution { moves, revision, win, is_ranked }, level, bypassed)
   if earns_something { state.records.put((id, member), record) }
+  Receipt {
+    filed_as: key,
+    win,
+    win_now,
+    bypassed,
+    is_record: is_ranked and record.best != was?.best,
+  }
+}
+
+// Files a win on a trial, which earns nothing. It counts against the level's claims like any other.
+pub fn file_for_trial(
+  edit state: State,
+  key: SolutionKey,
+  trial: Int,
+  moves: Moves,
+  win: Win,
+) -> Receipt {
+  level = error.found(state.levels.get(key.0))
+  win_now = game.win_of(level.design.puzzle, moves)
+  bypassed = bypassed_by(win_now, level.requires)
+  solution = Solution { moves, revision: none, trial, win, is_ranked: false }
+  keep(edit state, key, solution, level, bypassed)
+  Receipt { filed_as: key, win, win_now, bypassed, is_record: false }
+}
+
+// Stores a solution, and withdraws its level's claims to the tricks that it has `bypassed`.
+fn keep(edit state: State, key: SolutionKey, solution: Solution, level: Level, bypassed: [Trick]) {
+  id = key.0
+  state.solutions.insert(key, solution)
   if not bypassed.is_empty() { state.levels.put(id, withdrawn(level, bypassed)) }
 
   // The new solution is the evidence against each trick that's withdrawn.
@@ -97,14 +126,6 @@ pub fn submit(edit state: State, key: SolutionKey, attempt: Attempt, now: Moment
     } by {
       promises.pack_stays_sound((old state).levels, state.levels, pack_id, state.packs.row(pack_id))
     }
-  }
-
-  Receipt {
-    filed_as: key,
-    win,
-    win_now,
-    bypassed,
-    is_record: is_ranked and record.best != was?.best,
   }
 }
 

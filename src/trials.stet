@@ -8,7 +8,7 @@ import ./game { Trick }
 import ./paging { Listing, Wanted }
 import ./puzzle { Puzzle }
 import ./staging
-import ./state { database, Slug, State, Trial }
+import ./state { database, new_solution_key, Slug, State, Trial }
 
 pub fn add_routes(edit router: http.Router<Text>) {
   router.write("PUT /levels/:id/trial", stage)
@@ -59,9 +59,11 @@ pub fn trial_for(state: State, caller: SignedIn<Text>, id: Slug) -> TrialView {
 }
 
 fn stage(designer: Staff<Text>, request: Request, id: Slug, draft: Draft) -> Response {
-  database.write(request, designer, (state, _) => {
+  database.write(request, designer, (state, tx) => {
+    // The daily limit's proof can't tell that a staff route's caller isn't a player.
+    access.check_sees_trials(tx.role)
     is_first = not state.trials.has(id)
-    trial = staging.stage(edit state, id, draft)
+    trial = staging.stage(edit state, new_solution_key(edit tx, id), draft)
     http.json_of(if is_first { 201 } else { 200 }, view_of(id, trial))
   })
 }
