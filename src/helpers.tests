@@ -86,6 +86,11 @@ pub fn stage(designer: TestClient, beach: Str) -> Reply {
   designer.put("/levels/drift/trial", draft(beach, "www", "float"))
 }
 
+pub fn try_trial(member: TestClient, trial: Int, moves: Str) -> Reply {
+  body = json.object().put("moves", moves).put("trial", trial)
+  member.post("/levels/drift/trial/solutions", body.finish())
+}
+
 // Releases four copies of a level that `waits_then_push` wins, and then "drift".
 pub fn release_steps(designer: TestClient) {
   for id in ["a", "b", "c", "d"] {

@@ -11,7 +11,7 @@ import server/two_worlds
 import ./helpers {
   around, designer_settings, draft, draft_bay, pack, ranking, rows, release_bay, leaky_beach,
   log_in, new_tester, refusal, sealed_beach, sign_up, submit, release_steps, try_password,
-  until_midnight, waits_then_push, release_drift, rocky_beach, stage,
+  until_midnight, waits_then_push, release_drift, rocky_beach, stage, far_around, try_trial,
 }
 import ./limits_model
 import ./model { Action, Sketch }
@@ -765,6 +765,8 @@ test "a trial's routes refuse those who may not use them, whether or not there's
       expect client.get("/trials").status() == status
       expect client.get("/levels/drift/trial").status() == status
       expect client.get("/levels/lost/trial").status() == status
+      expect try_trial(client, 1, "www").status() == status
+      expect client.post("/levels/drift/trial/solutions", `{}`).status() == status
     }
 
     for (client, status) in [(tess, 403), (ann, 403), (anonymous(), 401)] {
@@ -833,6 +835,58 @@ test "the designer's solution to a trial is a submitted one, which can disprove 
   })
 }
 
+test "a tester's win on a trial is kept once, says what it skips, and earns nothing" {
+  with_drift_solved((dee, tess, _) => {
+    expect try_trial(tess, 1, "www").status() == 404
+    _ = stage(dee, rocky_beach)
+    expect refusal(try_trial(tess, 1, around)) == "422 blocked_move"
+    expect refusal(try_trial(tess, each(0, 2), around)) == "409 stale_trial"
+
+    won = `{"length":12,"tricks":["push","climb"]}`
+    for status in [201, 200] {
+      reply = try_trial(tess, 1, far_around)
+      expect reply.status() == status
+      expect reply.json_at("win") == won and reply.json_at("win_now") == won
+      expect reply.json_at("skips") == `["float"]` and reply.json_at("bypassed") == "[]"
+      expect reply.json_at("is_record") == "false"
+    }
+
+    expect tess.get("/me/records").int_at("items.size") == 0
+    expect ranking("drift") == "1 bob 3, 2 ann 8"
+
+    stored = stored_rows().size
+    expect try_trial(tess.with_header("idempotency-key", "new"), 1, far_around).status() == 200
+    expect stored_rows().size == stored
+  })
+}
+
+test "a shortcut on a trial drops the live claim at once, and outlasts the trial" {
+  with_server(() => {
+    dee = log_in("dee")
+    release_drift(dee)
+    tess = new_tester(dee, "tess")
+    _ = stage(dee, rocky_beach)
+    reply = try_trial(tess, 1, far_around)
+    expect reply.json_at("skips") == `["float"]` and reply.json_at("bypassed") == `["float"]`
+    expect anonymous().get("/levels/drift").json_at("requires") == "[]"
+
+    expect dee.delete("/levels/drift/trial").status() == 204
+    expect dee.delete("/levels/drift/trial").status() == 404
+    expect rows(tess.get("/levels/drift/solutions"), "moves trial revision")
+      == "{far_around} 1 null"
+    expect refusal(dee.put("/levels/drift", draft(rocky_beach, "www", "float"))) == "409 shortcut"
+    staged = stage(dee, sealed_beach)
+    expect staged.status() == 201 and staged.int_at("trial") == 2
+  })
+}
+
+test "no limit refuses a tester's win on a trial" {
+  with_drift_solved((dee, tess, _) => {
+    _ = stage(dee, rocky_beach)
+    for waits in 3..=303 { expect try_trial(tess, 1, "w".repeat(waits)).status() == 201 }
+  })
+}
+
 // The server starts with a released pack, and a level that's still a draft.
 fn with_bay(scene: fn()) {
   with_server(() => {
@@ -852,6 +906,7 @@ fn set_up_player(name: Str) -> Customer {
   _ = dee.put("/levels/drift", draft(sealed_beach, "www", "float"))
   _ = submit(player, "drift", "www")
   _ = stage(dee, rocky_beach)
+  _ = try_trial(dee, 1, "rlw")
   _ = dee.put("/testers/{name}", "")
   _ = dee.delete("/testers/{name}")
   _ = dee.put("/packs/cove", pack("spare", "float"))
@@ -974,6 +1029,37 @@ test "members can't tell which moves the designer won with, even by sending the 
     )
 
     for member in [ann, tess] { expect submit(member, "drift", "rlw").status() == 201 }
+  })
+}
+
+test "players can't tell that there's a trial, or that it was tried" {
+  two_worlds.run(with_bay, worlds => {
+    (dee, ann, bo) = (log_in("dee"), sign_up("ann"), sign_up("bo"))
+    tess = new_tester(dee, "tess")
+    _ = submit(ann, "drift", "rlw")
+    _ = worlds.secretly(owner: dee, outsiders: [ann, anonymous()], () => {
+      _ = stage(dee, sealed_beach)
+      expect try_trial(tess, 1, "rdu").status() == 201
+      stage(dee, rocky_beach)
+    })
+
+    for player in [ann, bo] { expect submit(player, "drift", "rdu").status() == 201 }
+    worlds.also_get(["/levels/drift/ranking?limit=1", "/levels/drift/solutions?limit=1"])
+  })
+}
+
+test "testers can't tell which moves the designer won a trial with, even by sending the same ones" {
+  two_worlds.run(with_bay, worlds => {
+    dee = log_in("dee")
+    tess = new_tester(dee, "tess")
+    _ = worlds.secretly_either(
+      owner: dee,
+      outsiders: [tess],
+      () => dee.put("/levels/drift/trial", draft(sealed_beach, "rlw", "float")),
+      () => dee.put("/levels/drift/trial", draft(sealed_beach, "rwl", "float")),
+    )
+
+    expect try_trial(tess, 1, "rlw").status() == 201
   })
 }
 

@@ -25,8 +25,8 @@ pub spec fn is_open_route(route: Str) -> Bool {
   route is "GET /levels" | "GET /levels/:id" | "GET /packs" | "GET /packs/:id"
     | "GET /levels/:id/revisions" | "GET /levels/:id/revisions/:number/records"
     | "GET /levels/:id/ranking" | "GET /me/records" | "GET /levels/:id/solutions" | "GET /trials"
-    | "GET /levels/:id/trial" | "POST /levels/:id/solutions" | "POST /join" | "POST /login"
-    | "POST /logout" | "GET /healthz"
+    | "GET /levels/:id/trial" | "POST /levels/:id/trial/solutions" | "POST /levels/:id/solutions"
+    | "POST /join" | "POST /login" | "POST /logout" | "GET /healthz"
 }
 
 // Each GET that a player may send, with its inputs.

@@ -6,7 +6,7 @@ import ./game { does_without, Moves, Trick, Win }
 import ./promises
 import ./state {
   beats, Best, Completion, Level, Record, RecordKey, Solution, SolutionKey, Solutions, State,
-  start_of_day,
+  start_of_day, Trial,
 }
 
 const max_solutions_each = 100
@@ -93,6 +93,17 @@ pub fn submit(edit state: State, key: SolutionKey, attempt: Attempt, now: Moment
   }
 }
 
+// Fails unless the moves win the trial. As on a draft, they're a repeat of any that aren't ranked.
+pub fn submit_to_trial(edit state: State, key: SolutionKey, trial: Trial, moves: Moves) -> Receipt {
+  win = design.winning(trial.design.puzzle, moves)
+  if find_repeat(state.solutions, (key.0, key.1), moves, is_ranked: false) is some(filed_as) {
+    win_now = game.win_of(error.found(state.levels.get(key.0)).design.puzzle, moves)
+    return Receipt { filed_as, win, win_now, bypassed: [], is_record: false }
+  }
+
+  file_for_trial(edit state, key, trial.number, moves, win)
+}
+
 // Files a win on a trial, which earns nothing. It counts against the level's claims like any other.
 pub fn file_for_trial(
   edit state: State,
@@ -159,7 +170,7 @@ spec fn must_accept(state: State, sender: RecordKey, attempt: Attempt, now: Mome
     or (is_ranked and not promises.is_no_better(length, record?.best))
 }
 
-fn bypassed_by(win: Win?, requires: [Trick]) -> List<Trick> {
+pub fn bypassed_by(win: Win?, requires: [Trick]) -> List<Trick> {
   claim every trick: Trick {
     result.has(trick) == (requires.has(trick) and win is some(won) and not won.tricks.has(trick))
   }

@@ -4,17 +4,23 @@ import server/http { Request, Response, SignedIn, Staff }
 import server/verbs { Verbs }
 import ./access { Tester }
 import ./design { Draft }
-import ./game { Trick }
+import ./game { Moves, Trick, Win }
 import ./paging { Listing, Wanted }
 import ./puzzle { Puzzle }
 import ./staging
 import ./state { database, new_solution_key, Slug, State, Trial }
+import ./submitting { Receipt }
 
 pub fn add_routes(edit router: http.Router<Text>) {
   router.write("PUT /levels/:id/trial", stage)
   router.write("DELETE /levels/:id/trial", drop)
   router.read("GET /trials", list)
   router.read("GET /levels/:id/trial", show)
+
+  // The search for a repeat reads all of the sender's solutions to the level.
+  router.with(http.Options { cpu: 10s }, group => {
+    group.write("POST /levels/:id/trial/solutions", submit)
+  })
 }
 
 // A trial as it's played. This never has the solution.
@@ -72,5 +78,34 @@ fn drop(designer: Staff<Text>, request: Request, id: Slug) -> Response {
   database.write(request, designer, (state, _) => {
     staging.drop(edit state, id)
     http.empty(204)
+  })
+}
+
+data Submission is Json { moves: Moves, trial: Int }
+
+// `skips` is the tricks that the trial intends, and that the moves win it without.
+data ReceiptView {
+  win: Win,
+  win_now: Win?,
+  bypassed: List<Trick>,
+  is_record: Bool,
+  skips: List<Trick>,
+}
+
+ReceiptView is Json { writes_null = true }
+
+fn submit(tester: Tester, request: Request, id: Slug, sent: Submission) -> Response {
+  database.write(request, tester.caller, (state, tx) => {
+    trial = access.named_trial(state, tx.role, id, sent.trial)
+    key = new_solution_key(edit tx, id)
+    Receipt { filed_as, win, win_now, bypassed, is_record } =
+      submitting.submit_to_trial(edit state, key, trial, sent.moves)
+
+    // A repeat doesn't store even its idempotency key.
+    is_new = filed_as == key
+    if not is_new { tx.rollback() }
+    skips = submitting.bypassed_by(win, trial.design.intended)
+    reply = ReceiptView { win, win_now, bypassed, is_record, skips }
+    http.json_of(if is_new { 201 } else { 200 }, reply)
   })
 }
