@@ -9,7 +9,7 @@ import ./accounts
 import ./paging { Listing, Wanted }
 import ./promises
 import ./puzzle { Puzzle }
-import ./standing { Standing, Tally }
+import ./standing { Effect, Standing, Tally }
 import ./state { database, Revision, Slug, State }
 
 pub fn add_routes(edit router: http.Router<Text>) {
@@ -89,11 +89,15 @@ pub fn effects_for(
   _ = access.revision(state, access.role_of(visitor), id, number)
   rows = state.effects.all().under((id, number))
   paging.listing(rows.page(wanted.from, wanted.limit, ((_, _, member), effect) => {
-    EffectView {
-      player: accounts.name_of(everyone, member),
-      standing: effect.standing(),
-      before: effect.before,
-      after: effect.after,
-    }
+    effect_view_of(everyone, member, effect)
   }))
+}
+
+pub fn effect_view_of(everyone: Members, member: Str, effect: Effect) -> EffectView {
+  EffectView {
+    player: accounts.name_of(everyone, member),
+    standing: effect.standing(),
+    before: effect.before,
+    after: effect.after,
+  }
 }

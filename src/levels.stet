@@ -12,12 +12,11 @@ import ./replays { Replays }
 import ./revising
 import ./state { database, new_solution_key, Level, Slug, State }
 
-pub fn add_routes(edit router: http.Router<Text>) {
-  // A revision replays every solution to its level, and then ranks them all in one change.
-  router.with(http.Options { cpu: 60s, time_limit: 10m, memory: 1 << 30 }, group => {
-    group.write("PUT /levels/:id", save)
-  })
+// A revision replays every solution to its level, and then ranks them all in one change.
+pub const revision_limits = http.Options { cpu: 60s, time_limit: 10m, memory: 1 << 30 }
 
+pub fn add_routes(edit router: http.Router<Text>) {
+  router.with(revision_limits, group => group.write("PUT /levels/:id", save))
   router.read("GET /levels", list)
   router.read("GET /levels/:id", show)
   router.read("GET /levels/:id/design", show_design)

@@ -772,6 +772,8 @@ test "a trial's routes refuse those who may not use them, whether or not there's
     for (client, status) in [(tess, 403), (ann, 403), (anonymous(), 401)] {
       expect stage(client, sealed_beach).status() == status
       expect client.delete("/levels/drift/trial").status() == status
+      expect client.get("/levels/drift/trial/check").status() == status
+      expect client.get("/levels/drift/trial/records").status() == status
     }
   })
 }
@@ -884,6 +886,65 @@ test "no limit refuses a tester's win on a trial" {
   with_drift_solved((dee, tess, _) => {
     _ = stage(dee, rocky_beach)
     for waits in 3..=303 { expect try_trial(tess, 1, "w".repeat(waits)).status() == 201 }
+  })
+}
+
+test "a preview says whose records would stand, and counts each solution as it comes" {
+  with_drift_solved((dee, tess, _) => {
+    expect dee.get("/levels/drift/trial/check").status() == 404
+    expect dee.get("/levels/drift/trial/records").status() == 404
+    _ = stage(dee, rocky_beach)
+    expect dee.get("/levels/drift/trial/check").body
+      == `{"trial":1,"records":{"stands":1,"longer":0,"broken":1,"restored":0,"still_broken":0},`
+        + `"shortcuts":[],"problems":[]}`
+
+    fields = "player standing before after"
+    expect rows(dee.get("/levels/drift/trial/records"), fields)
+      == "ann broken 8 null, bob stands 3 3"
+    next = dee.get("/levels/drift/trial/records?limit=1").text_at("next")
+    expect rows(dee.get("/levels/drift/trial/records?from={next}"), fields) == "bob stands 3 3"
+
+    _ = try_trial(tess, 1, far_around)
+    expect dee.get("/levels/drift/trial/check").json_at("shortcuts")
+      == `[{"trick":"float","by":"tess","moves":"drddllurrdru"}]`
+  })
+}
+
+test "a preview gives each trick's shortest shortcut, and of equals the earliest" {
+  with_server(() => {
+    (dee, ann, bo, cy) = (log_in("dee"), sign_up("ann"), sign_up("bo"), sign_up("cy"))
+    release_drift(dee)
+
+    // Bo's is neither the first nor the last by member, and it has the most moves, though it wins
+    // in 8.
+    padded = "{around}wwwwwwww"
+    for (player, moves) in [(ann, far_around), (bo, padded), (ann, around), (cy, around)] {
+      expect submit(player, "drift", moves).status() == 201
+    }
+
+    _ = dee.put("/levels/drift/trial", draft(leaky_beach, "rdu", "float climb"))
+    expect rows(dee.get("/levels/drift/trial/check"), "trick by moves", "shortcuts")
+      == "float bo {padded}, climb dee www"
+  })
+}
+
+test "a preview lists the problems that the pack would gain" {
+  with_server(() => {
+    dee = log_in("dee")
+    release_drift(dee)
+    _ = dee.put("/levels/drift/trial", draft(leaky_beach, "www"))
+    expect dee.get("/levels/drift/trial/check").json_at("problems")
+      == `[{"flaw":"skippable","trick":"float","position":0}]`
+
+    expect dee.put("/levels/drift/trial", draft(leaky_beach, around)).status() == 200
+    check = dee.get("/levels/drift/trial/check")
+    expect check.json_at("shortcuts") == "[]"
+      and check.json_at("problems")
+        == `[{"flaw":"unplanned","trick":"push","position":0},{"flaw":"never_used","trick":"float"}]`
+
+    // That solution has made the live lesson skippable, so it's no longer a new problem.
+    _ = dee.put("/levels/drift/trial", draft(sealed_beach, "www"))
+    expect dee.get("/levels/drift/trial/check").json_at("problems") == "[]"
   })
 }
 

@@ -1,5 +1,6 @@
 // Drafting and releasing a pack, and keeping it in order afterward.
 import error
+import ./design { Design }
 import ./promises
 import ./state { Level, Pack, Release, State }
 import ./teaching { Lesson, Problem }
@@ -48,7 +49,7 @@ pub fn release(edit state: State, id: Str) {
     )
   }
 
-  check_order(state, pack, known: [])
+  refuse_any(problems_of(state, pack))
   for done, level_id in pack.levels {
     invariant identical(state, State { ..old state, levels: state.levels })
     invariant if promises.history_is_right(old state) { promises.history_is_right(state) }
@@ -104,18 +105,17 @@ spec fn lessons_in(state: State, pack: Pack) -> [Lesson] {
   })
 }
 
-// Fails if the pack has a problem, apart from skippable lessons that are `known` already.
-pub fn check_order(state: State, pack: Pack, known: [Problem]) {
-  claim if succeeds {
-    teaching.is_in_order(pack.syllabus, promises.uses_in(state.levels, pack))
-  }
+// The problems that saving this design would add to its level's released pack. Shortcuts may have
+// made several lessons skippable, and the designer has to be able to mend those one at a time.
+pub fn problems_added(state: State, id: Str, new: Design) -> List<Problem> {
+  release = state.levels.get(id)?.release else return []
+  pack = state.packs.get(release.pack) else panic("a pack is never removed")
+  revised = Lesson { uses: new.win.tricks, requires: new.intended }
+  lessons = pack.levels.map(listed => {
+    if listed == id { revised } else { lesson_of(listed_level(state, listed)) }
+  })
 
-  claim if is_flawless(state, pack) { succeeds }
-  claim if succeeds and known.is_empty() { is_flawless(state, pack) }
-
-  uses = pack.levels.map(id => listed_level(state, id).design.win.tricks)
-  refuse_any(teaching.order_problems(pack.syllabus, uses))
-  refuse_any(problems_of(state, pack).filter(problem => not known.has(problem)))
+  teaching.new_problems(pack.syllabus, lessons, known: problems_of(state, pack))
 }
 
 pub fn problems_of(state: State, pack: Pack) -> List<Problem> {
@@ -135,7 +135,7 @@ fn lesson_of(level: Level) -> Lesson {
   Lesson { uses: level.design.win.tricks, requires: level.requires }
 }
 
-fn refuse_any(problems: [Problem]) {
+pub fn refuse_any(problems: [Problem]) {
   Problem { flaw, trick, .. } = problems.first() else return
   fail error.conflict(
     "The trick {trick} is out of place: {flaw.explanation}.",

@@ -37,6 +37,9 @@ pub fn Replays.new(solutions: Solutions, level_id: Str, puzzle: Puzzle) -> Repla
   Replays { puzzle, wins }
 }
 
+// For looking at a few players' solutions, where it would be slow to replay the whole level's.
+pub fn Replays.on_demand(puzzle: Puzzle) -> Replays { Replays { puzzle, wins: Map() } }
+
 // Moves that have arrived since are replayed now.
 pub fn Replays.win_of(self, moves: Moves) -> Win? {
   claim result == game.win_of(@puzzle, moves)

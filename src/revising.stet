@@ -77,10 +77,10 @@ pub fn save(
   level
 }
 
-// Fails if the level is released, and this gives its pack a new problem. Shortcuts may have made
-// several lessons skippable, and the designer has to be able to mend those one at a time.
+// Fails if the level is released, and this gives its pack a new problem.
 fn replace_level(edit state: State, id: Str, level: Level) {
   proved require level.release == state.levels.row(id)?.release
+  proved require level.requires == level.design.intended
   claim identical(state, State { ..old state, levels: state.levels })
   claim if level.release is none { succeeds }
   claim if succeeds { keeps_pack_flawless(old state, state, id) }
@@ -93,14 +93,8 @@ fn replace_level(edit state: State, id: Str, level: Level) {
     promises.packs_are_in_order(state)
   }
 
-  if level.release is some(release) {
-    pack = state.packs.get(release.pack) else panic("a pack is never removed")
-    known = releasing.problems_of(state, pack)
-    state.levels.put(id, level)
-    releasing.check_order(state, pack, known)
-  } else {
-    state.levels.put(id, level)
-  }
+  releasing.refuse_any(releasing.problems_added(state, id, level.design))
+  state.levels.put(id, level)
 
   prove if promises.packs_are_in_order(old state) { promises.packs_are_in_order(state) } by {
     prove every pack_id: Text {
@@ -223,7 +217,7 @@ spec fn is_ranked_again(
   }
 }
 
-fn best_of(solutions: Solutions, player: RecordKey, replays: Replays) -> Best? {
+pub fn best_of(solutions: Solutions, player: RecordKey, replays: Replays) -> Best? {
   spec puzzle = replays.puzzle
   claim promises.is_best(solutions, player, puzzle, result)
 

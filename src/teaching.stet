@@ -63,8 +63,17 @@ pub fn problems(syllabus: Syllabus, lessons: [Lesson]) -> List<Problem> {
     + skippable_lessons(syllabus, lessons)
 }
 
+// The same, apart from skippable lessons that are `known` already.
+pub fn new_problems(syllabus: Syllabus, lessons: [Lesson], known: [Problem]) -> List<Problem> {
+  claim if result.is_empty() { is_in_order(syllabus, lessons.map(lesson => lesson.uses)) }
+  claim if result.is_empty() and known.is_empty() { has_no_skippable_lesson(syllabus, lessons) }
+
+  order_problems(syllabus, lessons.map(lesson => lesson.uses))
+    + skippable_lessons(syllabus, lessons).filter(problem => not known.has(problem))
+}
+
 // These depend only on the designer's solutions, so a shortcut can't cause one.
-pub fn order_problems(syllabus: Syllabus, uses: [List<Trick>]) -> List<Problem> {
+fn order_problems(syllabus: Syllabus, uses: [List<Trick>]) -> List<Problem> {
   claim result.is_empty() == is_in_order(syllabus, uses)
 
   unplanned_tricks(syllabus, uses) + misplaced_lessons(syllabus.teaches, uses)

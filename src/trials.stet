@@ -1,15 +1,23 @@
 // The routes for trials.
+import error
 import json { Json }
 import server/http { Request, Response, SignedIn, Staff }
 import server/verbs { Verbs }
 import ./access { Tester }
+import ./accounts
 import ./design { Draft }
 import ./game { Moves, Trick, Win }
+import ./history { EffectView }
+import ./levels
 import ./paging { Listing, Wanted }
+import ./previewing
 import ./puzzle { Puzzle }
+import ./replays { Replays }
 import ./staging
+import ./standing { Tally }
 import ./state { database, new_solution_key, Slug, State, Trial }
 import ./submitting { Receipt }
+import ./teaching { Problem }
 
 pub fn add_routes(edit router: http.Router<Text>) {
   router.write("PUT /levels/:id/trial", stage)
@@ -20,6 +28,12 @@ pub fn add_routes(edit router: http.Router<Text>) {
   // The search for a repeat reads all of the sender's solutions to the level.
   router.with(http.Options { cpu: 10s }, group => {
     group.write("POST /levels/:id/trial/solutions", submit)
+  })
+
+  // These replay what a revision does, so they work on any level that can be revised.
+  router.with(levels.revision_limits, group => {
+    group.read("GET /levels/:id/trial/check", check)
+    group.read("GET /levels/:id/trial/records", effects)
   })
 }
 
@@ -107,5 +121,39 @@ fn submit(tester: Tester, request: Request, id: Slug, sent: Submission) -> Respo
     skips = submitting.bypassed_by(win, trial.design.intended)
     reply = ReceiptView { win, win_now, bypassed, is_record, skips }
     http.json_of(if is_new { 201 } else { 200 }, reply)
+  })
+}
+
+data ShortcutView { trick: Trick, by: Text, moves: Text }
+
+data CheckView is Json {
+  trial: Int,
+  records: Tally,
+  shortcuts: List<ShortcutView>,
+  problems: List<Problem>,
+}
+
+fn check(_: Staff<Text>, request: Request, id: Slug) -> CheckView {
+  everyone = database.members()
+  database.read(request, state => {
+    trial = error.found(state.trials.get(id))
+    found = previewing.preview(state, id, trial.design)
+    shortcuts = found.shortcuts.map(it => {
+      ShortcutView { trick: it.trick, by: accounts.name_of(everyone, it.key.1), moves: it.moves }
+    })
+
+    CheckView { trial: trial.number, records: found.tally, shortcuts, problems: found.problems }
+  })
+}
+
+fn effects(_: Staff<Text>, request: Request, id: Slug, wanted: Wanted) -> Listing<EffectView> {
+  everyone = database.members()
+  database.read(request, state => {
+    replays = Replays.on_demand(error.found(state.trials.get(id)).design.puzzle)
+    rows = state.records.all().under(id)
+    paging.listing(rows.page(wanted.from, wanted.limit, (key, record) => {
+      effect = previewing.effect_on(state.solutions, key, record, replays)
+      history.effect_view_of(everyone, key.1, effect)
+    }))
   })
 }
