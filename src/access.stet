@@ -67,16 +67,6 @@ pub fn trial(state: State, role: Int, level_id: Str) -> Trial {
   error.found(state.trials.get(level_id))
 }
 
-// The level's trial, if it's still the one with this number.
-pub fn named_trial(state: State, role: Int, level_id: Str, number: Int) -> Trial {
-  found = trial(state, role, level_id)
-  if found.number != number {
-    fail error.conflict("That isn't the level's current trial.", code: "stale_trial")
-  }
-
-  found
-}
-
 // The designer sees everyone's solutions to a level, and anyone else sees only their own.
 pub fn solutions(
   stored: Solutions,

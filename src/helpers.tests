@@ -91,6 +91,10 @@ pub fn try_trial(member: TestClient, trial: Int, moves: Str) -> Reply {
   member.post("/levels/drift/trial/solutions", body.finish())
 }
 
+pub fn publish(designer: TestClient, trial: Int) -> Reply {
+  designer.post("/levels/drift/trial/publish", json.object().put("trial", trial).finish())
+}
+
 // Releases four copies of a level that `waits_then_push` wins, and then "drift".
 pub fn release_steps(designer: TestClient) {
   for id in ["a", "b", "c", "d"] {

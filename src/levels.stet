@@ -68,14 +68,14 @@ pub fn level_for(state: State, visitor: IfSignedIn<Text>, id: Slug) -> LevelView
   view_of(id, access.level(state, access.role_of(visitor), id))
 }
 
-data DesignView is Json {
+pub data DesignView is Json {
   level: LevelView,
   solution: Text,
   uses: List<Trick>,
   bypassed: List<Trick>,
 }
 
-fn design_view_of(id: Str, level: Level) -> DesignView {
+pub fn design_view_of(id: Str, level: Level) -> DesignView {
   DesignView {
     level: view_of(id, level),
     solution: level.design.solution,

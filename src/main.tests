@@ -12,6 +12,7 @@ import ./helpers {
   around, designer_settings, draft, draft_bay, pack, ranking, rows, release_bay, leaky_beach,
   log_in, new_tester, refusal, sealed_beach, sign_up, submit, release_steps, try_password,
   until_midnight, waits_then_push, release_drift, rocky_beach, stage, far_around, try_trial,
+  publish,
 }
 import ./limits_model
 import ./model { Action, Sketch }
@@ -772,6 +773,7 @@ test "a trial's routes refuse those who may not use them, whether or not there's
     for (client, status) in [(tess, 403), (ann, 403), (anonymous(), 401)] {
       expect stage(client, sealed_beach).status() == status
       expect client.delete("/levels/drift/trial").status() == status
+      expect publish(client, 1).status() == status
       expect client.get("/levels/drift/trial/check").status() == status
       expect client.get("/levels/drift/trial/records").status() == status
     }
@@ -941,10 +943,124 @@ test "a preview lists the problems that the pack would gain" {
     expect check.json_at("shortcuts") == "[]"
       and check.json_at("problems")
         == `[{"flaw":"unplanned","trick":"push","position":0},{"flaw":"never_used","trick":"float"}]`
+    expect refusal(publish(dee, 2)) == "409 out_of_order"
 
     // That solution has made the live lesson skippable, so it's no longer a new problem.
     _ = dee.put("/levels/drift/trial", draft(sealed_beach, "www"))
     expect dee.get("/levels/drift/trial/check").json_at("problems") == "[]"
+    expect publish(dee, 3).status() == 200
+  })
+}
+
+test "a leaky trial isn't published, and its replacement is, with the previewed standings" {
+  with_drift_solved((dee, tess, _) => {
+    expect publish(dee, 1).status() == 404
+    _ = stage(dee, rocky_beach)
+    _ = try_trial(tess, 1, far_around)
+    expect refusal(publish(dee, 1)) == "409 shortcut"
+    expect tess.get("/levels/drift/trial").int_at("trial") == 1
+
+    for _ in 0..2 {
+      staged = stage(dee, sealed_beach)
+      expect staged.status() == 200 and staged.int_at("trial") == 2
+    }
+
+    expect refusal(try_trial(tess, 1, "www")) == "409 stale_trial"
+    expect refusal(publish(dee, 1)) == "409 stale_trial"
+    expect submit(sign_up("cat"), "drift", around).status() == 201
+    check = dee.get("/levels/drift/trial/check")
+    expect check.json_at("shortcuts") == "[]"
+    expect check.int_at("records.stands") == 1 and check.int_at("records.broken") == 2
+    previewed = dee.get("/levels/drift/trial/records")
+
+    kill()
+    start([])
+    published = publish(dee, 2)
+    expect published.status() == 200 and published.body == dee.get("/levels/drift/design").body
+    expect published.int_at("level.revision") == 2
+    expect published.json_at("level.requires") == `["float"]`
+    expect dee.get("/levels/drift/revisions").json_at("items.0.records") == check.json_at("records")
+    expect dee.get("/levels/drift/revisions/2/records").body == previewed.body
+    expect rows(previewed, "player standing") == "ann broken, bob stands, cat broken"
+    expect dee.get("/levels/drift/trial").status() == 404
+    expect dee.get("/trials").int_at("items.size") == 0
+  })
+}
+
+test "a save leaves the trial in place, and a trial of the live design makes no revision" {
+  with_server(() => {
+    dee = log_in("dee")
+    release_drift(dee)
+    _ = stage(dee, sealed_beach)
+    renamed = draft(leaky_beach, "www", "float").replace("A beach", "Another")
+    expect dee.put("/levels/drift", renamed).int_at("level.revision") == 2
+    expect dee.get("/levels/drift/trial").int_at("trial") == 1
+    published = publish(dee, 1)
+    expect published.int_at("level.revision") == 3 and published.text_at("level.title") == "A beach"
+
+    expect stage(dee, sealed_beach).int_at("trial") == 2
+    again = publish(dee, 2)
+    expect again.status() == 200 and again.int_at("level.revision") == 3
+    expect dee.get("/levels/drift/trial").status() == 404
+  })
+}
+
+test "a win on a trial isn't ranked when it's published, until it's submitted again" {
+  with_drift_solved((dee, tess, _) => {
+    _ = submit(tess, "drift", "rdwuww")
+    _ = stage(dee, sealed_beach)
+    _ = try_trial(tess, 1, "rlw")
+    _ = publish(dee, 1)
+    expect ranking("drift") == "1 bob 3, 2 tess 6"
+    expect submit(tess, "drift", "rlw").status() == 201
+    expect ranking("drift") == "1 bob 3, 1 tess 3"
+  })
+}
+
+test "publishing again under the same idempotency key gets the first reply" {
+  with_drift_solved((dee, _, _) => {
+    _ = stage(dee, sealed_beach)
+    keyed = dee.with_header("idempotency-key", "once")
+    first = publish(keyed, 1)
+    if each(true, false) { _ = stage(dee, rocky_beach) }
+    retry = publish(keyed, 1)
+    expect retry.status() == 200 and retry.body == first.body
+  })
+}
+
+test "a trial that's staged while another is being published is never published in its place" {
+  with_drift_solved((dee, _, _) => {
+    _ = stage(dee, sealed_beach)
+    replies = simulate(only: [], () => tasks.map_index(2, i => {
+      if i == 0 { publish(dee, 1) } else { stage(dee, rocky_beach) }
+    }))
+
+    is_published = replies[0].status() == 200
+    if not is_published { expect refusal(replies[0]) == "409 stale_trial" }
+    expect rows(dee.get("/levels"), "puzzle.rows")
+      == "[{(if is_published { sealed_beach } else { leaky_beach }).replace(" ", ",")}]"
+    expect dee.get("/levels/drift/trial").int_at("trial") == 2
+  })
+}
+
+test "a shortcut that races with publishing either stops it, or is told that the trial is gone" {
+  with_drift_solved((dee, tess, _) => {
+    _ = stage(dee, rocky_beach)
+    replies = simulate(only: [], () => tasks.map_index(2, i => {
+      if i == 0 { publish(dee, 1) } else { try_trial(tess, 1, far_around) }
+    }))
+
+    expect replies.map(reply => reply.status()) is [200, 404] | [409, 201]
+  })
+}
+
+test "whatever fails, a trial is either published and ended, or still there" {
+  with_drift_solved((dee, _, _) => {
+    _ = stage(dee, sealed_beach)
+    published = simulate(() => publish(dee, 1))
+    is_revised = dee.get("/levels/drift").int_at("revision") == 2
+    if published.end is :status(200) { expect is_revised }
+    expect dee.get("/levels/drift/trial").status() == if is_revised { 404 } else { 200 }
   })
 }
 
@@ -1105,6 +1221,7 @@ test "players can't tell that there's a trial, or that it was tried" {
     })
 
     for player in [ann, bo] { expect submit(player, "drift", "rdu").status() == 201 }
+    for outsider in [ann, anonymous()] { _ = (try_trial(outsider, 2, "www"), publish(outsider, 2)) }
     worlds.also_get(["/levels/drift/ranking?limit=1", "/levels/drift/solutions?limit=1"])
   })
 }

@@ -1,7 +1,9 @@
 // A released level's trial: a design that testers can try before players get it.
 import error
 import ./design { Design, Draft }
-import ./state { SolutionKey, State, Trial }
+import ./replays { Replays }
+import ./revising
+import ./state { Level, SolutionKey, State, Trial }
 import ./submitting
 
 // `key` names the level, and is where the designer's solution is filed. Staging the current trial's
@@ -26,4 +28,39 @@ pub fn stage(edit state: State, key: SolutionKey, draft: Draft) -> Trial {
 pub fn drop(edit state: State, id: Str) {
   if not state.trials.has(id) { fail error.not_found() }
   state.trials.remove(id)
+}
+
+// The level's trial, if it's still the one with this number.
+pub fn named(state: State, id: Str, number: Int) -> Trial {
+  trial = error.found(state.trials.get(id))
+  if trial.number != number { fail stale_trial() }
+  trial
+}
+
+fn stale_trial() -> error.Error {
+  error.conflict("That isn't the level's current trial.", code: "stale_trial")
+}
+
+// Returns none unless the level's trial has this number. The replays are as large as the level's
+// solutions, so they're frozen to keep a read from copying them.
+pub fn replays_for(state: State, id: Str, number: Int) -> Frozen<Replays>? {
+  trial = try state.trials.get(id)
+  if trial.number != number { return none }
+  Frozen.of(Replays(state.solutions, id, trial.design.puzzle))
+}
+
+// Saves the trial's design as an ordinary save would, and ends the trial. `ahead` is what
+// `replays_for` gave for this number before the change.
+pub fn publish(
+  edit state: State,
+  key: SolutionKey,
+  number: Int,
+  ahead: Frozen<Replays>?,
+  now: Moment,
+) -> Level {
+  trial = named(state, key.0, number)
+  replays = ahead else fail stale_trial()  // It was staged only after she named it.
+  level = revising.save(edit state, key, trial.design, replays, now)
+  state.trials.remove(key.0)
+  level
 }

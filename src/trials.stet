@@ -32,6 +32,7 @@ pub fn add_routes(edit router: http.Router<Text>) {
 
   // These replay what a revision does, so they work on any level that can be revised.
   router.with(levels.revision_limits, group => {
+    group.write("POST /levels/:id/trial/publish", publish)
     group.read("GET /levels/:id/trial/check", check)
     group.read("GET /levels/:id/trial/records", effects)
   })
@@ -110,7 +111,8 @@ ReceiptView is Json { writes_null = true }
 
 fn submit(tester: Tester, request: Request, id: Slug, sent: Submission) -> Response {
   database.write(request, tester.caller, (state, tx) => {
-    trial = access.named_trial(state, tx.role, id, sent.trial)
+    access.check_sees_trials(tx.role)
+    trial = staging.named(state, id, sent.trial)
     key = new_solution_key(edit tx, id)
     Receipt { filed_as, win, win_now, bypassed, is_record } =
       submitting.submit_to_trial(edit state, key, trial, sent.moves)
@@ -155,5 +157,16 @@ fn effects(_: Staff<Text>, request: Request, id: Slug, wanted: Wanted) -> Listin
       effect = previewing.effect_on(state.solutions, key, record, replays)
       history.effect_view_of(everyone, key.1, effect)
     }))
+  })
+}
+
+data Choice is Json { trial: Int }
+
+fn publish(designer: Staff<Text>, request: Request, id: Slug, chosen: Choice) -> Response {
+  // Only the write refuses, so that a retry under an idempotency key gets its first reply.
+  ahead = database.read(request, state => staging.replays_for(state, id, chosen.trial))
+  database.write(request, designer, (state, tx) => {
+    level = staging.publish(edit state, new_solution_key(edit tx, id), chosen.trial, ahead, tx.now)
+    http.json_of(200, levels.design_view_of(id, level))
   })
 }
