@@ -1084,6 +1084,8 @@ fn set_up_player(name: Str) -> Customer {
   _ = submit(player, "drift", "www")
   _ = stage(dee, rocky_beach)
   _ = try_trial(dee, 1, "rlw")
+  trial = dee.put("/levels/shove/trial", draft("@$.-", "r", "push")).int_at("trial")
+  _ = dee.post("/levels/shove/trial/publish", json.object().put("trial", trial).finish())
   _ = dee.put("/testers/{name}", "")
   _ = dee.delete("/testers/{name}")
   _ = dee.put("/packs/cove", pack("spare", "float"))
@@ -1311,6 +1313,56 @@ test "the server agrees with the plain list through long stories, which reach ev
     "solve 422 blocked_move",
     "stands",
     "still_broken",
+  ]
+}
+
+// The released level's own design is staged and published, and a trial's shortcut then wins it too.
+const tried: List<Action> = [
+  :release(:p),
+  :stage(:a, Sketch { beach: :leaky, solution: :waiting, intent: :floating }),
+  :publish(:a, back: 0),
+  :stage(:a, Sketch { beach: :hemmed, solution: :waiting, intent: :floating }),
+  :try_trial(:a, :ann, :circling, back: 0),
+]
+
+test "the server agrees with the plain list through stories with trials, which reach every outcome" {
+  set_time_limit(5m)
+  var seen = Set<Text>()
+  starts: List<List<Action>> = [
+    [],
+    opening + tried,
+    opening + [:release(:q)],
+    opening + [:release(:q)],
+    redrawn,
+  ]
+  for seed in 0..10 {
+    story = starts[seed % starts.size] + model.story_with_trials(u64(seed), 50)
+    with_server(() => seen.add_all(model.compare(story)))
+  }
+
+  kinds = ["stage", "drop", "try", "publish", "a shortcut from"]
+  expect seen.keys().filter(outcome => kinds.any(kind => outcome.starts_with(kind))).sorted() == [
+    "a shortcut from a trial",
+    "drop 204",
+    "drop 404 not_found",
+    "publish 200",
+    "publish 404 not_found",
+    "publish 409 out_of_order",
+    "publish 409 shortcut",
+    "publish 409 stale_trial",
+    "published unchanged",
+    "stage 200",
+    "stage 201",
+    "stage 404 not_found",
+    "stage 409 not_released",
+    "stage 422 blocked_move",
+    "stage 422 trick_not_used",
+    "try 200",
+    "try 201",
+    "try 403 forbidden",
+    "try 404 not_found",
+    "try 409 stale_trial",
+    "try 422 blocked_move",
   ]
 }
 

@@ -59,7 +59,7 @@ pub table Plan    | assumes: Str             | teaches: Str {
 
 pub data Sketch { beach: Beach, solution: Route, intent: Intent }
 
-// A solution is played on the revision that's `back` from the newest, which may not exist.
+// An action names the revision or the trial that's `back` from the newest, which may not exist.
 pub type Back = Int where -1 <= it <= 3
 
 pub type Action =
@@ -69,13 +69,27 @@ pub type Action =
   | release(PackId)
   | set_tester(Member, Bool)
   | crash
+  | stage(LevelId, Sketch)
+  | drop_trial(LevelId)
+  | try_trial(LevelId, Member, Route, back: Back)
+  | publish(LevelId, back: Back)
 
-data Entry { by: Member, route: Route, revision: Int, is_ranked: Bool }
+data Entry { by: Member, route: Route, revision: Int?, is_ranked: Bool, trial: Int? = none }
 data Change { by: Member, before: Int?, after: Int? }
 data Version { sketch: Sketch, changes: List<Change> }
 
-// A level doesn't exist until it has a version.
-data Level { versions: List<Version> = [], entries: List<Entry> = [], released_at: Int? = none }
+// A level doesn't exist until it has a version. `trials` has all that were ever staged.
+data Level {
+  versions: List<Version> = [],
+  entries: List<Entry> = [],
+  released_at: Int? = none,
+  trials: List<Sketch> = [],
+  has_trial: Bool = false,
+}
+
+fn Level.trial(self) -> Sketch? {
+  if @has_trial { @trials.last() } else { none }
+}
 
 fn Level.sketch(self) -> Sketch { @versions[@versions.size - 1].sketch }
 
@@ -109,6 +123,12 @@ fn Level.best(self, member: Member, beach: Beach) -> Int? {
 
 fn Level.rank(self, length: Int) -> Int {
   1 + @ranking(@sketch().beach).count(entry => entry.route.length < length)
+}
+
+fn Level.changes(self, beach: Beach) -> List<Change> {
+  Member.all.filter(by => @credit(by) is not none).map(by => {
+    Change { by, before: @best(by, @sketch().beach), after: @best(by, beach) }
+  })
 }
 
 const standings = ["stands", "longer", "broken", "restored", "still_broken"]
@@ -159,6 +179,16 @@ fn Model.problems(self, checked: Pack) -> List<Text> {
   found
 }
 
+// The problems that the released packs would gain if a level had this design, and required all that
+// it's meant to.
+fn Model.problems_added(self, id: LevelId, sketch: Sketch) -> List<Text> {
+  var next = copy self
+  next.levels[Int(id)] = Level { versions: [Version { sketch, changes: [] }] }
+  @packs.filter_map(stored => stored).filter(stored => stored.is_released).flat_map(released => {
+    next.problems(released).filter(problem => not @problems(released).has(problem))
+  })
+}
+
 // The earliest revision that a member may see, or none if they may not see the level.
 fn Model.first_seen(self, member: Member, level: Level) -> Int? {
   if level.versions.is_empty() {
@@ -170,7 +200,7 @@ fn Model.first_seen(self, member: Member, level: Level) -> Int? {
   }
 }
 
-// Each of these five returns the status that the server should give, and the code of a refusal.
+// Each of these returns the status that the server should give, and the code of a refusal.
 fn Model.solve(edit self, id: LevelId, by: Member, route: Route, revision: Int) -> Text {
   first = @first_seen(by, @levels[Int(id)]) else return "404 not_found"
   edit level = @levels[Int(id)]
@@ -193,10 +223,7 @@ fn Model.revise(edit self, id: LevelId, sketch: Sketch) -> Text {
   if intent.tricks.words().any(trick => was.is_bypassed(beach, trick)) { return "409 shortcut" }
   if was.versions.last()?.sketch == sketch { return "200" }
 
-  changes = Member.all.filter(by => was.credit(by) is not none).map(by => {
-    Change { by, before: was.best(by, was.sketch().beach), after: was.best(by, beach) }
-  })
-
+  changes = was.changes(beach)
   var next = copy self
   edit level = next.levels[Int(id)]
   level.versions.push(Version { sketch, changes })
@@ -215,6 +242,44 @@ fn Model.revise(edit self, id: LevelId, sketch: Sketch) -> Text {
 
   self = next
   if was.versions.is_empty() { "201" } else { "200" }
+}
+
+fn Model.stage(edit self, id: LevelId, sketch: Sketch) -> Text {
+  Sketch { beach, solution, intent } = sketch
+  edit level = @levels[Int(id)]
+  if level.versions.is_empty() { return "404 not_found" }
+  if level.released_at is none { return "409 not_released" }
+  if not wins(beach, solution) { return "422 blocked_move" }
+  if not intent.tricks.words().all(trick => solution.has(trick)) { return "422 trick_not_used" }
+  if level.trial() == sketch { return "200" }
+
+  level.trials.push(sketch)
+  trial = level.trials.size
+  level.entries.push(Entry { by: :dee, route: solution, revision: none, is_ranked: false, trial })
+  if replace(edit level.has_trial, true) { "200" } else { "201" }
+}
+
+fn Model.drop_trial(edit self, id: LevelId) -> Text {
+  if replace(edit @levels[Int(id)].has_trial, false) { "204" } else { "404 not_found" }
+}
+
+fn Model.try_trial(edit self, id: LevelId, by: Member, route: Route, trial: Int) -> Text {
+  if not @testers.has(by) { return "403 forbidden" }
+  edit level = @levels[Int(id)]
+  sketch = level.trial() else return "404 not_found"
+  if trial != level.trials.size { return "409 stale_trial" }
+  if not wins(sketch.beach, route) { return "422 blocked_move" }
+  if level.entries.any(it => (it.by, it.route, it.is_ranked) == (by, route, false)) { return "200" }
+  level.entries.push(Entry { by, route, revision: none, is_ranked: false, trial })
+  "201"
+}
+
+fn Model.publish(edit self, id: LevelId, trial: Int) -> Text {
+  sketch = @levels[Int(id)].trial() else return "404 not_found"
+  if trial != @levels[Int(id)].trials.size { return "409 stale_trial" }
+  outcome = @revise(id, sketch)
+  if outcome == "200" { @levels[Int(id)].has_trial = false }
+  outcome
 }
 
 fn Model.draft_pack(edit self, id: PackId, lineup: Lineup, plan: Plan) -> Text {
@@ -256,6 +321,7 @@ pub fn compare(actions: [Action]) -> Set<Text> {
     seen.add(take_action(edit model, clients, action))
     for member in Member.all { compare_lists(model, member, clients[Int(member)]) }
     for id in LevelId.all { compare_level(model, id, clients) }
+    for id in LevelId.all { compare_preview(model, id, dee) }
     for id in PackId.all { compare_pack(model, id, dee) }
     testers = Member.all.filter(member => member is not :dee and model.testers.has(member))
     expect rows(dee.get("/testers"), "name") == testers.map(member => member.name).join(", ")
@@ -291,6 +357,13 @@ fn take_action(edit model: Model, clients: [TestClient], action: Action) -> Text
       start([])
       "crash"
     }
+    :stage(id, sketch) => {
+      body = draft(sketch.beach.rows, sketch.solution.moves, sketch.intent.tricks)
+      agreed("stage", dee.put("/levels/{id}/trial", body), model.stage(id, sketch))
+    }
+    :drop_trial(id) => agreed("drop", dee.delete("/levels/{id}/trial"), model.drop_trial(id))
+    :try_trial(id, by, route, back) => try_trial(edit model, clients[Int(by)], id, by, route, back)
+    :publish(id, back) => publish(edit model, dee, id, back)
   }
 }
 
@@ -330,6 +403,49 @@ fn solve(
   if back > 0 and level.credit(by) != was.credit(by) { "late credit" } else { outcome }
 }
 
+fn try_trial(
+  edit model: Model,
+  client: TestClient,
+  id: LevelId,
+  by: Member,
+  route: Route,
+  back: Back,
+) -> Text {
+  was = copy model.levels[Int(id)]
+  trial = was.trials.size - back
+  body = json.object().put("moves", route.moves).put("trial", trial).finish()
+  reply = client.post("/levels/{id}/trial/solutions", body)
+  outcome = agreed("try", reply, model.try_trial(id, by, route, trial))
+  if reply.status() >= 400 { return outcome }
+
+  bypassed = was.requires().filter(trick => not model.levels[Int(id)].requires().has(trick))
+  skips = was.trials[trial - 1].intent.tricks.words().filter(trick => not route.has(trick))
+  expect reply.json_at("bypassed") == json.encode(bypassed)
+  expect reply.json_at("skips") == json.encode(skips)
+  expect reply.json_at("is_record") == "false" and reply.int_at("win.length") == route.length
+  expect (reply.json_at("win_now") != "null") == wins(was.sketch().beach, route)
+  if bypassed.is_empty() { outcome } else { "a shortcut from a trial" }
+}
+
+// This also holds the server to its own preview, whatever the model says.
+fn publish(edit model: Model, dee: TestClient, id: LevelId, back: Back) -> Text {
+  was = copy model.levels[Int(id)]
+  trial = was.trials.size - back
+  (check, records) = (dee.get("/levels/{id}/trial/check"), dee.get("/levels/{id}/trial/records"))
+  reply = dee.post("/levels/{id}/trial/publish", json.object().put("trial", trial).finish())
+  outcome = agreed("publish", reply, model.publish(id, trial))
+  if not was.has_trial or back != 0 { return outcome }
+
+  is_clear = check.json_at("shortcuts") == "[]" and check.json_at("problems") == "[]"
+  expect (reply.status() == 200) == is_clear
+  if not is_clear { return outcome }
+  revision = reply.int_at("level.revision")
+  if revision == was.versions.size { return "published unchanged" }
+  expect dee.get("/levels/{id}/revisions").json_at("items.0.records") == check.json_at("records")
+  expect dee.get("/levels/{id}/revisions/{revision}/records").body == records.body
+  outcome
+}
+
 fn shown(number: Int?) -> Text {
   if number is some(known) { "{known}" } else { "null" }
 }
@@ -362,6 +478,20 @@ fn compare_lists(model: Model, member: Member, client: TestClient) {
   })
 
   expect rows(client.get("/packs"), "id is_released") == packs.join(", ")
+
+  trials = LevelId.all.filter_map(id => {
+    level = model.levels[Int(id)]
+    Sketch { beach, solution, intent } = try level.trial()
+    (picture, intends) = (beach.rows.replace(" ", ","), intent.tricks.replace(" ", ","))
+    "{id} {level.trials.size} [{picture}] {solution.length} [{intends}]"
+  })
+
+  listed = client.get("/trials")
+  if model.testers.has(member) {
+    expect rows(listed, "level trial puzzle.rows par intends") == trials.join(", ")
+  } else {
+    expect listed.status() == 403
+  }
 }
 
 fn compare_level(model: Model, id: LevelId, clients: [TestClient]) {
@@ -377,8 +507,10 @@ fn compare_level(model: Model, id: LevelId, clients: [TestClient]) {
     }
 
     visible = level.entries.filter(entry => member is :dee or entry.by == member)
-    expect sorted(rows(client.get("/levels/{id}/solutions?limit=200"), "by moves revision"))
-      == visible.map(it => "{it.by} {it.route.moves} {it.revision}").sorted().join(", ")
+    expect solutions_in(client.get("/levels/{id}/solutions?limit=200"))
+      == visible
+        .map(it => "{it.by} {it.route.moves} {shown(it.revision)} {shown(it.trial)}")
+        .sorted()
     if member is :dee | :bo { compare_history(level, id, first, client) }
   }
 
@@ -386,6 +518,52 @@ fn compare_level(model: Model, id: LevelId, clients: [TestClient]) {
   ranking = level.ranking(level.sketch().beach)
   expect rows(clients[0].get("/levels/{id}/ranking"), "rank player length")
     == ranking.map(it => "{level.rank(it.route.length)} {it.by} {it.route.length}").join(", ")
+}
+
+fn solutions_in(reply: Reply) -> List<Text> {
+  listed = List.filled_by(reply.int_at("items.size"), i => {
+    trial = if reply.json_at("items.{i}").contains("trial") {
+      reply.int_at("items.{i}.trial")
+    } else {
+      none
+    }
+
+    (by, moves) = (reply.text_at("items.{i}.by"), reply.text_at("items.{i}.moves"))
+    "{by} {moves} {reply.json_at("items.{i}.revision")} {shown(trial)}"
+  })
+
+  listed.sorted()
+}
+
+fn compare_changes(records: Reply, changes: [Change]) {
+  listed = changes.map(it => "{it.by} {it.standing()} {shown(it.before)} {shown(it.after)}")
+  expect sorted(rows(records, "player standing before after")) == listed.sorted().join(", ")
+}
+
+fn compare_preview(model: Model, id: LevelId, dee: TestClient) {
+  level = model.levels[Int(id)]
+  check = dee.get("/levels/{id}/trial/check")
+  sketch = level.trial() else {
+    expect check.status() == 404
+    return
+  }
+
+  changes = level.changes(sketch.beach)
+  compare_changes(dee.get("/levels/{id}/trial/records"), changes)
+  for name in standings {
+    expect check.int_at("records.{name}") == changes.count(it => it.standing() == name)
+  }
+
+  winners =
+    level.entries.filter(it => wins(sketch.beach, it.route)).sorted_by(it => it.route.length)
+  shortcuts = sketch.intent.tricks.words().filter_map(trick => {
+    shortest = try winners.first_where(it => not it.route.has(trick))
+    "{trick} {shortest.by} {shortest.route.moves}"
+  })
+
+  expect check.int_at("trial") == level.trials.size
+  expect rows(check, "trick by moves", "shortcuts") == shortcuts.join(", ")
+  expect problems_in(check) == model.problems_added(id, sketch).sorted()
 }
 
 fn compare_history(level: Level, id: LevelId, first: Int, client: TestClient) {
@@ -398,9 +576,7 @@ fn compare_history(level: Level, id: LevelId, first: Int, client: TestClient) {
       continue
     }
 
-    changes =
-      version.changes.map(it => "{it.by} {it.standing()} {shown(it.before)} {shown(it.after)}")
-    expect sorted(rows(reply, "player standing before after")) == changes.sorted().join(", ")
+    compare_changes(reply, version.changes)
     counts = standings.map(name => "{version.changes.count(it => it.standing() == name)}")
     tallies.push("{number} [{version.sketch.beach.rows.replace(" ", ",")}] {counts.join(" ")}")
   }
@@ -419,7 +595,10 @@ fn compare_pack(model: Model, id: PackId, dee: TestClient) {
       == drafted.lineup.ids().map(it => "{it} {model.levels[Int(it)].versions.size}").join(", ")
   }
 
-  problems = dee.get("/packs/{id}/check")
+  expect problems_in(dee.get("/packs/{id}/check")) == model.problems(drafted).sorted()
+}
+
+fn problems_in(problems: Reply) -> List<Text> {
   found = List.filled_by(problems.int_at("problems.size"), i => {
     flaw = problems.text_at("problems.{i}.flaw")
     position = if flaw == "never_used" {
@@ -431,7 +610,7 @@ fn compare_pack(model: Model, id: PackId, dee: TestClient) {
     "{flaw} {problems.text_at("problems.{i}.trick")} {position}"
   })
 
-  expect found.sorted() == model.problems(drafted).sorted()
+  found.sorted()
 }
 
 // Evenly drawn actions seldom get as far as revising a level that players have solved, so these are
@@ -457,6 +636,28 @@ pub fn long_story(seed: u64, length: Size) -> List<Action> {
       else => if rng.below(3) == 0 { :crash } else { :set_tester(member, rng.below(2) == 0) }
     }
   })
+}
+
+// A long story in which most of the revisions are staged, and are then tried and published.
+pub fn story_with_trials(seed: u64, length: Size) -> List<Action> {
+  var rng = random.new(seed + 1_000), story = List<Action>()
+  for action in long_story(seed, length) {
+    story.push(
+      if action is :revise(id, sketch) and rng.below(4) > 0 { :stage(id, sketch) } else { action }
+    )
+    (id, back) = (pick(edit rng, LevelId.all), pick<Back>(edit rng, [0, 0, 0, 0, 0, 0, 1, -1]))
+    match rng.below(20) {
+      0..=6 => {
+        by = pick<Member>(edit rng, [:ann, :ann, :ann, :dee, :bo])
+        story.push(:try_trial(id, by, pick(edit rng, Route.all), back))
+      }
+      7..=10 => story.push(:publish(id, back))
+      11 => story.push(:drop_trial(id))
+      else => {}
+    }
+  }
+
+  story
 }
 
 fn pick<T: Copy>(edit rng: random.Rng, choices: [T]) -> T { choices[rng.below(choices.size)] }
