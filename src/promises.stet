@@ -227,6 +227,26 @@ pub spec fn added_with(standing: Standing, before: State, after: State) -> Int? 
   })
 }
 
+// A change touched only trials, solutions and the tricks that levels require. privacy.stet shows
+// that players can't see the first two, and `claims_are_whole` that it takes a disproof to change
+// the third.
+pub spec fn is_unseen_but_for_claims(before: State, after: State) -> Bool {
+  identical(after, State {
+    ..before,
+    trials: after.trials,
+    trial_counts: after.trial_counts,
+    solutions: after.solutions,
+    levels: after.levels,
+  })
+    and every id: Text {
+      match (before.levels.row(id), after.levels.row(id)) {
+        (some(was), some(now)) => now == Level { ..was, requires: now.requires }
+          and every trick in now.requires { was.requires.has(trick) }
+        (was, now) => was is none and now is none
+      }
+    }
+}
+
 pub spec fn packs_are_in_order(state: State) -> Bool {
   every id: Text { is_sound_pack(state.levels, id, state.packs.row(id)) }
 }

@@ -1,14 +1,52 @@
 // A released level's trial: a design that testers can try before players get it.
 import error
 import ./design { Design, Draft }
+import ./promises
 import ./replays { Replays }
 import ./revising
 import ./state { Level, SolutionKey, State, Trial }
 import ./submitting
+import ./game
 
 // `key` names the level, and is where the designer's solution is filed. Staging the current trial's
 // design again changes nothing.
 pub fn stage(edit state: State, key: SolutionKey, draft: Draft) -> Trial {
+  claim if succeeds and promises.history_is_right(old state) { promises.history_is_right(state) }
+  claim if succeeds and promises.claims_are_true(old state) { promises.claims_are_true(state) }
+  claim if succeeds and promises.claims_are_whole(old state) { promises.claims_are_whole(state) }
+  claim if succeeds and promises.records_are_right(old state) { promises.records_are_right(state) }
+  claim if succeeds and promises.packs_are_in_order(old state) {
+    promises.packs_are_in_order(state)
+  }
+
+  // Neither a shortcut nor the pack refuses a trial.
+  claim succeeds
+    == ((old state).levels.row(key.0)?.release is not none
+      and game.win_of(draft.puzzle, draft.solution) is some(win)
+      and draft.requires.all(trick => win.tricks.has(trick)))
+
+  // The trial has the design that was sent.
+  claim if succeeds {
+    state.trials.row(key.0) == result
+      and (
+        result.design.title,
+        result.design.puzzle,
+        result.design.solution,
+        result.design.intended,
+      ) == (draft.title, draft.puzzle, draft.solution, draft.requires)
+  }
+
+  // Only a changed design makes a new trial, and its solution is filed.
+  claim if succeeds {
+    if (old state).trials.row(key.0)?.design == result.design {
+      identical(state, old state)
+    } else {
+      state.solutions.row(key)?.moves == draft.solution
+    }
+  }
+
+  claim if succeeds { promises.is_unseen_but_for_claims(old state, state) }
+
   id = key.0
   level = error.found(state.levels.get(id))
   if level.release is none {
@@ -26,6 +64,8 @@ pub fn stage(edit state: State, key: SolutionKey, draft: Draft) -> Trial {
 }
 
 pub fn drop(edit state: State, id: Str) {
+  claim promises.is_unseen_but_for_claims(old state, state)
+
   if not state.trials.has(id) { fail error.not_found() }
   state.trials.remove(id)
 }
@@ -58,6 +98,23 @@ pub fn publish(
   ahead: Frozen<Replays>?,
   now: Moment,
 ) -> Level {
+  claim if succeeds and promises.history_is_right(old state) { promises.history_is_right(state) }
+  claim if succeeds and promises.claims_are_true(old state) { promises.claims_are_true(state) }
+  claim if succeeds and promises.claims_are_whole(old state) { promises.claims_are_whole(state) }
+  claim if succeeds and promises.records_are_right(old state) { promises.records_are_right(state) }
+  claim if succeeds and promises.packs_are_in_order(old state) {
+    promises.packs_are_in_order(state)
+  }
+
+  claim if succeeds { promises.revisions_are_reported(old state, state) }
+
+  // Only the trial that she names is published, and that ends it.
+  claim if succeeds {
+    (old state).trials.row(key.0) == Trial { number, design: result.design }
+      and state.levels.row(key.0) == result
+      and state.trials.row(key.0) is none
+  }
+
   trial = named(state, key.0, number)
   replays = ahead else fail stale_trial()  // It was staged only after she named it.
   level = revising.save(edit state, key, trial.design, replays, now)

@@ -95,6 +95,28 @@ pub fn submit(edit state: State, key: SolutionKey, attempt: Attempt, now: Moment
 
 // Fails unless the moves win the trial. As on a draft, they're a repeat of any that aren't ranked.
 pub fn submit_to_trial(edit state: State, key: SolutionKey, trial: Trial, moves: Moves) -> Receipt {
+  claim if succeeds and promises.history_is_right(old state) { promises.history_is_right(state) }
+  claim if succeeds and promises.claims_are_true(old state) { promises.claims_are_true(state) }
+  claim if succeeds and promises.claims_are_whole(old state) { promises.claims_are_whole(state) }
+  claim if succeeds and promises.records_are_right(old state) { promises.records_are_right(state) }
+  claim if succeeds and promises.packs_are_in_order(old state) {
+    promises.packs_are_in_order(state)
+  }
+
+  // No limit refuses a win, and it's on file under its sender.
+  claim if (old state).levels.row(key.0) is not none {
+    succeeds == (game.win_of(trial.design.puzzle, moves) is not none)
+  }
+
+  claim if succeeds {
+    (result.filed_as.0, result.filed_as.1) == (key.0, key.1)
+      and state.solutions.row(result.filed_as) is some(filed)
+      and filed.moves == moves
+      and not filed.is_ranked
+  }
+
+  claim if succeeds { promises.is_unseen_but_for_claims(old state, state) }
+
   win = design.winning(trial.design.puzzle, moves)
   if find_repeat(state.solutions, (key.0, key.1), moves, is_ranked: false) is some(filed_as) {
     win_now = game.win_of(error.found(state.levels.get(key.0)).design.puzzle, moves)
@@ -112,6 +134,14 @@ pub fn file_for_trial(
   moves: Moves,
   win: Win,
 ) -> Receipt {
+  claim if succeeds and promises.history_is_right(old state) { promises.history_is_right(state) }
+  claim if succeeds and promises.claims_are_true(old state) { promises.claims_are_true(state) }
+  claim if succeeds and promises.claims_are_whole(old state) { promises.claims_are_whole(state) }
+  claim if succeeds and promises.records_are_right(old state) { promises.records_are_right(state) }
+  claim if succeeds and promises.packs_are_in_order(old state) {
+    promises.packs_are_in_order(state)
+  }
+
   level = error.found(state.levels.get(key.0))
   win_now = game.win_of(level.design.puzzle, moves)
   bypassed = bypassed_by(win_now, level.requires)
@@ -122,6 +152,17 @@ pub fn file_for_trial(
 
 // Stores a solution, and withdraws its level's claims to the tricks that it has `bypassed`.
 fn keep(edit state: State, key: SolutionKey, solution: Solution, level: Level, bypassed: [Trick]) {
+  proved require identical(state.levels.row(key.0), some(level))
+  proved require every trick: Trick {
+    bypassed.has(trick)
+      == (level.requires.has(trick)
+        and does_without(game.win_of(level.design.puzzle, solution.moves), trick))
+  }
+
+  claim if promises.claims_are_true(old state) { promises.claims_are_true(state) }
+  claim if promises.claims_are_whole(old state) { promises.claims_are_whole(state) }
+  claim if promises.packs_are_in_order(old state) { promises.packs_are_in_order(state) }
+
   id = key.0
   state.solutions.insert(key, solution)
   if not bypassed.is_empty() { state.levels.put(id, withdrawn(level, bypassed)) }
