@@ -57,6 +57,22 @@ pub fn save(
     succeeds == has_no_shortcut(old state, key.0, new)
   }
 
+  // A released level is also refused for a new problem in its pack, and for nothing else.
+  claim succeeds
+    == (has_no_shortcut(old state, key.0, new)
+      and ((old state).levels.row(key.0)?.design == new
+        or releasing.problems_added(old state, key.0, new).is_empty()))
+
+  // A revision says truly what became of each record, and its tally counts them.
+  claim if succeeds and (old state).levels.row(key.0)?.design != new {
+    every member: Text {
+      if (old state).records.row((key.0, member)) is not none {
+        state.effects.row((key.0, result.revision, member)) is some(effect)
+          and is_effect(old state, (key.0, member), new.puzzle, effect)
+      }
+    }
+  }
+
   id = key.0
   refuse_shortcuts(state, id, new, replays)
   current = state.levels.get(id)
@@ -83,6 +99,7 @@ fn replace_level(edit state: State, id: Str, level: Level) {
   proved require level.requires == level.design.intended
   claim identical(state, State { ..old state, levels: state.levels })
   claim if level.release is none { succeeds }
+  claim succeeds == releasing.problems_added(old state, id, level.design).is_empty()
   claim if succeeds { keeps_pack_flawless(old state, state, id) }
   claim if succeeds {
     state.levels.differs_only_at((old state).levels, id)
@@ -113,11 +130,18 @@ spec fn keeps_pack_flawless(before: State, after: State, id: Str) -> Bool {
   not releasing.is_flawless(before, pack) or releasing.is_flawless(after, pack)
 }
 
-spec fn has_no_shortcut(state: State, id: Str, new: Design) -> Bool {
+pub spec fn has_no_shortcut(state: State, id: Str, new: Design) -> Bool {
   every key: SolutionKey {
     if key.0 == id and state.solutions.row(key) is some(solution) {
       promises.needs_all(new.puzzle, solution.moves, new.intended)
     }
+  }
+}
+
+// `effect` has the length of the player's record, and of their best solution on this puzzle.
+pub spec fn is_effect(state: State, key: RecordKey, puzzle: Puzzle, effect: Effect) -> Bool {
+  effect.before == state.records.row(key)?.best?.length and any best: Best? {
+    promises.is_best(state.solutions, key, puzzle, best) and effect.after == best?.length
   }
 }
 

@@ -153,8 +153,8 @@ fn effects(_: Staff<Text>, request: Request, id: Slug, wanted: Wanted) -> Listin
   database.read(request, state => {
     replays = Replays.on_demand(error.found(state.trials.get(id)).design.puzzle)
     rows = state.records.all().under(id)
-    paging.listing(rows.page(wanted.from, wanted.limit, (key, record) => {
-      effect = previewing.effect_on(state.solutions, key, record, replays)
+    paging.listing(rows.page(wanted.from, wanted.limit, (key, _) => {
+      effect = previewing.effect_on(state, key, replays)
       history.effect_view_of(everyone, key.1, effect)
     }))
   })
