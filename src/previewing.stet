@@ -18,6 +18,7 @@ pub data Preview { tally: Tally, shortcuts: List<Shortcut>, problems: List<Probl
 
 pub fn preview(state: State, id: Str, new: Design) -> Preview {
   claim result.shortcuts.is_empty() == revising.has_no_shortcut(state, id, new)
+  claim revising.is_tally(state, id, new.puzzle, result.tally)
 
   replays = Replays(state.solutions, id, new.puzzle)
   shortcuts =
@@ -30,6 +31,8 @@ pub fn preview(state: State, id: Str, new: Design) -> Preview {
 }
 
 fn tally_of(state: State, id: Str, replays: Replays) -> Tally {
+  claim revising.is_tally(state, id, replays.puzzle, result)
+
   standing.tally(state.records.all().under(id).keys().map(key => effect_on(state, key, replays)))
 }
 
@@ -117,13 +120,20 @@ pub fn publishing_keeps_to_the_preview(
   is_clear = seen.shortcuts.is_empty() and seen.problems.is_empty()
   has_credit = state.records.has((id, member))
 
+  prove is_clear
+    == (revising.has_no_shortcut(state, id, trial.design)
+      and (was.design == trial.design
+        or releasing.problems_added(state, id, trial.design).is_empty()))
+
   ahead = staging.replays_for(state, id, trial.number)
   level = staging.publish(edit state, key, trial.number, ahead, now) catch _ {
     return proof_only(not is_clear)
   }
 
   if level.revision == was.revision { return proof_only(is_clear) }
-  proof_only(
-    is_clear and (not has_credit or state.effects.get((id, level.revision, member)) == effect)
-  )
+  has_tally = state.revisions.get((id, level.revision))?.tally == seen.tally
+  has_effect = not has_credit or state.effects.get((id, level.revision, member)) == effect
+  prove has_tally
+  prove has_effect
+  proof_only(is_clear and has_tally and has_effect)
 }

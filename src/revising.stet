@@ -73,6 +73,11 @@ pub fn save(
     }
   }
 
+  claim if succeeds and (old state).levels.row(key.0)?.design != new {
+    state.revisions.row((key.0, result.revision)) is some(made)
+      and is_tally(old state, key.0, new.puzzle, made.tally)
+  }
+
   id = key.0
   refuse_shortcuts(state, id, new, replays)
   current = state.levels.get(id)
@@ -87,6 +92,15 @@ pub fn save(
     win: new.win,
     is_ranked: false,
   })
+
+  // The designer's solution isn't ranked, so it makes no difference to anyone's record.
+  spec filed = state
+  prove every player: RecordKey {
+    every effect: Effect {
+      is_effect(filed, player, new.puzzle, effect)
+        == is_effect(old state, player, new.puzzle, effect)
+    }
+  }
 
   tally = rank_again(edit state, id, revision, replays)
   state.revisions.insert((id, revision), Revision { puzzle: new.puzzle, at: now, tally })
@@ -145,6 +159,20 @@ pub spec fn is_effect(state: State, key: RecordKey, puzzle: Puzzle, effect: Effe
   }
 }
 
+// `tally` counts the level's players by what this puzzle would do to their records.
+pub spec fn is_tally(state: State, id: Str, puzzle: Puzzle, tally: Tally) -> Bool {
+  every wanted: Standing {
+    tally.of(wanted)
+      == state.records.all().under(id).keys().count(key => has_standing(state, key, puzzle, wanted))
+  }
+}
+
+pub spec fn has_standing(state: State, key: RecordKey, puzzle: Puzzle, wanted: Standing) -> Bool {
+  any effect: Effect {
+    is_effect(state, key, puzzle, effect) and effect.standing() == wanted
+  }
+}
+
 fn refuse_shortcuts(state: State, id: Str, new: Design, replays: Replays) {
   proved require replays.puzzle == new.puzzle
   claim succeeds == has_no_shortcut(state, id, new)
@@ -182,6 +210,7 @@ fn rank_again(edit state: State, id: Str, revision: Int, replays: Replays) -> Ta
   }
 
   claim promises.counts_new_effects(result, old state, state)
+  claim is_tally(old state, id, replays.puzzle, result)
 
   var effects = List<Effect>()
   keys = state.records.all().under(id).keys()
@@ -208,6 +237,11 @@ fn rank_again(edit state: State, id: Str, revision: Int, replays: Replays) -> Ta
     invariant every wanted: Standing {
       effects.count(effect => effect.standing() == wanted)
         == promises.added_with(wanted, old state, state)
+    }
+
+    invariant every wanted: Standing {
+      effects.count(effect => effect.standing() == wanted)
+        == keys[..done].count(other => has_standing(old state, other, replays.puzzle, wanted))
     }
 
     record = state.records.get(key) else panic("a record is never removed")
