@@ -13,6 +13,7 @@ import ./designer
 import ./history
 import ./levels
 import ./packs
+import ./previewing
 import ./privacy
 import ./records
 import ./replays
@@ -22,6 +23,7 @@ import ./trials
 
 // A level's solutions are replayed in a read, which keeps nobody waiting, and never in a change.
 claim before replays.Replays.new(_, _, _) inside saved_state.Database.read { true }
+claim before previewing.effect_on(_, _, _) inside saved_state.Database.read { true }
 
 fn add_routes(edit router: http.Router<Text>) {
   claim before http.Router.adds(_, route, _) {

@@ -200,15 +200,37 @@ pub fn designers_moves_are_hidden(
   claim result
 
   level = state.levels.get(id) else return proof_only(true)
-  was = level.design
-  looks_alike =
-    (other.title, other.puzzle, other.win.length) == (was.title, was.puzzle, was.win.length)
-  if not looks_alike { return proof_only(true) }
+  if not looks_alike(level.design, other) { return proof_only(true) }
 
   before = reply_to(state, everyone, get)
   state.levels.put(id, Level { ..level, design: other })
   after = reply_to(state, everyone, get)
   proof_only(identical(before, after) or (before is :levels(_) and after is :levels(_)))
+}
+
+// The same for her solution to a trial, whose intended tricks testers are told.
+pub fn trial_moves_are_hidden(
+  edit state: State,
+  everyone: Members,
+  get: Get,
+  id: Str,
+  other: Design,
+) -> ProofOnly<Bool> fails nothing {
+  claim result
+
+  trial = state.trials.get(id) else return proof_only(true)
+  if not looks_alike(trial.design, other) or other.intended != trial.design.intended {
+    return proof_only(true)
+  }
+
+  before = reply_to(state, everyone, get)
+  state.trials.put(id, Trial { ..trial, design: other })
+  after = reply_to(state, everyone, get)
+  proof_only(identical(before, after) or (before is :trials(_) and after is :trials(_)))
+}
+
+fn looks_alike(was: Design, other: Design) -> Bool {
+  (other.title, other.puzzle, other.win.length) == (was.title, was.puzzle, was.win.length)
 }
 
 // A player who sends moves for a draft, or for a revision from before the release, is told just

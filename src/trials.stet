@@ -65,6 +65,12 @@ fn list(tester: Tester, request: Request, wanted: Wanted) -> Listing<TrialView> 
 }
 
 pub fn list_for(state: State, caller: SignedIn<Text>, wanted: Wanted) -> Listing<TrialView> {
+  claim if succeeds {
+    every item in result.items {
+      state.trials.row(item.level) is some(trial) and item == view_of(item.level, trial)
+    }
+  }
+
   access.check_sees_trials(caller.role)
   paging.listing(
     state.trials.all().page(wanted.from, wanted.limit, (id, trial) => view_of(id, trial))
