@@ -1,4 +1,5 @@
-// Revises a level whose solutions take a long time to replay, while a player goes on submitting.
+// Revises a level whose solutions take a long time to replay, and then previews and publishes a
+// trial of it, while players go on submitting.
 // The store gives up on a change that keeps another waiting for 10 s.
 import exec
 import json
@@ -29,6 +30,22 @@ fn keep_submitting(player: web.Client) {
   }
 }
 
+fn preview_and_publish(dee: web.Client) {
+  patient = web.Request { method: "GET", timeout: 10m }
+  check = json.parse(dee.request("/levels/crowded/trial/check", patient).body)
+  if check.at("records").at("stands").int() != player_count + 2 {
+    panic("a record isn't previewed")
+  }
+
+  previewed = dee.request("/levels/crowded/trial/records?limit=200", patient).body
+  publishing = web.Request { method: "POST", body: :json(`{"trial":1}`), timeout: 10m }
+  _ = dee.request("/levels/crowded/trial/publish", publishing)
+  published = dee.get("/levels/crowded/revisions/3/records?limit=200").body
+  if json.parse(published).at("items").json() != json.parse(previewed).at("items").json() {
+    panic("the standings aren't as they were previewed")
+  }
+}
+
 fn main() {
   url = settings.url("URL") else panic("URL isn't set")
   server = start()
@@ -50,5 +67,10 @@ fn main() {
 
   latest = json.parse(dee.get("/levels/crowded/revisions").body).at("items").item(0)
   if latest.at("records").at("stands").int() != player_count + 1 { panic("a record is lost") }
+
+  _ = send(dee, "PUT", "/levels/crowded/trial", largest_level("##"))
+  last_player = signed_in(url, "/join", "last")
+  submit(last_player, longest_solution(0))
+  _ = tasks.all(() => preview_and_publish(dee), () => keep_submitting(last_player))
   _ = exec.stop(server, :term, 10s)
 }

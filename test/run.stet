@@ -42,6 +42,25 @@ fn main() {
   shortcuts = json.parse(dee.get("/levels/level-0/solutions?without=push").body)
   if shortcuts.at("items").items().count() != 0 { panic("a solution did without pushing") }
 
+  // Every level gets a trial, and the crowded one's is tried, previewed and published.
+  for id in ids {
+    _ = send(dee, "PUT", "/levels/{id}/trial", largest_level("##"))
+  }
+
+  tried = json.object().put("moves", longest_solution(1)).put("trial", 1).finish()
+  _ = send(dee, "POST", "/levels/level-0/trial/solutions", tried)
+  _ = exec.stop(server, :kill, 0s)
+  server = start()
+  staged = json.parse(dee.get("/trials?limit=200").body)
+  if staged.at("items").items().count() != pack_size { panic("a trial is lost") }
+  check = json.parse(dee.get("/levels/level-0/trial/check").body)
+  if check.at("records").at("stands").int() != player_count { panic("a record isn't previewed") }
+  previewed = dee.get("/levels/level-0/trial/records").body
+  _ = send(dee, "POST", "/levels/level-0/trial/publish", `{"trial":1}`)
+  if dee.get("/levels/level-0/revisions/3/records").body != previewed {
+    panic("the standings aren't as they were previewed")
+  }
+
   // On Windows, :term is a kill.
   stopped = exec.stop(server, :term, 10s)
   if stopped is not :exited(0) and Process.system() is not :windows {
