@@ -3,7 +3,7 @@
 An HTTP service for a puzzle about pushing crates across a tidal beach. The designer drafts levels
 with their solutions, testers look for shortcuts, and players fetch released packs and compete for
 the shortest solution. The service replays every solution, and replays them all again when a level
-is revised.
+is revised. She can stage a revision as a trial first, for testers to try and for her to preview.
 
 ## Running it
 
@@ -41,6 +41,13 @@ Dee puts a rock in the way. Ann keeps her credit, but her record is broken:
       "puzzle":{"rows":["-@---","-$=.-","--#--","-----"],"tide":{"period":3,"toward":"right"}}}'
     curl $api/levels/drift/revisions/2/records
     curl $api/me/records -H "$ann"
+
+Next time she stages a trial, sees what publishing it would do, and then publishes it:
+
+    curl -X PUT $api/levels/drift/trial -H "$dee" --json '{"title":"Drift","solution":"www","requires":["float"],
+      "puzzle":{"rows":["-@--#","-$=.-","--#--","-----"],"tide":{"period":3,"toward":"right"}}}'
+    curl $api/levels/drift/trial/check -H "$dee"
+    curl $api/levels/drift/trial/publish -H "$dee" --json '{"trial":1}'
 
 ## The game
 
@@ -84,7 +91,7 @@ own solutions have one of these problems:
 | `POST /join`, `POST /login` | anyone | Takes `name` and `password`, and returns a bearer `token` |
 | `POST /logout` | members | Ends the session |
 | `GET /testers` | designer | Each tester's `name`, in the order that they joined |
-| `PUT`, `DELETE /testers/:name` | designer | Lets a member see and solve drafts, or stops that |
+| `PUT`, `DELETE /testers/:name` | designer | Lets a member see and solve drafts and trials, or stops that |
 | `PUT /levels/:id` | designer | Drafts or revises a level: `title`, `puzzle`, `solution`, `requires` |
 | `GET /levels/:id/design` | designer | Her solution, the tricks it `uses`, and those `bypassed` |
 | `PUT /packs/:id` | designer | Drafts a pack: `title`, `levels`, `assumes`, `teaches` |
@@ -96,13 +103,33 @@ own solutions have one of these problems:
 | `GET /levels/:id/ranking` | anyone | Each player's shortest solution that still works |
 | `GET /levels/:id/revisions` | anyone | The revisions, newest first, with a tally of records |
 | `GET /levels/:id/revisions/:number/records` | anyone | Whose record `stands`, or is `longer`, `broken`, `restored` or `still_broken` |
+| `PUT`, `DELETE /levels/:id/trial` | designer | Stages a trial of a released level, from a save's body, or drops it |
+| `GET /trials`, `/levels/:id/trial` | testers, designer | Each trial's `level`, `trial` number, `title`, `puzzle`, `par` and `intends` |
+| `POST /levels/:id/trial/solutions` | testers, designer | Takes `moves` and `trial`. The reply adds `skips`, the intended tricks that they win without |
+| `GET /levels/:id/trial/check` | designer | What publishing would do now: its tally of `records`, its `shortcuts` and the pack's new `problems` |
+| `GET /levels/:id/trial/records` | designer | Each player's standing, as the revision would list it |
+| `POST /levels/:id/trial/publish` | designer | Takes `trial`, saves that design as `PUT /levels/:id` would, and ends the trial |
 | `GET /me/records` | members | The levels that they've completed, and their ranks |
 | `GET /healthz` | anyone | Whether it's up |
 
 A list is `{"items":[…],"next":…}`. Pass `next` as `?from=`, and up to 200 as `?limit=`. A refusal is
 `{"error":CODE,"message":…}`, where the code is `blocked_move`, `not_a_win`, `trick_not_used` or
-`unknown_level` with 422, `shortcut`, `out_of_order`, `released`, `level_taken` or
-`too_many_solutions` with 409, and `daily_limit` with 429.
+`unknown_level` with 422, `shortcut`, `out_of_order`, `released`, `level_taken`,
+`too_many_solutions`, `not_released` or `stale_trial` with 409, and `daily_limit` with 429.
+
+## Trials
+
+A released level has at most one trial, and numbers them from 1. Shortcuts and pack problems don't
+refuse a trial, but they do refuse publishing it, and it then stays in place. An ordinary
+save leaves it in place too. A `trial` that isn't the current one's number gets `stale_trial`.
+
+A win on a trial, and the designer's own solution to it, are submitted solutions of the level. They
+stay when the trial goes, and later revisions replay them. **One that wins the live revision without
+a claimed trick drops that claim at once.** They earn no credit or rank, but a tester may send theirs
+again once it's live. They're listed with their `trial`, and a `revision` of null.
+
+A check gives one shortcut for each trick in `intends` that a stored solution wins the trial without:
+the shortest win, and of equals the earliest.
 
 ## Limits
 
@@ -139,6 +166,10 @@ or needs over 1 GiB of memory. It needs up to 1.5 KB for each solution, so leave
 `STET_MEMORY`. At 800,000 of the longest, a level can't be revised. The designer's `?without=` search
 replays them too, and gets 504 after 30 s, which is about 200,000 of the longest.
 
+Publishing a trial is a revision, with the same costs. A preview has the same limits, and keeps nobody
+waiting. With 500,000 of the longest solutions, a check took 93 s. A page of a trial's records replays
+only its own players' solutions, and took 33 s for 200 players with 1,000 each.
+
 ## What's proved
 
 The proofs take the store library at its word, and say nothing of a request that panics or runs out
@@ -152,10 +183,10 @@ from elsewhere.
 - Every level has a stored solution that wins when it's replayed.
 - A level requires exactly those of its design's tricks that no stored solution wins without. No
   solution is ever removed or altered.
-- A level has all of its revisions, and the newest has the level's own puzzle. Each stored solution
-  wins the revision that it was played on. A revision never changes.
+- A level has all of its revisions, and the newest has the level's own puzzle. A solution that was
+  played on a revision wins it. A revision never changes.
 - A solution is ranked exactly if it was played on a revision that was already released, so never if
-  it came with a design or was played on a draft. It's filed under the member who sent it.
+  it came with a design or was played on a draft or a trial. It's filed under the member who sent it.
 - A player has completion credit exactly if they have a ranked solution. Credit names a revision
   that they won, and is never lost or altered.
 - A player's record is their shortest ranked solution that wins the current revision, and is empty
@@ -167,6 +198,7 @@ from elsewhere.
   the level, as a disproof does. That the count is right is only tested.
 - A level is released only with a pack that lists it, and stays released. A released pack never
   changes, and has no `unplanned`, `never_used` or `too_early` trick, however its levels are revised.
+- A level never reuses a trial's number, and a trial's design never changes under its number.
 
 ### What's accepted
 
@@ -182,18 +214,31 @@ report the result, is only tested.
 - A revision's change repeats none of the replays that were made ahead of it, and those give the
   same answers as new ones would.
 - A draft pack is released exactly if it has none of the four flaws, and none of its levels is taken.
+- A trial is accepted exactly if its level is released, and its solution wins with the tricks that it
+  requires. It's stored as it was sent, and so is its solution. Moves for a trial are accepted and
+  stored exactly if they win it.
+- Only the trial that's named is published, and that ends it.
+- If nothing changes after a preview, publishing succeeds exactly when the preview had no shortcuts
+  and no problems. A revision that it makes has the previewed tally, and each player's previewed
+  standing. A preview and a save find the pack's problems with one function, and which problems that
+  lists is only tested.
+- A preview has a shortcut exactly if a stored solution wins without an intended trick. The one that's
+  found for a trick is the shortest, and of equals the earliest.
 
 ### What's private
 
 - Adding, changing or removing a draft level, a draft pack or a revision from before a release makes
   no difference to a guest's or a player's reply to any GET, including a refusal. Moves that a player
   sends for a draft get the same 404 as for no level.
+- Nor does staging, replacing or dropping a trial, apart from the solution that comes with it. Staging
+  or trying one changes only trials, solutions and the tricks that the level requires, and it takes a
+  disproof to change those. That a trial makes no difference to a player's writes is only tested.
 - In the same way, outside the designer's own routes, no reply to a GET depends on a stored solution,
-  or on the moves in a design, apart from how many they are.
-- Those proofs stop short at the list that walks the hidden rows: `/levels`, `/packs`, or a level's
-  `revisions` or `solutions`. There it's proved that a refusal doesn't depend on them, and that each
-  item is made from a row that the caller may see, which for a solution means their own. Which items
-  are on which page, and `next`, are only tested.
+  or on the moves in a design or a trial, apart from how many they are.
+- Those proofs stop short at the list that walks the hidden rows: `/levels`, `/packs`, a tester's
+  `/trials`, or a level's `revisions` or `solutions`. There it's proved that a refusal doesn't depend
+  on them, and that each item is made from a row that the caller may see, which for a solution means
+  their own. Which items are on which page, and `next`, are only tested.
 - The routes that the table above gives to the designer, and any that's added without being listed
   in src/privacy.stet, are for staff only.
 
@@ -215,21 +260,22 @@ puts one on a wall, a rock, another crate or the player.
   check lists.
 - That the replies show what's stored, including a ranking's order and rank numbers, and each
   revision's records. The whole server is compared with a plain model of two levels, two packs and
-  four members, through late wins, shortcuts, changes of role and crashes.
+  four members, through late wins, shortcuts, trials, changes of role and crashes.
 - That the quota refuses what it should, which limit's refusal comes first, and `Retry-After`. The
   limits are compared with a model of their own, through changes of role, crashes and midnights.
 - That a start with a new password ends the designer's old one and her sessions, and nobody else's.
   That's compared with a model, after random runs of starts.
 - That a secret can't be told from any reply, even to a write, by running scenes with and without it.
+- That a stale number is refused before a trial's moves are replayed, and what their reply `skips`.
 - Sign-in and roles, racing requests and disk faults. The built server is run with a pack of 200 of
   the largest levels.
-- That a crowded level can be revised while people play. The gate doesn't run that script, so after
-  `stet build`, run it with:
+- That a crowded level can be revised, previewed and published while people play. The gate doesn't
+  run that script, so after `stet build`, run it with:
 
       PROGRAM=$PWD/tmp/main PORT=8090 URL=http://127.0.0.1:8090 DATA=$(mktemp -d) \
         stet run slow/crowded_level.stet
 
 ## What's checked at run time
 
-A change to a design or a pack is refused unless it's the designer's. That's checked on every change,
-and isn't proved.
+A change to a design, a trial or a pack is refused unless it's the designer's. That's checked on every
+change, and isn't proved.
