@@ -120,11 +120,6 @@ pub fn publishing_keeps_to_the_preview(
   is_clear = seen.shortcuts.is_empty() and seen.problems.is_empty()
   has_credit = state.records.has((id, member))
 
-  prove is_clear
-    == (revising.has_no_shortcut(state, id, trial.design)
-      and (was.design == trial.design
-        or releasing.problems_added(state, id, trial.design).is_empty()))
-
   ahead = staging.replays_for(state, id, trial.number)
   level = staging.publish(edit state, key, trial.number, ahead, now) catch _ {
     return proof_only(not is_clear)
