@@ -120,8 +120,8 @@ A list is `{"items":[…],"next":…}`. Pass `next` as `?from=`, and up to 200 a
 ## Trials
 
 A released level has at most one trial, and numbers them from 1. Shortcuts and pack problems don't
-refuse a trial, but they do refuse publishing it, and it then stays in place. An ordinary
-save leaves it in place too. A `trial` that isn't the current one's number gets `stale_trial`.
+refuse a trial, but they do refuse publishing it, and it then stays in place. An ordinary save leaves
+it in place too. A `trial` that isn't the current one's number gets `stale_trial`.
 
 A win on a trial, and the designer's own solution to it, are submitted solutions of the level. They
 stay when the trial goes, and later revisions replay them. **One that wins the live revision without
@@ -215,15 +215,16 @@ report the result, is only tested.
   same answers as new ones would.
 - A draft pack is released exactly if it has none of the four flaws, and none of its levels is taken.
 - A trial is accepted exactly if its level is released, and its solution wins with the tricks that it
-  requires. It's stored as it was sent, and so is its solution. Moves for a trial are accepted and
-  stored exactly if they win it.
+  requires. It's stored as it was sent, and so is its solution. A tester's moves for the current trial
+  are accepted and stored exactly if they win it.
 - Only the trial that's named is published, and that ends it.
 - If nothing changes after a preview, publishing succeeds exactly when the preview had no shortcuts
   and no problems. A revision that it makes has the previewed tally, and each player's previewed
   standing. A preview and a save find the pack's problems with one function, and which problems that
   lists is only tested.
-- A preview has a shortcut exactly if a stored solution wins without an intended trick. The one that's
-  found for a trick is the shortest, and of equals the earliest.
+- A preview has a shortcut exactly if a stored solution wins without an intended trick. The search for
+  a trick's shortcut finds the shortest, and of equals the earliest. That the preview lists each
+  trick's is only tested.
 
 ### What's private
 
@@ -231,8 +232,8 @@ report the result, is only tested.
   no difference to a guest's or a player's reply to any GET, including a refusal. Moves that a player
   sends for a draft get the same 404 as for no level.
 - Nor does staging, replacing or dropping a trial, apart from the solution that comes with it. Staging
-  or trying one changes only trials, solutions and the tricks that the level requires, and it takes a
-  disproof to change those. That a trial makes no difference to a player's writes is only tested.
+  or trying one changes nothing else but the sender's count for the day, and the level's claims that
+  it disproves. That a trial makes no difference to a player's writes is only tested.
 - In the same way, outside the designer's own routes, no reply to a GET depends on a stored solution,
   or on the moves in a design or a trial, apart from how many they are.
 - Those proofs stop short at the list that walks the hidden rows: `/levels`, `/packs`, a tester's
