@@ -1,7 +1,12 @@
 # Notes
 
 ## Open questions
-None.
+1. **May an added level put its pack out of order?** The ticket lists no such refusal, but rule 5
+   outranks it. So after the ticket's own checks, a level that would give the pack a new problem gets
+   409 `out_of_order`, as a revision does. A pack's tricks are fixed, so a bonus level with another
+   trick still needs a pack of its own.
+2. **May an added level introduce a taught trick without requiring it?** For now that's refused too,
+   as `skippable` is by a release and a revision, though settled question 2 doesn't name that flaw.
 
 ## Settled questions
 1. **The game's rules** are those in README.md, with the tricks push, climb, float, block and convoy.
@@ -40,6 +45,8 @@ None.
 12. If nothing changes after a preview, publishing succeeds exactly when the preview had no shortcuts
     and no problems, and a revision that it makes has exactly the previewed standings.
 13. Only the trial that the designer names is ever published. A level never reuses a trial's number.
+14. A released pack never loses a level, and its levels never swap places.
+15. Adding a level to a pack changes no other level, ranking or credit.
 
 ## Other rules
 - Even a draft level needs a solution that wins, and that uses each trick in its `requires`.
@@ -51,8 +58,12 @@ None.
 - A revision of a released level is live at once. It's refused if it gives the pack a new problem,
   but may leave a lesson that a shortcut has already made skippable.
 - Saving an unchanged design makes no new revision. Any change does, even to the title.
-- A released pack's title, levels and tricks are fixed, and it can't be withdrawn. Drafts may share
-  a level, but only one released pack may have it.
+- A released pack's title and tricks are fixed, and it can't be withdrawn. Drafts may share a level,
+  but only one released pack may have it.
+- A level that a shortcut has made skippable doesn't stop an addition, even one that moves it along.
+  But an added level that's the first to use that trick has to require it.
+- When a level is added, a `level` that can't be an id gets 400, as it does in a draft pack. A
+  `position` of null counts as left out.
 - A solution that came with a design, or was played on a trial or on a revision from before the
   release, or was sent before the release, earns no credit and isn't ranked. A tester may send theirs
   again afterward.
