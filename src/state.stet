@@ -33,6 +33,12 @@ pub type LevelIds = List<Slug>
 
 pub data Pack { title: Title, levels: LevelIds, syllabus: Syllabus, is_released: Bool = false }
 
+// Whether this is the `earlier` pack, apart from any levels that have been added to it.
+fn Pack.extends(self, earlier: Pack) -> Bool {
+  Pack { ..self, levels: earlier.levels } == earlier
+    and @levels.filter(id => earlier.levels.has(id)) == earlier.levels
+}
+
 // `win` is how the moves won the revision or the trial that they were played on. A solution isn't
 // ranked if it came with a design, was played on a draft or a trial, or came before the release.
 pub data Solution { moves: Moves, revision: Int?, win: Win, is_ranked: Bool, trial: Int? = none }
@@ -168,10 +174,13 @@ pub State is saved_state.Stored {
     kept_numbers = tx.keeps_rule("a trial's number is never reused", numbers_are_new)
     proved require kept_numbers
 
-    kept_packs = tx.keeps_rule(
-      "a released pack never changes",
-      packs.all_old_rows(before.packs, pack => not pack.is_released),
-    )
+    packs_only_grow = packs.all_changes(before.packs, (_, was, now) => {
+      was is not some(earlier)
+        or not earlier.is_released
+        or (now is some(pack) and pack.extends(earlier))
+    })
+
+    kept_packs = tx.keeps_rule("a released pack changes only by gaining levels", packs_only_grow)
     proved require kept_packs
 
     releases_are_right = levels.all_changes(before.levels, (id, was, now) => {

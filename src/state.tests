@@ -41,7 +41,11 @@ fn broken_by(member: Str, role: Int = access.tester_role, make_edit: fn(edit Sta
   before.trial_counts.put("a", 1)
 
   own_role = if member == "dee" { access.designer_role } else { role }
-  var after = copy before, tx = saved_state.fake_tx(member, Moment.epoch(), own_role)
+  broken_from(before, member, own_role, make_edit)
+}
+
+fn broken_from(before: State, member: Str, role: Int, make_edit: fn(edit State)) -> Text {
+  var after = copy before, tx = saved_state.fake_tx(member, Moment.epoch(), role)
   make_edit(edit after)
   saved_state.run_rules(before, after, edit tx)
   tx.broken_rule.map(broken => "{broken.text()}") else "none"
@@ -77,8 +81,34 @@ test "a trial's number is never reused" {
   expect broken_by("dee", state => state.trial_counts.remove("a")) == rule
 }
 
-test "a released pack never changes" {
-  expect broken_by("dee", state => state.packs.put("bay", bay)) == "a released pack never changes"
+test "a released pack changes only by gaining levels" {
+  was = Pack { ..bay, levels: ["a", "b"], is_released: true }
+  var before = State {}
+  before.packs.put("bay", was)
+
+  grown = Pack { ..was, levels: ["c", "a", "d", "b", "e"] }
+  expect broken_from(before, "dee", access.designer_role, state => state.packs.put("bay", grown))
+    == "none"
+
+  rule = "a released pack changes only by gaining levels"
+  expect broken_from(before, "dee", access.designer_role, state => state.packs.remove("bay"))
+    == rule
+  for changed in [
+    Pack { ..was, is_released: false },
+    Pack { ..grown, title: "Cove" },
+    Pack { ..grown, syllabus: Syllabus { assumes: [], teaches: [:push] } },
+    Pack { ..was, levels: ["a"] },
+    Pack { ..was, levels: ["a", "c", "d"] },
+    Pack { ..was, levels: ["b", "a"] },
+    Pack { ..was, levels: ["b", "c", "a"] },
+  ] {
+    expect broken_from(
+      before,
+      "dee",
+      access.designer_role,
+      state => state.packs.put("bay", changed),
+    ) == rule
+  }
 }
 
 test "a member submits only their own solutions, and they're kept for good" {
