@@ -81,6 +81,20 @@ pub fn release_drift(designer: TestClient) {
   expect designer.post("/packs/bay/release", "").status() == 200
 }
 
+pub fn release_pack(designer: TestClient, id: Str, drafted: Str) {
+  expect designer.put("/packs/{id}", drafted).status() == 201
+  expect designer.post("/packs/{id}/release", "").status() == 200
+}
+
+pub fn add_level(designer: TestClient, pack_id: Str, level: Str, position: Int? = none) -> Reply {
+  named = json.object().put("level", level)
+  body = if position is some(at) { named.put("position", at) } else { named }
+  designer.post("/packs/{pack_id}/levels", body.finish())
+}
+
+// A released pack's levels, as in "shove, drift".
+pub fn lineup(pack_id: Str) -> Text { rows(anonymous().get("/packs/{pack_id}"), "id", "levels") }
+
 // Stages a trial of "drift" that's meant to require float.
 pub fn stage(designer: TestClient, beach: Str) -> Reply {
   designer.put("/levels/drift/trial", draft(beach, "www", "float"))

@@ -12,7 +12,7 @@ import ./helpers {
   around, designer_settings, draft, draft_bay, pack, ranking, rows, release_bay, leaky_beach,
   log_in, new_tester, refusal, sealed_beach, sign_up, submit, release_steps, try_password,
   until_midnight, waits_then_push, release_drift, rocky_beach, stage, far_around, try_trial,
-  publish,
+  publish, add_level, lineup, release_pack,
 }
 import ./limits_model
 import ./model { Action, Sketch }
@@ -349,7 +349,7 @@ test "a tester's shortcut is kept however many solutions she has, and stops a la
   })
 }
 
-test "anyone can fetch a pack once it's released, and it's then fixed" {
+test "anyone can fetch a pack once it's released, and it then can't be saved" {
   with_server(() => {
     (dee, guest) = (log_in("dee"), anonymous())
     draft_bay(dee)
@@ -1064,6 +1064,150 @@ test "whatever fails, a trial is either published and ended, or still there" {
   })
 }
 
+// The released "bay" has "one" and "drift", whose lesson Ann's shortcut has made skippable. "two"
+// and "three" are drafts. The scene is given the designer, a tester and Ann.
+fn with_levels_to_add(scene: fn(TestClient, TestClient, TestClient)) {
+  with_server(() => {
+    (dee, ann) = (log_in("dee"), sign_up("ann"))
+    for id in ["one", "two", "three"] { _ = dee.put("/levels/{id}", draft("@$.", "r")) }
+    _ = dee.put("/levels/drift", draft(leaky_beach, "www", "float"))
+    release_pack(dee, "bay", pack("one drift", "float", assumes: "push"))
+    expect submit(ann, "drift", around).status() == 201
+    scene(dee, new_tester(dee, "tess"), ann)
+  })
+}
+
+test "an added level is released in its place, at its current revision, and changes no other" {
+  with_levels_to_add((dee, _, ann) => {
+    guest = anonymous()
+    others = ["/levels/drift", "/levels/drift/ranking", "/levels/drift/revisions", "/me/records"]
+    before = others.map(path => ann.get(path).body)
+    _ = dee.put("/levels/two", draft("@$.", "r").replace("A beach", "Another"))
+
+    added = add_level(dee, "bay", "two", 1)
+    expect added.status() == 201 and rows(added, "id", "levels") == "one, two, drift"
+    expect guest.get("/packs/bay").body == added.body
+    expect rows(guest.get("/packs"), "id level_count") == "bay 3"
+    expect rows(guest.get("/levels"), "id") == "drift, one, two"
+    expect rows(guest.get("/levels/two/revisions"), "revision") == "2"
+    expect others.map(path => ann.get(path).body) == before
+  })
+}
+
+test "an added level is ranked from then on, and can have a trial" {
+  with_levels_to_add((dee, tess, ann) => {
+    _ = dee.put("/levels/two", draft("@$.", "r").replace("A beach", "Another"))
+    expect submit(tess, "two", "r").status() == 201
+    _ = add_level(dee, "bay", "two", 1)
+    expect ranking("two") == ""
+
+    record = submit(ann, "two", "wr")
+    expect record.status() == 201 and record.json_at("is_record") == "true"
+    expect submit(tess, "two", "r").status() == 201
+    expect ranking("two") == "1 tess 1, 2 ann 2"
+    expect dee.put("/levels/two/trial", draft("@$.", "r")).status() == 201
+  })
+}
+
+test "a level goes last by default, and stays where it is after a retry or a crash" {
+  with_levels_to_add((dee, _, _) => {
+    _ = add_level(dee, "bay", "two", 1)
+    added = add_level(dee, "bay", "three")
+    expect added.status() == 201
+    for position in [0, 99] {
+      again = add_level(dee, "bay", "two", position)
+      expect again.status() == 200 and again.body == added.body
+    }
+
+    kill()
+    start([])
+    expect lineup("bay") == "one, two, drift, three"
+    expect refusal(dee.put("/packs/bay", pack("one drift", "float", "push"))) == "409 released"
+  })
+}
+
+test "only the designer adds a level, and only a real one, at a position in a real pack" {
+  with_levels_to_add((dee, tess, ann) => {
+    for (client, status) in [(tess, 403), (ann, 403), (anonymous(), 401)] {
+      expect add_level(client, "bay", "two").status() == status
+    }
+
+    for level in ["two", "nothing"] { expect add_level(dee, "nowhere", level).status() == 404 }
+    expect refusal(add_level(dee, "bay", "nothing", 3)) == "422 unknown_level"
+    for position in [3, -1, Int.max_value(), Int.min_value()] {
+      expect refusal(add_level(dee, "bay", "two", position)) == "422 bad_position"
+    }
+
+    expect add_level(dee, "bay", "Not an id").status() == 400
+    expect anonymous().get("/levels/two").status() == 404
+
+    expect add_level(dee, "bay", "two", 2).status() == 201
+    expect dee.post("/packs/bay/levels", `{"level":"three","position":null}`).status() == 201
+    expect lineup("bay") == "one, drift, two, three"
+  })
+}
+
+test "a level is added only to a released pack, and a draft pack that lists it keeps it" {
+  with_levels_to_add((dee, _, _) => {
+    _ = dee.put("/packs/cove", pack("two", assumes: "push"))
+    release_pack(dee, "reef", pack("three", assumes: "push"))
+    for level in ["one", "two", "nothing"] {
+      expect refusal(add_level(dee, "cove", level)) == "409 not_released"
+    }
+
+    expect refusal(add_level(dee, "bay", "three", each<Int?>(none, 99))) == "409 level_taken"
+    expect add_level(dee, "bay", "two", 0).status() == 201
+    expect lineup("bay") == "two, one, drift"
+    expect rows(dee.get("/packs/cove"), "id", "levels") == "two"
+    expect refusal(dee.post("/packs/cove/release", "")) == "409 level_taken"
+  })
+}
+
+test "a pack is full at 200 levels" {
+  with_levels_to_add((dee, _, _) => {
+    ids = List.filled_by(199, i => "step-{i}")
+    for id in ids { _ = dee.put("/levels/{id}", draft("@$.", "r")) }
+    release_pack(dee, "long", pack(ids.join(" "), assumes: "push"))
+    expect add_level(dee, "long", "two").status() == 201
+    expect refusal(add_level(dee, "long", "three")) == "409 pack_full"
+    expect refusal(add_level(dee, "long", "three", 999)) == "409 pack_full"
+    expect anonymous().get("/levels/three").status() == 404
+    expect add_level(dee, "long", "two").status() == 200
+    expect refusal(add_level(dee, "long", "one")) == "409 level_taken"
+  })
+}
+
+test "an added level can't use a trick that's unplanned, or use one too early" {
+  with_server(() => {
+    dee = log_in("dee")
+    release_bay(dee)
+    _ = dee.put("/levels/hop", draft("@=-$.", "rrr", "climb"))
+    _ = dee.put("/levels/wait", draft(sealed_beach, "www", "float"))
+    expect refusal(add_level(dee, "bay", "hop", 3)) == "422 bad_position"
+    expect refusal(add_level(dee, "bay", "hop")) == "409 out_of_order"
+    expect refusal(add_level(dee, "bay", "wait", 0)) == "409 out_of_order"
+    expect lineup("bay") == "shove, drift"
+    expect rows(anonymous().get("/levels"), "id") == "drift, shove"
+
+    expect add_level(dee, "bay", "wait", 1).status() == 201
+    expect dee.get("/packs/bay/check").json_at("problems") == "[]"
+  })
+}
+
+test "an added level has to require a trick that it introduces, even after a shortcut" {
+  with_server(() => {
+    dee = log_in("dee")
+    release_bay(dee)
+    if each(true, false) { _ = submit(sign_up("ann"), "drift", around) }
+    _ = dee.put("/levels/loose", draft(sealed_beach, "www"))
+    _ = dee.put("/levels/strict", draft(sealed_beach, "www", "float"))
+    expect refusal(add_level(dee, "bay", "loose", 1)) == "409 out_of_order"
+    expect add_level(dee, "bay", "loose", 2).status() == 201
+    expect add_level(dee, "bay", "strict", 1).status() == 201
+    expect dee.get("/packs/bay/check").json_at("problems") == "[]"
+  })
+}
+
 // The server starts with a released pack, and a level that's still a draft.
 fn with_bay(scene: fn()) {
   with_server(() => {
@@ -1089,12 +1233,15 @@ fn set_up_player(name: Str) -> Customer {
   _ = dee.put("/testers/{name}", "")
   _ = dee.delete("/testers/{name}")
   _ = dee.put("/packs/cove", pack("spare", "float"))
+  _ = dee.put("/levels/bonus", draft("@$.", "r"))
+  _ = add_level(dee, "bay", "bonus", 2)
   Customer {
     people: [player],
     staff: [dee],
     staff_only: [
       "GET /testers", "/testers/*", "PUT /levels/:id", "/levels/:id/design", "PUT /packs/:id",
-      "/packs/:id/check", "/packs/:id/release", "GET /trials", "/levels/:id/trial/*",
+      "/packs/:id/check", "/packs/:id/release", "/packs/:id/levels", "GET /trials",
+      "/levels/:id/trial/*",
     ],
     leavers: [(spare, spare.new_request("POST", "/logout", ""))],
   }
@@ -1109,6 +1256,7 @@ test "players are kept apart, except in the rankings, and out of the designer's 
     :outlives_removal("GET /levels/:id"),
     :outlives_removal("GET /levels/:id/ranking"),
     :outlives_removal("GET /levels/:id/revisions"),
+    :outlives_removal("GET /packs/:id"),
   ])
 }
 

@@ -15,6 +15,7 @@ import ./teaching { Problem, Syllabus }
 pub fn add_routes(edit router: http.Router<Text>) {
   router.write("PUT /packs/:id", save)
   router.write("POST /packs/:id/release", release)
+  router.write("POST /packs/:id/levels", add_level)
   router.read("GET /packs", list)
   router.read("GET /packs/:id", show)
   router.read("GET /packs/:id/check", check)
@@ -52,6 +53,16 @@ fn release(designer: Staff<Text>, request: Request, id: Slug) -> Response {
   database.write(request, designer, (state, _) => {
     releasing.release(edit state, id)
     http.json_of(200, check_view_of(state, id))
+  })
+}
+
+data Addition is Json { level: Slug, position: Int? }
+
+fn add_level(designer: Staff<Text>, request: Request, id: Slug, sent: Addition) -> Response {
+  database.write(request, designer, (state, _) => {
+    is_new = releasing.add_level(edit state, id, sent.level, sent.position)
+    pack = state.packs.get(id) else panic("a pack is never removed")
+    http.json_of(if is_new { 201 } else { 200 }, view_of(state, id, pack))
   })
 }
 
@@ -98,7 +109,10 @@ fn show(visitor: IfSignedIn<Text>, request: Request, id: Slug) -> PackView {
 }
 
 pub fn pack_for(state: State, visitor: IfSignedIn<Text>, id: Slug) -> PackView {
-  pack = access.pack(state, access.role_of(visitor), id)
+  view_of(state, id, access.pack(state, access.role_of(visitor), id))
+}
+
+fn view_of(state: State, id: Str, pack: Pack) -> PackView {
   PackView {
     id,
     title: pack.title,

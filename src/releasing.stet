@@ -1,8 +1,8 @@
-// Drafting and releasing a pack, and keeping it in order afterward.
+// Drafting and releasing a pack, adding to it, and keeping it in order.
 import error
 import ./design { Design }
 import ./promises
-import ./state { Level, Pack, Release, State }
+import ./state { max_pack_size, Level, Pack, Release, Slug, State }
 import ./teaching { Lesson, Problem }
 
 // A draft may have any problems, and may share its levels with other drafts.
@@ -69,11 +69,7 @@ pub fn release(edit state: State, id: Str) {
         }
     }
 
-    level = listed_level(state, level_id)
-    state.levels.put(level_id, Level {
-      ..level,
-      release: Release { pack: id, revision: level.revision },
-    })
+    state.levels.put(level_id, released_in(id, listed_level(state, level_id)))
   }
 
   prove promises.uses_in(state.levels, pack) == promises.uses_in((old state).levels, pack)
@@ -86,6 +82,44 @@ pub fn release(edit state: State, id: Str) {
       promises.pack_stays_sound((old state).levels, state.levels, pack_id, state.packs.row(pack_id))
     }
   }
+}
+
+// Releases a draft level in a pack that's released already. With no position, it goes last.
+// Returns false, and does nothing, if the pack has it.
+pub fn add_level(edit state: State, id: Str, level_id: Slug, position: Int?) -> Bool {
+  pack = error.found(state.packs.get(id))
+  if not pack.is_released {
+    fail error.conflict("A draft pack gets its levels by being saved.", code: "not_released")
+  }
+
+  level = state.levels.get(level_id)
+    else fail error.new(422, "There's no such level.", code: "unknown_level")
+  if pack.levels.has(level_id) { return false }
+  if level.release is not none {
+    fail error.conflict("The level is in another released pack.", code: "level_taken")
+  }
+
+  if pack.levels.size == max_pack_size {
+    fail error.conflict("A pack can't have over {max_pack_size} levels.", code: "pack_full")
+  }
+
+  at = position else pack.levels.size
+  if not (0 <= at <= pack.levels.size) {
+    fail error.new(422, "The position must be 0 to {pack.levels.size}.", code: "bad_position")
+  }
+
+  // A lesson that a shortcut has made skippable isn't a new problem, wherever its level ends up.
+  grown = Pack { ..pack, levels: pack.levels[..at] + [level_id] + pack.levels[at..] }
+  known = problems_of(state, pack).map(problem => problem.moved_along(at))
+  refuse_any(teaching.new_problems(pack.syllabus, lessons_of(state, grown), known))
+
+  state.levels.put(level_id, released_in(id, level))
+  state.packs.put(id, grown)
+  true
+}
+
+fn released_in(pack_id: Str, level: Level) -> Level {
+  Level { ..level, release: Release { pack: pack_id, revision: level.revision } }
 }
 
 // No other pack has released any of its levels, and it has none of the four flaws.
@@ -121,7 +155,7 @@ pub fn problems_added(state: State, id: Str, new: Design) -> List<Problem> {
 pub fn problems_of(state: State, pack: Pack) -> List<Problem> {
   claim result.is_empty() == is_flawless(state, pack)
 
-  lessons = pack.levels.map(id => lesson_of(listed_level(state, id)))
+  lessons = lessons_of(state, pack)
   prove lessons == lessons_in(state, pack)
   prove lessons.map(lesson => lesson.uses) == promises.uses_in(state.levels, pack)
   teaching.problems(pack.syllabus, lessons)
@@ -129,6 +163,10 @@ pub fn problems_of(state: State, pack: Pack) -> List<Problem> {
 
 pub fn listed_level(state: State, id: Str) -> Level {
   state.levels.get(id) else panic("a level is never removed")
+}
+
+fn lessons_of(state: State, pack: Pack) -> List<Lesson> {
+  pack.levels.map(id => lesson_of(listed_level(state, id)))
 }
 
 fn lesson_of(level: Level) -> Lesson {

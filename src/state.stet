@@ -27,8 +27,10 @@ pub data Revision { puzzle: Puzzle, at: Moment, tally: Tally }
 // A design that's staged for a released level, and that only testers and the designer can see.
 pub data Trial { number: Int, design: Design }
 
+pub const max_pack_size = 200
+
 pub type LevelIds = List<Slug>
-  where 1 <= it.size <= 200, "must have 1 to 200 levels",
+  where 1 <= it.size <= max_pack_size, "must have 1 to 200 levels",
     Set.of(it).size == it.size, "can't have a level twice"
 
 pub data Pack { title: Title, levels: LevelIds, syllabus: Syllabus, is_released: Bool = false }

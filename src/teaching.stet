@@ -18,6 +18,11 @@ pub table Flaw | explanation: Literal {
 // `position` is the level's place in the pack, counting from 0.
 pub data Problem is Json { flaw: Flaw, trick: Trick, position: Int? }
 
+// The same problem, once a level has been added at `added`.
+pub fn Problem.moved_along(self, added: Int) -> Problem {
+  Problem { ..self, position: @position.map(at => if at < added { at } else { at + 1 }) }
+}
+
 // `uses` has the tricks of each level's own solution.
 pub spec fn is_in_order(syllabus: Syllabus, uses: [List<Trick>]) -> Bool {
   opaque
