@@ -1514,6 +1514,39 @@ test "the server agrees with the plain list through stories with trials, which r
   ]
 }
 
+test "the server agrees with the plain list through stories with additions, which reach every outcome" {
+  set_time_limit(5m)
+  var seen = Set<Text>()
+  teaching_float: List<Action> = opening + [:draft_pack(:p, :only_a, :only_float), :release(:p)]
+  shortcut = Action.solve(:a, :bo, :circling, back: 0)
+  loose = Action.revise(:b, Sketch { beach: :sealed, solution: :waiting, intent: :nothing })
+  unplanned = Action.revise(:b, Sketch { beach: :sealed, solution: :strolling, intent: :climbing })
+  starts: List<List<Action>> = [
+    redrawn,
+    teaching_float + [shortcut],
+    teaching_float + [loose],
+    teaching_float + [shortcut, loose],
+    teaching_float + [unplanned],
+    teaching_float + [:draft_pack(:q, :only_b, :anything), :release(:q)],
+  ]
+  for seed in 0..24 {
+    story = starts[seed % starts.size] + model.story_with_additions(u64(seed), 12)
+    with_server(() => seen.add_all(model.compare(story)))
+  }
+
+  // With two levels, no pack is ever full.
+  expect seen.keys().filter(outcome => outcome.starts_with("add")).sorted() == [
+    "add 200",
+    "add 201",
+    "add 404 not_found",
+    "add 409 level_taken",
+    "add 409 not_released",
+    "add 409 out_of_order",
+    "add 422 bad_position",
+    "add 422 unknown_level",
+  ]
+}
+
 test "the quota and the daily limit agree with a plain list of what was stored" {
   set_time_limit(5m)
   var seen = Set<Text>()

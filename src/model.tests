@@ -4,7 +4,8 @@ import json
 import random
 import server/scenarios { Reply, TestClient, anonymous, kill, start }
 import ./helpers {
-  around, draft, leaky_beach, log_in, new_tester, pack, refusal, rows, sealed_beach, sign_up,
+  add_level, around, draft, leaky_beach, log_in, new_tester, pack, refusal, rows, sealed_beach,
+  sign_up,
 }
 
 // Dee is the designer, and Ann starts as a tester.
@@ -62,6 +63,8 @@ pub data Sketch { beach: Beach, solution: Route, intent: Intent }
 // An action names the revision or the trial that's `back` from the newest, which may not exist.
 pub type Back = Int where -1 <= it <= 3
 
+pub type Position = Int where -1 <= it <= 2
+
 pub type Action =
   | solve(LevelId, Member, Route, back: Back)
   | revise(LevelId, Sketch)
@@ -73,6 +76,7 @@ pub type Action =
   | drop_trial(LevelId)
   | try_trial(LevelId, Member, Route, back: Back)
   | publish(LevelId, back: Back)
+  | add_level(PackId, LevelId, Position?)
 
 data Entry { by: Member, route: Route, revision: Int?, is_ranked: Bool, trial: Int? = none }
 data Change { by: Member, before: Int?, after: Int? }
@@ -139,7 +143,7 @@ fn Change.standing(self) -> Str {
   if after > before { "longer" } else { "stands" }
 }
 
-data Pack { lineup: Lineup, plan: Plan, is_released: Bool = false }
+data Pack { ids: List<LevelId>, plan: Plan, is_released: Bool = false }
 
 fn Lineup.ids(self) -> List<LevelId> { @levels.words().filter_map(id => LevelId.from_name(id)) }
 
@@ -151,7 +155,7 @@ data Model {
 
 // Each is a flaw, a trick and a position, as in "too_early float 0".
 fn Model.problems(self, checked: Pack) -> List<Text> {
-  levels = checked.lineup.ids().map(id => @levels[Int(id)])
+  levels = checked.ids.map(id => @levels[Int(id)])
   routes = levels.map(level => level.sketch().solution)
   teaches = checked.plan.teaches.words().list()
   var found = List<Text>()
@@ -177,6 +181,14 @@ fn Model.problems(self, checked: Pack) -> List<Text> {
   }
 
   found
+}
+
+// The same, with each level's id in place of its position.
+fn Model.problems_by_level(self, checked: Pack) -> List<(Text, LevelId?)> {
+  @problems(checked).map<(Text, LevelId?)>(problem => {
+    (flaw, position) = problem.cut_last(' ')
+    (flaw, position?.to_int().map(at => checked.ids[at]))
+  })
 }
 
 // The problems that the released packs would gain if a level had this design, and required all that
@@ -286,14 +298,14 @@ fn Model.draft_pack(edit self, id: PackId, lineup: Lineup, plan: Plan) -> Text {
   was = @packs[Int(id)]
   if was?.is_released == true { return "409 released" }
   if lineup.ids().any(it => @levels[Int(it)].versions.is_empty()) { return "422 unknown_level" }
-  @packs[Int(id)] = Pack { lineup, plan }
+  @packs[Int(id)] = Pack { ids: lineup.ids(), plan }
   if was is none { "201" } else { "200" }
 }
 
 fn Model.release(edit self, id: PackId) -> Text {
   drafted = @packs[Int(id)] else return "404 not_found"
   if drafted.is_released { return "200" }
-  ids = drafted.lineup.ids()
+  ids = drafted.ids
   if ids.any(it => @levels[Int(it)].released_at is not none) { return "409 level_taken" }
   if not @problems(drafted).is_empty() { return "409 out_of_order" }
   for it in ids {
@@ -302,6 +314,25 @@ fn Model.release(edit self, id: PackId) -> Text {
 
   @packs[Int(id)] = Pack { ..drafted, is_released: true }
   "200"
+}
+
+fn Model.add_level(edit self, id: PackId, added: LevelId, position: Int?) -> Text {
+  was = copy @packs[Int(id)] else return "404 not_found"
+  if not was.is_released { return "409 not_released" }
+  if @levels[Int(added)].versions.is_empty() { return "422 unknown_level" }
+  if was.ids.has(added) { return "200" }
+  if @levels[Int(added)].released_at is not none { return "409 level_taken" }
+  if position is some(at) and (at < 0 or at > was.ids.size) { return "422 bad_position" }
+
+  var next = copy was
+  if position is some(at) { next.ids.insert(at, added) } else { next.ids.push(added) }
+  if not @problems_by_level(next).all(problem => @problems_by_level(was).has(problem)) {
+    return "409 out_of_order"
+  }
+
+  @levels[Int(added)].released_at = @levels[Int(added)].versions.size
+  @packs[Int(id)] = next
+  "201"
 }
 
 fn Model.set_tester(edit self, member: Member, is_tester: Bool) -> Text {
@@ -364,6 +395,10 @@ fn take_action(edit model: Model, clients: [TestClient], action: Action) -> Text
     :drop_trial(id) => agreed("drop", dee.delete("/levels/{id}/trial"), model.drop_trial(id))
     :try_trial(id, by, route, back) => try_trial(edit model, clients[Int(by)], id, by, route, back)
     :publish(id, back) => publish(edit model, dee, id, back)
+    :add_level(id, added, position) => {
+      reply = add_level(dee, id.name, added.name, position)
+      agreed("add", reply, model.add_level(id, added, position))
+    }
   }
 }
 
@@ -592,7 +627,7 @@ fn compare_pack(model: Model, id: PackId, dee: TestClient) {
   drafted = stored else return
   if drafted.is_released {
     expect rows(fetched, "id revision", "levels")
-      == drafted.lineup.ids().map(it => "{it} {model.levels[Int(it)].versions.size}").join(", ")
+      == drafted.ids.map(it => "{it} {model.levels[Int(it)].versions.size}").join(", ")
   }
 
   expect problems_in(dee.get("/packs/{id}/check")) == model.problems(drafted).sorted()
@@ -655,6 +690,22 @@ pub fn story_with_trials(seed: u64, length: Size) -> List<Action> {
       11 => story.push(:drop_trial(id))
       else => {}
     }
+  }
+
+  story
+}
+
+// A story with trials, in which the designer also tries to add levels to packs.
+pub fn story_with_additions(seed: u64, length: Size) -> List<Action> {
+  var rng = random.new(seed + 2_000), story = List<Action>()
+  for action in story_with_trials(seed, length) {
+    if rng.below(3) == 0 {
+      (id, added) =
+        (pick<PackId>(edit rng, [:p, :p, :p, :q]), pick<LevelId>(edit rng, [:a, :b, :b]))
+      story.push(:add_level(id, added, pick<Position?>(edit rng, [none, 0, 0, 0, 1, 2, -1])))
+    }
+
+    story.push(action)
   }
 
   story
