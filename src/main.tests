@@ -1208,6 +1208,52 @@ test "an added level has to require a trick that it introduces, even after a sho
   })
 }
 
+test "of packs that race for a level, just one gets it, and no other addition is lost" {
+  with_levels_to_add((dee, _, _) => {
+    _ = dee.put("/levels/four", draft("@$.", "r"))
+    release_pack(dee, "reef", pack("four", assumes: "push"))
+    _ = dee.put("/packs/cove", pack("two", assumes: "push"))
+    replies = simulate(only: [], () => tasks.map_index(4, i => match i {
+      0 => add_level(dee, "bay", "two", 0)
+      1 => add_level(dee, "reef", "two")
+      2 => dee.post("/packs/cove/release", "")
+      else => add_level(dee, "bay", "three")
+    }))
+
+    statuses = replies.map(reply => reply.status())
+    expect statuses is [201, 409, 409, 201] | [409, 201, 409, 201] | [409, 409, 200, 201]
+    expect lineup("bay") == (if statuses[0] == 201 { "two, " } else { "" }) + "one, drift, three"
+    expect lineup("reef") == if statuses[1] == 201 { "four, two" } else { "four" }
+  })
+}
+
+test "a revision that races with its level's addition never puts the pack out of order" {
+  with_levels_to_add((dee, _, _) => {
+    replies = simulate(only: [], () => tasks.map_index(2, i => {
+      if i == 0 {
+        add_level(dee, "bay", "two")
+      } else {
+        dee.put("/levels/two", draft("@=-$.", "rrr"))
+      }
+    }))
+
+    expect replies.map(reply => reply.status()) is [201, 409] | [409, 200]
+    expect rows(dee.get("/packs/bay/check"), "flaw trick", "problems") == "skippable float"
+  })
+}
+
+test "whatever fails, a level is either added and released, or neither, and a retry is safe" {
+  with_levels_to_add((dee, _, ann) => {
+    added = simulate(() => add_level(dee, "bay", "two", 1))
+    is_released = ann.get("/levels/two").status() == 200
+    if added.end is :status(201) { expect is_released }
+    expect lineup("bay") == if is_released { "one, two, drift" } else { "one, drift" }
+
+    expect add_level(dee, "bay", "two", 1).status() == if is_released { 200 } else { 201 }
+    expect lineup("bay") == "one, two, drift"
+  })
+}
+
 // The server starts with a released pack, and a level that's still a draft.
 fn with_bay(scene: fn()) {
   with_server(() => {
@@ -1233,8 +1279,8 @@ fn set_up_player(name: Str) -> Customer {
   _ = dee.put("/testers/{name}", "")
   _ = dee.delete("/testers/{name}")
   _ = dee.put("/packs/cove", pack("spare", "float"))
-  _ = dee.put("/levels/bonus", draft("@$.", "r"))
-  _ = add_level(dee, "bay", "bonus", 2)
+  _ = dee.put("/levels/treat", draft("@$.", "r"))
+  _ = add_level(dee, "bay", "treat", 2)
   Customer {
     people: [player],
     staff: [dee],
@@ -1311,6 +1357,7 @@ test "the pages of levels and packs don't tell that there's a draft" {
 }
 
 test "players can't tell what a level was before its release" {
+  is_added = each(false, true)
   two_worlds.run(with_bay, worlds => {
     (dee, ann) = (log_in("dee"), sign_up("ann"))
     _ = worlds.secretly_either(
@@ -1321,8 +1368,12 @@ test "players can't tell what a level was before its release" {
     )
 
     _ = dee.put("/levels/new", draft("@$.", "r", "push"))
-    _ = dee.put("/packs/cove", pack("new", "push"))
-    expect dee.post("/packs/cove/release", "").status() == 200
+    if is_added {
+      expect add_level(dee, "bay", "new").status() == 201
+    } else {
+      release_pack(dee, "cove", pack("new", "push"))
+    }
+
     _ = ann.post("/levels/new/solutions", `{"moves":"rr","revision":1}`)
     worlds.also_get(["/levels/new/revisions?limit=1", "/levels/new/revisions/1/records"])
   })

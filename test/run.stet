@@ -61,6 +61,24 @@ fn main() {
     panic("the standings aren't as they were previewed")
   }
 
+  // Another pack grows to the same size, with each new level going first.
+  extras = ids.map(id => "extra-{id}")
+  for id in extras { _ = send(dee, "PUT", "/levels/{id}", largest_level("")) }
+  small = json.object().put("title", "Grown").put("levels", extras[..1])
+  _ = send(dee, "PUT", "/packs/grown", small.put("assumes", ["push", "block"]).finish())
+  _ = send(dee, "POST", "/packs/grown/release", `{}`)
+  for id in extras[1..] {
+    addition = json.object().put("level", id).put("position", 0).finish()
+    _ = send(dee, "POST", "/packs/grown/levels", addition)
+  }
+
+  _ = exec.stop(server, :kill, 0s)
+  server = start()
+  grown = json.parse(dee.get("/packs/grown").body)
+  if grown.at("levels").items().map(level => "{level.at("id").text()}") != extras.reversed() {
+    panic("an added level is lost or out of place")
+  }
+
   // On Windows, :term is a kill.
   stopped = exec.stop(server, :term, 10s)
   if stopped is not :exited(0) and Process.system() is not :windows {
