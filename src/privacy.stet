@@ -205,6 +205,7 @@ pub fn designers_moves_are_hidden(
   before = reply_to(state, everyone, get)
   state.levels.put(id, Level { ..level, design: other })
   after = reply_to(state, everyone, get)
+  prove if before is :pack(was) and after is :pack(now) { identical(was.levels, now.levels) }
   proof_only(identical(before, after) or (before is :levels(_) and after is :levels(_)))
 }
 

@@ -87,6 +87,56 @@ pub fn release(edit state: State, id: Str) {
 // Releases a draft level in a pack that's released already. With no position, it goes last.
 // Returns false, and does nothing, if the pack has it.
 pub fn add_level(edit state: State, id: Str, level_id: Slug, position: Int?) -> Bool {
+  claim if succeeds and promises.history_is_right(old state) { promises.history_is_right(state) }
+  claim if succeeds and promises.claims_are_true(old state) { promises.claims_are_true(state) }
+  claim if succeeds and promises.claims_are_whole(old state) { promises.claims_are_whole(state) }
+  claim if succeeds and promises.records_are_right(old state) { promises.records_are_right(state) }
+  claim if succeeds and promises.packs_are_in_order(old state) {
+    promises.packs_are_in_order(state)
+  }
+
+  // No other level, pack, record or solution changes. A refusal or a repeat changes nothing.
+  claim identical(state, State { ..old state, levels: state.levels, packs: state.packs })
+  claim state.levels.differs_only_at((old state).levels, level_id)
+  claim state.packs.differs_only_at((old state).packs, id)
+  claim if fails or not result { identical(state, old state) }
+
+  // The pack loses no level, and none swap places.
+  claim if (old state).packs.row(id) is some(was) {
+    state.packs.row(id) is some(now) and now.extends(was)
+  }
+
+  // A repeat is accepted, whatever its position.
+  claim if promises.packs_are_in_order(old state)
+      and (old state).packs.row(id) is some(was)
+      and was.is_released
+      and was.levels.has(level_id) {
+    succeeds and not result
+  }
+
+  // The level goes where it was asked to, and is released as it is.
+  claim if succeeds and result {
+    (old state).packs.row(id) is some(was)
+      and state.packs.row(id) is some(now)
+      and is_added(was, now, level_id, position)
+      and (old state).levels.row(level_id) is some(drafted)
+      and drafted.release is none
+      and state.levels.row(level_id)
+        == Level { ..drafted, release: Release { pack: id, revision: drafted.revision } }
+  }
+
+  // A pack that has no flaws takes a draft that fits just if it would still have none.
+  claim if (old state).packs.row(id) is some(was)
+      and was.is_released
+      and is_flawless(old state, was)
+      and (old state).levels.row(level_id) is some(drafted)
+      and drafted.release is none
+      and not was.levels.has(level_id) {
+    every wanted: Pack {
+      if is_added(was, wanted, level_id, position) { succeeds == is_flawless(old state, wanted) }
+    }
+  }
+
   pack = error.found(state.packs.get(id))
   if not pack.is_released {
     fail error.conflict("A draft pack gets its levels by being saved.", code: "not_released")
@@ -114,8 +164,37 @@ pub fn add_level(edit state: State, id: Str, level_id: Slug, position: Int?) -> 
   refuse_any(teaching.new_problems(pack.syllabus, lessons_of(state, grown), known))
 
   state.levels.put(level_id, released_in(id, level))
+  prove promises.uses_in(state.levels, grown) == promises.uses_in((old state).levels, grown)
+  prove grown.extends(pack) by { insertion_keeps_order(pack.levels, at, level_id) }
   state.packs.put(id, grown)
+  prove if promises.packs_are_in_order(old state) { promises.packs_are_in_order(state) } by {
+    prove promises.is_sound_pack(state.levels, id, state.packs.row(id))
+    prove every pack_id: Text {
+      promises.is_sound_pack(state.levels, pack_id, state.packs.row(pack_id))
+    } by {
+      promises.pack_stays_sound((old state).levels, state.levels, pack_id, state.packs.row(pack_id))
+    }
+  }
+
   true
+}
+
+// `now` is the same pack as `was`, with the level at that position, or else last.
+spec fn is_added(was: Pack, now: Pack, level_id: Slug, position: Int?) -> Bool {
+  at = position else was.levels.size
+  Pack { ..now, levels: was.levels } == was
+    and 0 <= at <= was.levels.size
+    and now.levels == was.levels[..at] + [level_id] + was.levels[at..]
+}
+
+proof fn insertion_keeps_order(ids: [Slug], at: Int, added: Slug) {
+  require 0 <= at <= ids.size, not ids.has(added)
+  claim (ids[..at] + [added] + ids[at..]).filter(id => ids.has(id)) == ids
+
+  filter_join(ids[..at] + [added], ids[at..], id => ids.has(id))
+  filter_join(ids[..at], [added], id => ids.has(id))
+  filter_all(ids[..at], id => ids.has(id))
+  filter_all(ids[at..], id => ids.has(id))
 }
 
 fn released_in(pack_id: Str, level: Level) -> Level {
@@ -155,10 +234,7 @@ pub fn problems_added(state: State, id: Str, new: Design) -> List<Problem> {
 pub fn problems_of(state: State, pack: Pack) -> List<Problem> {
   claim result.is_empty() == is_flawless(state, pack)
 
-  lessons = lessons_of(state, pack)
-  prove lessons == lessons_in(state, pack)
-  prove lessons.map(lesson => lesson.uses) == promises.uses_in(state.levels, pack)
-  teaching.problems(pack.syllabus, lessons)
+  teaching.problems(pack.syllabus, lessons_of(state, pack))
 }
 
 pub fn listed_level(state: State, id: Str) -> Level {
@@ -166,6 +242,9 @@ pub fn listed_level(state: State, id: Str) -> Level {
 }
 
 fn lessons_of(state: State, pack: Pack) -> List<Lesson> {
+  claim result == lessons_in(state, pack)
+  claim result.map(lesson => lesson.uses) == promises.uses_in(state.levels, pack)
+
   pack.levels.map(id => lesson_of(listed_level(state, id)))
 }
 

@@ -36,7 +36,7 @@ pub type LevelIds = List<Slug>
 pub data Pack { title: Title, levels: LevelIds, syllabus: Syllabus, is_released: Bool = false }
 
 // Whether this is the `earlier` pack, apart from any levels that have been added to it.
-fn Pack.extends(self, earlier: Pack) -> Bool {
+pub fn Pack.extends(self, earlier: Pack) -> Bool {
   Pack { ..self, levels: earlier.levels } == earlier
     and @levels.filter(id => earlier.levels.has(id)) == earlier.levels
 }

@@ -72,6 +72,10 @@ pub fn problems(syllabus: Syllabus, lessons: [Lesson]) -> List<Problem> {
 pub fn new_problems(syllabus: Syllabus, lessons: [Lesson], known: [Problem]) -> List<Problem> {
   claim if result.is_empty() { is_in_order(syllabus, lessons.map(lesson => lesson.uses)) }
   claim if result.is_empty() and known.is_empty() { has_no_skippable_lesson(syllabus, lessons) }
+  claim if is_in_order(syllabus, lessons.map(lesson => lesson.uses))
+      and has_no_skippable_lesson(syllabus, lessons) {
+    result.is_empty()
+  }
 
   order_problems(syllabus, lessons.map(lesson => lesson.uses))
     + skippable_lessons(syllabus, lessons).filter(problem => not known.has(problem))
