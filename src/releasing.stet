@@ -211,10 +211,18 @@ pub spec fn is_flawless(state: State, pack: Pack) -> Bool {
     and teaching.has_no_skippable_lesson(pack.syllabus, lessons_in(state, pack))
 }
 
-spec fn lessons_in(state: State, pack: Pack) -> [Lesson] {
+pub spec fn lessons_in(state: State, pack: Pack) -> [Lesson] {
   pack.levels.map(id => Lesson {
     uses: promises.uses_of(state.levels.row(id)),
     requires: state.levels.row(id)?.requires else [],
+  })
+}
+
+// The same, if one level had this design.
+pub spec fn lessons_with(state: State, pack: Pack, id: Str, new: Design) -> [Lesson] {
+  pack.levels.map(listed => Lesson {
+    uses: if listed == id { new.win.tricks } else { promises.uses_of(state.levels.row(listed)) },
+    requires: if listed == id { new.intended } else { state.levels.row(listed)?.requires else [] },
   })
 }
 
@@ -228,6 +236,7 @@ pub fn problems_added(state: State, id: Str, new: Design) -> List<Problem> {
     if listed == id { revised } else { lesson_of(listed_level(state, listed)) }
   })
 
+  prove lessons == lessons_with(state, pack, id, new)
   teaching.new_problems(pack.syllabus, lessons, known: problems_of(state, pack))
 }
 

@@ -127,6 +127,12 @@ fn replace_level(edit state: State, id: Str, level: Level) {
   releasing.refuse_any(releasing.problems_added(state, id, level.design))
   state.levels.put(id, level)
 
+  prove if level.release is some(release) and state.packs.row(release.pack) is some(pack) {
+    checked = releasing.lessons_with(old state, pack, id, level.design)
+    checked == releasing.lessons_in(state, pack)
+      and checked.map(lesson => lesson.uses) == promises.uses_in(state.levels, pack)
+  }
+
   prove if promises.packs_are_in_order(old state) { promises.packs_are_in_order(state) } by {
     prove every pack_id: Text {
       promises.is_sound_pack(state.levels, pack_id, state.packs.row(pack_id))
