@@ -51,11 +51,6 @@ pub fn release(edit state: State, id: Str) {
 
   refuse_any(problems_of(state, pack))
   for done, level_id in pack.levels {
-    invariant identical(state, State { ..old state, levels: state.levels })
-    invariant if promises.history_is_right(old state) { promises.history_is_right(state) }
-    invariant if promises.claims_are_true(old state) { promises.claims_are_true(state) }
-    invariant if promises.claims_are_whole(old state) { promises.claims_are_whole(state) }
-    invariant if promises.records_are_right(old state) { promises.records_are_right(state) }
     invariant every other: Text {
       promises.uses_of(state.levels.row(other)) == promises.uses_of((old state).levels.row(other))
     }
@@ -192,8 +187,8 @@ proof fn insertion_keeps_order(ids: [Slug], at: Int, added: Slug) {
   claim (ids[..at] + [added] + ids[at..]).filter(id => ids.has(id)) == ids
 
   filter_join(ids[..at] + [added], ids[at..], id => ids.has(id))
-  filter_join(ids[..at], [added], id => ids.has(id))
-  filter_all(ids[..at], id => ids.has(id))
+  filter_join(ids[..at], [added], id => ids.has(id))  // The filter drops the added level,
+  filter_all(ids[..at], id => ids.has(id))            // and keeps those on either side.
   filter_all(ids[at..], id => ids.has(id))
 }
 

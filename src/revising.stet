@@ -136,8 +136,6 @@ fn replace_level(edit state: State, id: Str, level: Level) {
   prove if promises.packs_are_in_order(old state) { promises.packs_are_in_order(state) } by {
     prove every pack_id: Text {
       promises.is_sound_pack(state.levels, pack_id, state.packs.row(pack_id))
-    } by {
-      promises.pack_stays_sound((old state).levels, state.levels, pack_id, state.packs.row(pack_id))
     }
   }
 }
