@@ -97,6 +97,7 @@ own solutions have one of these problems:
 | `PUT /packs/:id` | designer | Drafts a pack: `title`, `levels`, `assumes`, `teaches` |
 | `GET /packs/:id/check` | designer | Its `problems`, with levels' positions counted from 0 |
 | `POST /packs/:id/release` | designer | Releases a pack and its levels |
+| `POST /packs/:id/levels` | designer | Releases the draft `level` in a released pack, at `position` or else last. Returns the pack |
 | `GET /packs`, `/packs/:id`, `/levels`, `/levels/:id` | anyone | What's released, without solutions. Testers also see drafts |
 | `POST /levels/:id/solutions` | members | Takes `moves`, and the `revision` if it's not the current one |
 | `GET /levels/:id/solutions` | members | Their own, or everyone's for the designer. `?without=float` finds shortcuts |
@@ -113,9 +114,30 @@ own solutions have one of these problems:
 | `GET /healthz` | anyone | Whether it's up |
 
 A list is `{"items":[…],"next":…}`. Pass `next` as `?from=`, and up to 200 as `?limit=`. A refusal is
-`{"error":CODE,"message":…}`, where the code is `blocked_move`, `not_a_win`, `trick_not_used` or
-`unknown_level` with 422, `shortcut`, `out_of_order`, `released`, `level_taken`,
-`too_many_solutions`, `not_released` or `stale_trial` with 409, and `daily_limit` with 429.
+`{"error":CODE,"message":…}`, where the code is `blocked_move`, `not_a_win`, `trick_not_used`,
+`unknown_level` or `bad_position` with 422, `shortcut`, `out_of_order`, `released`, `level_taken`,
+`pack_full`, `too_many_solutions`, `not_released` or `stale_trial` with 409, and `daily_limit` with 429.
+
+## Adding a level
+
+A released pack can gain a draft level, which is released at once, at its current revision. Positions
+count from 0, and the levels from there on move along by one. **It can't be moved or taken out again.**
+The reply is 201, unless one of these applies, and then the first of them decides:
+
+| If | The reply |
+|-|-|
+| The pack is unknown | 404 |
+| The pack is a draft | 409 `not_released` |
+| The level is unknown | 422 `unknown_level` |
+| The pack already has the level | 200, and it stays where it is |
+| Another released pack has it | 409 `level_taken` |
+| The pack has 200 levels | 409 `pack_full` |
+| The position is below 0, or above the number of levels | 422 `bad_position` |
+| The level would give the pack a new flaw | 409 `out_of_order` |
+
+So its solution may use only the tricks that the pack assumes or teaches, and none too early. If it's
+the first to use a taught trick, it has to require it. A draft pack that lists the level keeps it, and
+can't be released while it does.
 
 ## Trials
 
@@ -196,8 +218,9 @@ from elsewhere.
   each standing.
 - Once a player's count for the day is 300, they store a solution only if it earns credit or changes
   the level, as a disproof does. That the count is right is only tested.
-- A level is released only with a pack that lists it, and stays released. A released pack never
-  changes, and has no `unplanned`, `never_used` or `too_early` trick, however its levels are revised.
+- A level is released only with a pack that lists it, and stays released.
+- A released pack keeps its title, its tricks and all of its levels, which never swap places. It has
+  no `unplanned`, `never_used` or `too_early` trick, whichever levels are added or revised.
 - A level never reuses a trial's number, and a trial's design never changes under its number.
 
 ### What's accepted
@@ -214,6 +237,11 @@ report the result, is only tested.
 - A revision's change repeats none of the replays that were made ahead of it, and those give the
   same answers as new ones would.
 - A draft pack is released exactly if it has none of the four flaws, and none of its levels is taken.
+- An added level goes where it was asked to, and is released at its current revision. Nothing else
+  changes, so no other level, record or credit does. A repeat is accepted whatever its position, and
+  neither a repeat nor a refusal changes anything.
+- A released pack that has room and no flaws takes a draft level at a valid position exactly if
+  it would still have none.
 - A trial is accepted exactly if its level is released, and its solution wins with the tricks that it
   requires. It's stored as it was sent, and so is its solution. A tester's moves for the current trial
   are accepted and stored exactly if they win it.
@@ -259,9 +287,11 @@ puts one on a wall, a rock, another crate or the player.
 - That a fair revision of a released level is accepted, and that once a shortcut has made one lesson
   `skippable`, a revision can't do so to another. So is saving a draft pack, and which problems its
   check lists.
+- Which levels a pack takes once a shortcut has made a lesson `skippable`, and which of an addition's
+  refusals comes first.
 - That the replies show what's stored, including a ranking's order and rank numbers, and each
   revision's records. The whole server is compared with a plain model of two levels, two packs and
-  four members, through late wins, shortcuts, trials, changes of role and crashes.
+  four members, through late wins, shortcuts, trials, additions, changes of role and crashes.
 - That the quota refuses what it should, which limit's refusal comes first, and `Retry-After`. The
   limits are compared with a model of their own, through changes of role, crashes and midnights.
 - That a start with a new password ends the designer's old one and her sessions, and nobody else's.
