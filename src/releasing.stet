@@ -231,6 +231,7 @@ pub fn problems_added(state: State, id: Str, new: Design) -> List<Problem> {
     if listed == id { revised } else { lesson_of(listed_level(state, listed)) }
   })
 
+  // A revision's proof reads this body, and needs to know which lessons were checked.
   prove lessons == lessons_with(state, pack, id, new)
   teaching.new_problems(pack.syllabus, lessons, known: problems_of(state, pack))
 }
