@@ -194,8 +194,9 @@ only its own players' solutions, and took 33 s for 200 players with 1,000 each.
 
 ## What's proved
 
-The proofs take the store library at its word, and say nothing of a request that panics or runs out
-of time, which saves nothing.
+The proofs trust the store library. They say nothing of a request that panics or runs out of time,
+which saves nothing. And wherever a rule says that something is accepted, a server whose memory or
+disk is full may still refuse it.
 
 ### The stored data
 
@@ -203,24 +204,25 @@ These hold after any request, on a server that started empty. Nothing checks the
 from elsewhere.
 
 - Every level has a stored solution that wins when it's replayed.
-- A level requires exactly those of its design's tricks that no stored solution wins without. No
-  solution is ever removed or altered.
+- A level requires the tricks that the designer listed in `requires`, less those that a stored
+  solution wins without. No solution is ever removed or altered.
 - A level has all of its revisions, and the newest has the level's own puzzle. A solution that was
   played on a revision wins it. A revision never changes.
-- A solution is ranked exactly if it was played on a revision that was already released, so never if
-  it came with a design or was played on a draft or a trial. It's filed under the member who sent it.
-- A player has completion credit exactly if they have a ranked solution. Credit names a revision
+- A solution *counts* exactly if it was played on a revision that was already released. So it never
+  does if it came with a design, or was played on a draft or a trial. It's filed under its sender.
+- A player has completion credit exactly if they have a solution that counts. Credit names a revision
   that they won, and is never lost or altered.
-- A player's record is their shortest ranked solution that wins the current revision, and is empty
-  only if none does.
+- A player's record is their shortest solution that counts and wins the current revision. It's empty
+  only if they have no such solution.
 - A revision lists each player who has credit, and nobody else, with the length of their record
   before and after. A record `stands` exactly if it's no longer than before, and the tally counts
   each standing.
-- Once a player's count for the day is 300, they store a solution only if it earns credit or changes
-  the level, as a disproof does. That the count is right is only tested.
+- Past 300 in a day, a player stores a solution only if it earns credit or changes the level, as
+  disproving a claim does. Counting the day's solutions is only tested.
 - A level is released only with a pack that lists it, and stays released.
 - A released pack keeps its title, its tricks and all of its levels, which never swap places. It has
-  no `unplanned`, `never_used` or `too_early` trick, whichever levels are added or revised.
+  no `unplanned`, `never_used` or `too_early` trick, whichever levels are added or revised. A
+  shortcut can still make a lesson `skippable`.
 - A level never reuses a trial's number, and a trial's design never changes under its number.
 
 ### What's accepted
@@ -234,14 +236,15 @@ report the result, is only tested.
 - A draft level whose solution wins with the tricks that it requires is refused only for a shortcut.
   A design that's accepted is stored as it was sent.
 - A revision is refused if it would give a flaw to a released pack that has none.
-- A revision's change repeats none of the replays that were made ahead of it, and those give the
-  same answers as new ones would.
+- While other writes wait for a revision, it doesn't replay a solution that it replayed beforehand.
+  Those earlier replays give the same answers as new ones would.
 - A draft pack is released exactly if it has none of the four flaws, and none of its levels is taken.
-- An added level goes where it was asked to, and is released at its current revision. Nothing else
-  changes, so no other level, record or credit does. A repeat is accepted whatever its position, and
-  neither a repeat nor a refusal changes anything.
-- A released pack that has room and no flaws takes a draft level at a valid position exactly if
-  it would still have none.
+- A level that's added (201) goes where it was asked to, and is released at its current revision.
+  No other level, pack, record or credit changes. A 200 or a refusal changes nothing at all.
+- Adding a level that the released pack already has gets 200, whatever the position.
+- A released pack with room and no flaws refuses a draft level, at a valid position, exactly if the
+  level would give it a flaw. That it's otherwise really added, and never mistaken for a repeat, is
+  only tested.
 - A trial is accepted exactly if its level is released, and its solution wins with the tricks that it
   requires. It's stored as it was sent, and so is its solution. A tester's moves for the current trial
   are accepted and stored exactly if they win it.
@@ -251,34 +254,35 @@ report the result, is only tested.
   standing. A preview and a save find the pack's problems with one function, and which problems that
   lists is only tested.
 - A preview has a shortcut exactly if a stored solution wins without an intended trick. The search for
-  a trick's shortcut finds the shortest, and of equals the earliest. That the preview lists each
-  trick's is only tested.
+  a trick's shortcut finds the shortest, and of equals the earliest. That the preview lists one for
+  every such trick is only tested.
 
 ### What's private
 
 - Adding, changing or removing a draft level, a draft pack or a revision from before a release makes
   no difference to a guest's or a player's reply to any GET, including a refusal. Moves that a player
   sends for a draft get the same 404 as for no level.
-- Nor does staging, replacing or dropping a trial, apart from the solution that comes with it. Staging
-  or trying one changes nothing else but the sender's count for the day, and the level's claims that
-  it disproves. That a trial makes no difference to a player's writes is only tested.
-- In the same way, outside the designer's own routes, no reply to a GET depends on a stored solution,
-  or on the moves in a design or a trial, apart from how many they are.
-- Those proofs stop short at the list that walks the hidden rows: `/levels`, `/packs`, a tester's
-  `/trials`, or a level's `revisions` or `solutions`. There it's proved that a refusal doesn't depend
-  on them, and that each item is made from a row that the caller may see, which for a solution means
-  their own. Which items are on which page, and `next`, are only tested.
+- Staging, replacing or dropping a trial makes no difference to those replies either, unless its
+  solution disproves a claim. Staging or trying one stores the solution, adds to its sender's count
+  for the day and drops any claim that it disproves, and has no other side effect. That a trial makes
+  no difference to a player's writes is only tested.
+- No GET tells a guest, a player or a tester which moves anyone else made, whether in a solution, a
+  design or a trial.
 - The routes that the table above gives to the designer, and any that's added without being listed
-  in src/privacy.stet, are for staff only.
+  in src/privacy.stet, need the server's staff role. That only the designer has it is only tested.
 
-They trust sign-in, and each handler to send what its `…_for` function returns. They don't cover
+Less is proved of the lists that have to leave hidden things out: `/levels`, `/packs`, a tester's
+`/trials`, and a level's `revisions` and `solutions`. Each item is one that the caller may see, and a
+refusal doesn't depend on what's hidden. Which items are on which page, and `next`, are only tested.
+
+These proofs trust sign-in, and each route to send the reply that was worked out. They don't cover
 timing, the reply to an accepted solution, or what's meant to be public: a record's length, the
 tricks that a shortcut took out of `requires`, and a revision's number, which counts the drafts too.
 
 ### The game
 
-A replay starts with the player and the crates where they're drawn. No move or tide loses a crate, or
-puts one on a wall, a rock, another crate or the player.
+The player and the crates are read from where they're drawn. No move or tide loses a crate, or puts
+one on a wall, a rock, another crate or the player. Reading the walls, rocks and goals is only tested.
 
 ## What's only tested
 
