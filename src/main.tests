@@ -1,8 +1,11 @@
 // These tests run the real server on a simulated network, disk and clock.
+import error
 import json
 import tasks
 import server/access_test { Customer }
+import server/account
 import server/request_search
+import server/rules
 import server/scenarios {
   TestClient, anonymous, as_user, checkpoint, count_writes_containing, set_disk_fault, stored_rows,
   move_clock, kill, start, wait,
@@ -78,10 +81,17 @@ test "if a new password can't be saved, the server doesn't go on serving with th
   })
 }
 
-// Starts as releases did before they kept `password_hashes`.
+// Starts as earlier releases did, where each new name became another designer. The first of them
+// kept no `password_hashes`, and nor does this without KEEPS_HASH.
 fn earlier_main() {
   with saved_state.Store = database.open() {
     members.add_admin_from_env("DESIGNER_NAME", "DESIGNER_PASSWORD", database, role: 2)
+    if settings.has("KEEPS_HASH") and settings.text("DESIGNER_NAME") is some(name) {
+      id = error.found(database.members().by_name("{name}")).id
+      hash = account.hash_env_password("DESIGNER_PASSWORD", account.PasswordRules {})
+      database.change(rules.no_caller(), (state, _) => state.password_hashes.put(id, hash))
+    }
+
     http_config = http.Config { staff_role: 2 }
     http.serve(
       "127.0.0.1",
@@ -122,6 +132,54 @@ test "a start that names a player or a tester as the designer leaves their accou
     expect try_password("ann", "ann password").int_at("role") == role
     expect try_password("ann", "not her password").status() == 401
     expect ann.put("/levels/shove", draft("@$.", "r")).status() == 403
+  })
+}
+
+// Expects a start with these settings to stop, and to blame the name.
+fn expect_name_refused(name: Str, password: Str) {
+  since = checkpoint()
+  start(["DESIGNER_NAME={name}", "DESIGNER_PASSWORD={password}"])
+  expect since.exit_codes().last() == 2 and since.was_logged("DESIGNER_NAME")
+}
+
+test "a start with a password stops, and changes no account, unless it names the designer" {
+  with_server(() => {
+    (dee, ann) = (log_in("dee"), sign_up("ann"))
+    for name in ["", "dee2", "ann"] { expect_name_refused(name, "her new password") }
+
+    start(["DESIGNER_NAME=", "DESIGNER_PASSWORD="])
+    expect dee.get("/testers").status() == 200 and ann.get("/me/records").status() == 200
+    for name in ["dee", "ann"] { expect try_password(name, "{name} password").status() == 200 }
+    for name in ["dee", "dee2", "ann"] {
+      expect try_password(name, "her new password").status() == 401
+    }
+
+    start(["DESIGNER_NAME=Dee", "DESIGNER_PASSWORD=her new password"])
+    expect dee.get("/testers").status() == 401
+    expect try_password("dee", "dee password").status() == 401
+    expect try_password("dee", "her new password").status() == 200
+    expect ann.get("/me/records").status() == 200
+  })
+}
+
+test "of an earlier release's designers, a start with a password leaves just the one that it names" {
+  scenarios.run(either_main, settings: designer_settings + ["KEEPS_HASH=1"], () => {
+    dee = log_in("dee")
+    expect dee.put("/levels/shove", draft("@$.", "r")).status() == 201
+    start(["DESIGNER_NAME=dee2", "DESIGNER_PASSWORD=dee2 password"])
+    dee2 = log_in("dee2")
+
+    start(["UPGRADED=1"])
+    expect try_password("dee", "dee password").status() == 401
+    expect dee.get("/me/records").status() == 401
+    expect dee2.get("/levels/shove/design").text_at("solution") == "r"
+    expect rows(dee2.get("/levels/shove/solutions"), "by moves") == "dee r"
+    expect anonymous().post("/join", "name=dee&password=dee+password", :form).status() == 409
+
+    expect_name_refused("dee", each("dee password", "dee2 password", "her new password"))
+    start(["DESIGNER_NAME=", "DESIGNER_PASSWORD="])
+    expect try_password("dee", "dee password").status() == 401
+    expect dee2.get("/testers").int_at("items.size") == 0
   })
 }
 
