@@ -1684,5 +1684,16 @@ test "after any starts, a member has just their latest password, and its session
   starts: Starts,
 ) {
   set_time_limit(5m)
-  with_server(() => starts_model.compare(starts))
+  with_server(() => starts_model.compare(["dee"], starts))
+}
+
+test "after any starts on data with two designers, only the latest password has their rights" (
+  starts: Starts,
+) {
+  set_time_limit(5m)
+  scenarios.run(either_main, settings: designer_settings + ["KEEPS_HASH=1"], () => {
+    start(["DESIGNER_NAME=rosalind"])
+    start(["UPGRADED=1", "DESIGNER_PASSWORD="])
+    starts_model.compare(["dee", "rosalind"], starts)
+  })
 }
