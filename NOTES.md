@@ -20,7 +20,8 @@
 5. **A player's refused solution** doesn't count as submitted, since they're told that it wasn't kept.
 6. **What strangers may store** is bounded by a daily limit for each player. Anyone may join, and
    nothing is removed.
-7. **The designer recovers from a stolen password** by restarting with a new `DESIGNER_PASSWORD`.
+7. **The designer recovers from a stolen password** by restarting with her `DESIGNER_NAME` and a new
+   `DESIGNER_PASSWORD`.
 8. **Players may know how many drafts a level had.** A revision's number counts them.
 9. **The first start on data from an earlier release may sign the designer out,** once, if
    `DESIGNER_PASSWORD` is set. That data has no hash to compare her password with.
@@ -38,8 +39,8 @@
 8. A tester's or the designer's win is never refused for a limit on how many they have.
 9. Past 300 in a day, a player stores only solutions that earn credit or disprove a claim, and no
    limit ever keeps those out.
-10. After a start with a new designer's password, neither her old password nor any old token of
-    hers works.
+10. After a start with a new designer's password, no earlier password or token has a designer's
+    rights.
 11. Until it's published, a trial changes no reply to a guest, or to a player who never tried it,
     except by disproving a claim.
 12. If nothing changes after a preview, publishing succeeds exactly when the preview had no shortcuts
@@ -83,9 +84,10 @@
 - A trial that has the live design is previewed like any other, though publishing it makes no revision.
 - Someone who's no longer a tester still sees their own solutions to trials.
 - Solutions that were stored before there was a daily limit count toward no day.
-- An empty `DESIGNER_PASSWORD` counts as not set, and without `DESIGNER_NAME` it's ignored. One that
-  `/join` would refuse stops the start whoever the name belongs to. So does one that's blank, or has
-  a control character such as a line break.
+- An empty `DESIGNER_PASSWORD` counts as not set. One that `/join` would refuse stops the start whoever
+  the name belongs to. So does one that's blank, or has a control character such as a line break.
+- On data with no designer, a start that names an existing member goes ahead, and makes nobody one.
+- A former designer's account stays, as a player's with no password, so nobody can take her name.
 - A start that can't compare or save her password, for lack of memory or disk, says why and stops.
 - Nothing but a trial can be deleted, not even an account. Members' names are public in rankings.
 - A new member's name can't look like an email address, so it has no @ after its first character.

@@ -13,11 +13,15 @@ is revised. She can stage a revision as a trial first, for testers to try and fo
 That makes the designer's account on the first run. It listens on `HOST` and `PORT` (127.0.0.1 and
 8080), and keeps its data in `DATA` (data/). Set `HOSTS` to its public names when you deploy it.
 
-If her password is stolen, restart with a new `DESIGNER_PASSWORD`. That replaces it and ends all her
-sessions, before any request is served. Then check `GET /testers` for any that the thief made. If the
-password is the same or isn't set, her password and sessions stay, except that the first start that
-sets it on an earlier release's data signs her out. A password that `/join` would refuse stops the
-start, and changes nothing. If `DESIGNER_NAME` is a player's or a tester's, that account is left alone.
+If her password is stolen, restart with her `DESIGNER_NAME` and a new `DESIGNER_PASSWORD`. That
+replaces it and ends all her sessions, before any request is served. Then check `GET /testers` for any
+that the thief made. If the password is the same or isn't set, her password and sessions stay, except
+that the first start that sets it on an earlier release's data may sign her out.
+
+A start with a password stops, says why and changes no account or session if `/join` would refuse the
+password, if the name is unset or empty, or if the data has a designer and the name isn't a designer's.
+An earlier release's data may have several designers. **A start with a password leaves only the one
+that it names.** The others can never log in again, and what they stored stays.
 
 In another shell, Dee releases a level that's meant to need the tide:
 

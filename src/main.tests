@@ -127,7 +127,8 @@ test "a start that names a player or a tester as the designer leaves their accou
   with_server(() => {
     ann = if each(true, false) { sign_up("ann") } else { new_tester(log_in("dee"), "ann") }
     role = try_password("ann", "ann password").int_at("role")
-    start(["DESIGNER_NAME=ann", "DESIGNER_PASSWORD=not her password"])
+    expect_name_refused("ann", "not her password")
+    start(["DESIGNER_PASSWORD="])
     expect ann.get("/me/records").status() == 200
     expect try_password("ann", "ann password").int_at("role") == role
     expect try_password("ann", "not her password").status() == 401
@@ -162,6 +163,19 @@ test "a start with a password stops, and changes no account, unless it names the
   })
 }
 
+test "without a designer, a password needs a name, and a member's name makes nobody one" {
+  scenarios.run(main, () => {
+    ann = sign_up("ann")
+    expect_name_refused("", "dee password")
+    start(["DESIGNER_NAME=ann"])
+    expect ann.get("/testers").status() == 403
+    expect try_password("ann", "dee password").status() == 401
+
+    start(["DESIGNER_NAME=dee"])
+    expect log_in("dee").get("/testers").status() == 200
+  })
+}
+
 test "of an earlier release's designers, a start with a password leaves just the one that it names" {
   scenarios.run(either_main, settings: designer_settings + ["KEEPS_HASH=1"], () => {
     dee = log_in("dee")
@@ -180,6 +194,16 @@ test "of an earlier release's designers, a start with a password leaves just the
     start(["DESIGNER_NAME=", "DESIGNER_PASSWORD="])
     expect try_password("dee", "dee password").status() == 401
     expect dee2.get("/testers").int_at("items.size") == 0
+  })
+}
+
+test "a second designer is shut out however many members joined before her" {
+  scenarios.run(either_main, settings: designer_settings, () => {
+    for number in 0..250 { _ = sign_up("player{number}") }
+    start(["DESIGNER_NAME=dee2", "DESIGNER_PASSWORD=dee2 password"])
+    dee2 = log_in("dee2")
+    start(designer_settings + ["UPGRADED=1"])
+    expect dee2.get("/me/records").status() == 401
   })
 }
 
