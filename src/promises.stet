@@ -227,6 +227,19 @@ pub spec fn added_with(standing: Standing, before: State, after: State) -> Int? 
   })
 }
 
+// A level's design changes only for a request that arrived after the last one accepted for it, and
+// the level never forgets one for an earlier one.
+pub spec fn designs_follow_arrivals(before: State, after: State) -> Bool {
+  every id: Text {
+    if after.last_accepted.row(id) == before.last_accepted.row(id) {
+      after.levels.row(id)?.design == before.levels.row(id)?.design
+    } else {
+      after.last_accepted.row(id) is some(later)
+        and (before.last_accepted.row(id) is not some(earlier) or earlier < later)
+    }
+  }
+}
+
 // A change touched only trials, solutions and the tricks that levels require. privacy.stet shows
 // that players can't see the first two, and `claims_are_whole` that it takes a disproof to change
 // the third.

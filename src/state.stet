@@ -2,6 +2,7 @@
 import server/saved_state { Tx }
 import server/store
 import ./access
+import ./arrivals { Arrival }
 import ./design { Design, Title }
 import ./game { Moves, Trick, Win }
 import ./promises
@@ -94,6 +95,8 @@ pub type State {
   pub trials: store.Table<Text, Trial> = store.Table(),          // by level
   // How many trials each level has had, including those that are gone.
   pub trial_counts: store.Table<Text, Int> = store.Table(),
+  // The last save or publish that each level has accepted since the server started.
+  pub last_accepted: store.Table<Text, Arrival, store.Unsaved> = store.Table(),
 }
 
 pub State is store.Tables
@@ -150,6 +153,7 @@ pub State is saved_state.Stored {
       password_hashes: _,
       trials,
       trial_counts,
+      last_accepted: _,
     } = after
 
     // A proof doesn't know which role a staff route's caller has, so these three are only guarded.
@@ -251,6 +255,7 @@ pub State is saved_state.Stored {
       proved require if promises.records_are_right(before) { promises.records_are_right(after) }
       proved require if promises.packs_are_in_order(before) { promises.packs_are_in_order(after) }
       proved require promises.revisions_are_reported(before, after)
+      proved require promises.designs_follow_arrivals(before, after)
     }
   }
 }
