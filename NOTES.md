@@ -44,10 +44,12 @@
 11. Until it's published, a trial changes no reply to a guest, or to a player who never tried it,
     except by disproving a claim.
 12. If nothing changes after a preview, publishing succeeds exactly when the preview had no shortcuts
-    and no problems, and a revision that it makes has exactly the previewed standings.
+    and no problems, and a revision that it makes has exactly the previewed standings. Being superseded
+    counts as a change.
 13. Only the trial that the designer names is ever published. A level never reuses a trial's number.
 14. A released pack never loses a level, and its levels never swap places.
 15. Adding a level to a pack changes no other level, ranking or credit.
+16. A level's design is never replaced by a request that arrived before the last one accepted for it.
 
 ## Other rules
 - Even a draft level needs a solution that wins, and that uses each trick in its `requires`.
@@ -59,6 +61,8 @@
 - A revision of a released level is live at once. It's refused if it gives the pack a new problem,
   but may leave a lesson that a shortcut has already made skippable.
 - Saving an unchanged design makes no new revision. Any change does, even to the title.
+- A save or a publish has arrived once the server has read all of it and begins on it. One that gets
+  its first reply again, under an `Idempotency-Key`, supersedes nothing. Nor does staging a trial.
 - A released pack's title and tricks are fixed, and it can't be withdrawn. Drafts may share a level,
   but only one released pack may have it.
 - A level that a shortcut has made skippable doesn't stop an addition, even one that moves it along.

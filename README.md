@@ -120,7 +120,12 @@ own solutions have one of these problems:
 A list is `{"items":[…],"next":…}`. Pass `next` as `?from=`, and up to 200 as `?limit=`. A refusal is
 `{"error":CODE,"message":…}`, where the code is `blocked_move`, `not_a_win`, `trick_not_used`,
 `unknown_level` or `bad_position` with 422, `shortcut`, `out_of_order`, `released`, `level_taken`,
-`pack_full`, `too_many_solutions`, `not_released` or `stale_trial` with 409, and `daily_limit` with 429.
+`pack_full`, `too_many_solutions`, `not_released`, `stale_trial` or `superseded` with 409, and
+`daily_limit` with 429.
+
+A save or a publish goes on replaying even if Dee hangs up. It gets `superseded` if one for the same
+level that arrived later has been accepted meanwhile, even one that made no revision. It then changes
+nothing, and its trial stays. If the earlier one finishes first, both are accepted.
 
 ## Adding a level
 

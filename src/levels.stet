@@ -4,6 +4,7 @@ import json { Json }
 import server/http { IfSignedIn, Request, Response, Staff }
 import server/verbs { Verbs }
 import ./access
+import ./arrivals { Arrivals }
 import ./design { Design, Draft }
 import ./game { Trick }
 import ./paging { Listing, Wanted }
@@ -89,11 +90,13 @@ fn show_design(_: Staff<Text>, request: Request, id: Slug) -> DesignView {
 }
 
 fn save(designer: Staff<Text>, request: Request, id: Slug, draft: Draft) -> Response {
+  arrival = Arrivals.next()
   checked = Design(draft)
 
   // This is as large as the level's solutions, so it's frozen to keep the read from copying it.
   replays = database.read(request, state => Frozen.of(Replays(state.solutions, id, checked.puzzle)))
   database.write(request, designer, (state, tx) => {
+    arrivals.accept(edit state, id, arrival)
     is_new = not state.levels.has(id)
     level = revising.save(edit state, new_solution_key(edit tx, id), checked, replays, tx.now)
     http.json_of(if is_new { 201 } else { 200 }, design_view_of(id, level))

@@ -5,6 +5,7 @@ import server/http { Request, Response, SignedIn, Staff }
 import server/verbs { Verbs }
 import ./access { Tester }
 import ./accounts
+import ./arrivals { Arrivals }
 import ./design { Draft }
 import ./game { Moves, Trick, Win }
 import ./history { EffectView }
@@ -169,9 +170,12 @@ fn effects(_: Staff<Text>, request: Request, id: Slug, wanted: Wanted) -> Listin
 data Choice is Json { trial: Int }
 
 fn publish(designer: Staff<Text>, request: Request, id: Slug, chosen: Choice) -> Response {
+  arrival = Arrivals.next()
+
   // Only the write refuses, so that a retry under an idempotency key gets its first reply.
   ahead = database.read(request, state => staging.replays_for(state, id, chosen.trial))
   database.write(request, designer, (state, tx) => {
+    arrivals.accept(edit state, id, arrival)
     level = staging.publish(edit state, new_solution_key(edit tx, id), chosen.trial, ahead, tx.now)
     http.json_of(200, levels.design_view_of(id, level))
   })

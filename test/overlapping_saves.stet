@@ -7,12 +7,12 @@ import tasks
 import web
 import ./built { largest_level, send, signed_in, start }
 
-// These take a few seconds to replay.
-const player_count = 200
-const solutions_each = 100
+const replay_time = 3s
+const head_start = 300ms  // for a request to arrive in
 
-// Long enough for a request to arrive, and far too short for its replays.
-const head_start = 400ms
+const first_players = 20
+const max_players = 590  // One address may sign up 600 at once.
+const solutions_each = 100
 
 // Three in four begin by walking down to the last row.
 fn solution_of(player: Int, variant: Int) -> Text {
@@ -66,6 +66,16 @@ fn check(found: Str, wanted: Str) {
   panic("a reply is wrong")
 }
 
+fn add_players(url: Url, first: Int, end: Int) {
+  _ = tasks.map_index(end - first, max_tasks: 16, i => {
+    player = signed_in(url, "/join", "player{first + i}")
+    for variant in 0..solutions_each {
+      moves = json.object().put("moves", solution_of(first + i, variant)).finish()
+      _ = send(player, "POST", "/levels/big/solutions", moves)
+    }
+  })
+}
+
 fn main() {
   url = settings.url("URL") else panic("URL isn't set")
   var server = start()
@@ -74,13 +84,13 @@ fn main() {
   pack = `{"title":"Busy","levels":["big"],"assumes":["push","block"]}`
   _ = send(dee, "PUT", "/packs/busy", pack)
   _ = send(dee, "POST", "/packs/busy/release", `{}`)
-  _ = tasks.map_index(player_count, max_tasks: 16, number => {
-    player = signed_in(url, "/join", "player{number}")
-    for variant in 0..solutions_each {
-      moves = json.object().put("moves", solution_of(number, variant)).finish()
-      _ = send(player, "POST", "/levels/big/solutions", moves)
-    }
-  })
+
+  // One build replays ten times as fast as another, so the first players show how many it takes.
+  add_players(url, 0, first_players)
+  began = Clock.monotonic()
+  check(save(dee, slow("Big")), "200 1")
+  needed = first_players * replay_time.micros() / (Clock.monotonic() - began).micros()
+  add_players(url, first_players, needed.clamp(first_players, max_players))
 
   // A correction supersedes a save, which she may then send again.
   _ = tasks.all(
