@@ -7,10 +7,11 @@ import server/account
 import server/request_search
 import server/rules
 import server/scenarios {
-  TestClient, anonymous, as_user, checkpoint, count_writes_containing, set_disk_fault, stored_rows,
-  move_clock, kill, start, wait,
+  Reply, TestClient, anonymous, as_user, checkpoint, count_writes_containing, set_disk_fault,
+  stored_rows, move_clock, kill, start, wait,
 }
 import server/two_worlds
+import server/verbs { Verbs }
 import ./arrivals_model { arrived_as }
 import ./helpers {
   around, designer_settings, draft, draft_bay, pack, ranking, rows, release_bay, leaky_beach,
@@ -82,6 +83,16 @@ test "if a new password can't be saved, the server doesn't go on serving with th
   })
 }
 
+// Earlier releases let a name mix any letters.
+fn add_earlier_routes(edit router: http.Router<Text>) {
+  add_routes(edit router)
+  router.with(members.slow, group => group.write("POST /earlier/join", join_with_any_name))
+}
+
+fn join_with_any_name(_: http.Anyone<http.NoLimit>, request: http.Request) -> http.Response {
+  members.sign_up_by_name(request, database)
+}
+
 // Starts as earlier releases did, where each new name became another designer. The first of them
 // kept no `password_hashes`, and nor does this without KEEPS_HASH.
 fn earlier_main() {
@@ -99,7 +110,7 @@ fn earlier_main() {
       8090,
       http_config,
       sign_in,
-      routes: add_routes,
+      routes: add_earlier_routes,
       store: database.upkeep(),
     )
   }
@@ -296,11 +307,37 @@ test "testers are listed a page at a time, whichever players joined between them
   })
 }
 
-test "nobody joins with an email address, which couldn't be made a tester" {
+fn try_joining(name: Str) -> Reply {
+  anonymous()
+    .post("/join", json.object().put("name", name).put("password", "a long password").finish())
+}
+
+test "nobody joins with a name that mixes Latin, Greek or Cyrillic letters" {
   with_server(() => {
-    login = json.object().put("name", "tess@example.com").put("password", "a long password")
-    expect anonymous().post("/join", login.finish()).status() == 400
+    for name in ["d\u{435}e", "b\u{3bf}b"] {
+      reply = try_joining(name)
+      expect reply.status() == 400 and reply.contains("Latin, Greek and Cyrillic")
+      expect try_password(name, "a long password").status() == 401
+    }
+
+    for name in ["Юля", "dée", "Νίκος7", "太郎taro", "b0b"] {
+      expect try_joining(name).status() == 200
+    }
   })
+}
+
+test "a member whose name already mixes them still logs in" {
+  scenarios.run(either_main, settings: designer_settings, () => {
+    login = json.object().put("name", "d\u{435}e").put("password", "a long password")
+    expect anonymous().post("/earlier/join", login.finish()).status() == 200
+    start(["UPGRADED=1"])
+    expect try_password("d\u{435}e", "a long password").text_at("name") == "d\u{435}e"
+    expect try_joining("d\u{435}e").status() == 400
+  })
+}
+
+test "nobody joins with an email address, which couldn't be made a tester" {
+  with_server(() => { expect try_joining("tess@example.com").status() == 400 })
 }
 
 test "whatever name a member joins with, the designer can let them test, and stop them" {
@@ -310,8 +347,7 @@ test "whatever name a member joins with, the designer can let them test, and sto
     var joined = Set<Text>()
     for symbol in List.filled_by(95, i => "{Char(u8(32 + i))}") + ["é", "ß", "＠", "🌊"] {
       for name in ["{symbol}a", "a{symbol}b", "a{symbol}b@c.org"] {
-        login = json.object().put("name", name).put("password", "a long password")
-        reply = anonymous().post("/join", login.finish())
+        reply = try_joining(name)
         if reply.status() is 400 | 409 { continue }
         joined.add(name)
         (member, path) = (as_user(name).with_login(reply), "/testers/{name.percent_encode()}")
