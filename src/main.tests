@@ -326,6 +326,33 @@ test "nobody joins with a name that mixes Latin, Greek or Cyrillic letters" {
   })
 }
 
+// The last two belong to the Latin and Cyrillic scripts, but aren't letters.
+table Symbol     | typed: Str | alphabet: Str {
+  latin          | "e"        | "Latin"
+  latin_capital  | "É"        | "Latin"
+  latin_wide     | "\u{ff44}" | "Latin"
+  greek          | "\u{3bf}"  | "Greek"
+  greek_capital  | "\u{1f08}" | "Greek"
+  cyrillic       | "\u{435}"  | "Cyrillic"
+  cyrillic_rare  | "\u{501}"  | "Cyrillic"
+  han            | "太"       | ""
+  digit          | "7"        | ""
+  dash           | "-"        | ""
+  roman_numeral  | "\u{2163}" | ""
+  thousands_sign | "\u{482}"  | ""
+}
+
+type Symbols = List<Symbol> where 1 <= it.size <= 6
+
+test "a name is refused just if its letters are from two of those alphabets" (symbols: Symbols) {
+  set_time_limit(5m)
+  alphabets = Set.of(symbols.map(it => "{it.alphabet}").filter(it => not it.is_empty()))
+  with_server(() => {
+    reply = try_joining(symbols.map(it => it.typed).join(""))
+    expect reply.status() == if alphabets.size > 1 { 400 } else { 200 }
+  })
+}
+
 test "a member whose name already mixes them still logs in" {
   scenarios.run(either_main, settings: designer_settings, () => {
     login = json.object().put("name", "d\u{435}e").put("password", "a long password")
