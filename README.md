@@ -127,6 +127,10 @@ A save or a publish goes on replaying even if Dee hangs up. It gets `superseded`
 level that arrived later has been accepted meanwhile, even one that made no revision. It then changes
 nothing, and its trial stays. If the earlier one finishes first, both are accepted.
 
+Joining gets 400 if the name has letters from more than one of Latin, Greek and Cyrillic. Members who
+already have such a name keep it. **Other look-alikes remain possible,** such as `b0b` for `bob`, or a
+name that's all in Cyrillic.
+
 ## Adding a level
 
 A released pack can gain a draft level, which is released at once, at its current revision. Positions

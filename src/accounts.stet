@@ -1,6 +1,7 @@
 // Signing up, logging in and choosing testers.
 import error
 import json { Json }
+import unicode
 import server/http { Anyone, NoLimit, Request, Response, SignedIn, Staff }
 import server/members
 import server/verbs { Verbs }
@@ -24,6 +25,10 @@ pub fn add_routes(edit router: http.Router<Text>) {
 // server/members limits the rate of these two itself.
 fn join(_: Anyone<NoLimit>, request: Request) -> Response {
   login = members.login_in(request, "name")
+  if mixes_alphabets(login.name) {
+    fail error.bad_request("A name can have letters from only one of Latin, Greek and Cyrillic.")
+  }
+
   members.sign_up_and_log_in(request, login, database, (_, member) => {
     // This server sends no mail, and `by_name` doesn't find an address until it's been confirmed.
     if member.unconfirmed {
@@ -32,6 +37,12 @@ fn join(_: Anyone<NoLimit>, request: Request) -> Response {
 
     member.to_member().to_response()
   })
+}
+
+// These three have letters that look the same, so a mix of them could pass for another's name.
+fn mixes_alphabets(name: Str) -> Bool {
+  scripts = name.char_list().filter(unicode.is_letter).map(unicode.script)
+  [unicode.Script.latin, :greek, :cyrillic].count(script => scripts.has(script)) > 1
 }
 
 fn log_in(_: Anyone<NoLimit>, request: Request) -> Response {
