@@ -219,6 +219,25 @@ test "a second designer is shut out however many members joined before her" {
   })
 }
 
+fn gives_id_rule(reply: Reply) -> Bool {
+  reply.status() == 400 and reply.contains("1 to 40 lower-case letters, digits and hyphens")
+}
+
+test "the designer is told the rule for ids if she saves a level or a pack under a bad one" {
+  with_server(() => {
+    (dee, step) = (log_in("dee"), draft("@$.", "r"))
+    longest = "a".repeat(40)
+    expect gives_id_rule(dee.put("/levels/my_level", step))
+    expect gives_id_rule(dee.put("/levels/{longest}a", step))
+    expect dee.put("/levels/{longest}", step).status() == 201
+    expect gives_id_rule(dee.put("/packs/Bay", pack(longest, "push")))
+
+    expect sign_up("ann").put("/levels/my_level", step).status() == 403
+    expect anonymous().put("/levels/my_level", step).status() == 401
+    expect dee.get("/levels/my_level").status() == 404
+  })
+}
+
 test "a level is saved only with a solution that wins, and uses the tricks that it requires" {
   with_server(() => {
     dee = log_in("dee")
