@@ -238,6 +238,44 @@ test "the designer is told the rule for ids if she saves a level or a pack under
   })
 }
 
+table IdPart  | typed: Str                                | is_allowed: Bool {
+  letter      | "z"                                       | true
+  digit       | "0"                                       | true
+  hyphen      | "-"                                       | true
+  thirty_nine | "abcdefghijklmnopqrstuvwxyz-0123456789-a" | true
+  capital     | "B"                                       | false
+  underscore  | "_"                                       | false
+  dotted      | "a.b"                                     | false
+  space       | " "                                       | false
+  accented    | "é"                                       | false
+}
+
+type IdParts = List<IdPart> where 1 <= it.size <= 3
+
+test "an id is either saved or refused with the rule, which no other route or caller gets" (
+  parts: IdParts,
+) {
+  set_time_limit(5m)
+  id = parts.map(part => part.typed).join("")
+  is_good = id.size <= 40 and parts.all(part => part.is_allowed)
+  (level_path, pack_path) = ("/levels/{id.percent_encode()}", "/packs/{id.percent_encode()}")
+  with_server(() => {
+    (dee, ann, step) = (log_in("dee"), sign_up("ann"), draft("@$.", "r"))
+    _ = dee.put("/levels/step", step)
+    for (path, body) in [(level_path, step), (pack_path, pack("step"))] {
+      expect ann.put(path, body).status() == 403 and anonymous().put(path, body).status() == 401
+      reply = dee.put(path, body)
+      expect if is_good { reply.status() == 201 } else { gives_id_rule(reply) }
+      expect gives_id_rule(dee.put(path, `{}`)) == not is_good
+      expect dee.get(path).status() == if is_good { 200 } else { 404 }
+    }
+
+    if is_good { return }
+    expect dee.put("{level_path}/trial", step).status() == 404
+    expect dee.post("{pack_path}/release", "").status() == 404
+  })
+}
+
 test "a level is saved only with a solution that wins, and uses the tricks that it requires" {
   with_server(() => {
     dee = log_in("dee")
