@@ -96,4 +96,5 @@
 - Nothing but a trial can be deleted, not even an account. Members' names are public in rankings.
 - A new member's name can't look like an email address, so it has no @ after its first character.
 - A pack has up to 200 levels, a title has up to 80 characters, and an id has up to 40 lower-case
-  letters, digits and hyphens.
+  letters, digits and hyphens. Saving a level or a pack under any other id gets 400 with that rule,
+  even if the body is bad too. Other routes give 404 for it.

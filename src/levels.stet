@@ -1,7 +1,7 @@
 // The routes for levels.
 import error
 import json { Json }
-import server/http { IfSignedIn, Request, Response, Staff }
+import server/http { IfSignedIn, Later, Request, Response, Staff }
 import server/verbs { Verbs }
 import ./access
 import ./arrivals { Arrivals }
@@ -11,7 +11,7 @@ import ./paging { Listing, Wanted }
 import ./puzzle { Puzzle }
 import ./replays { Replays }
 import ./revising
-import ./state { database, new_solution_key, Level, Slug, State }
+import ./state { check_id, database, new_solution_key, Level, Slug, State }
 
 // A revision replays every solution to its level, and then ranks them all in one change.
 pub const revision_limits = http.Options { cpu: 60s, time_limit: 10m, memory: 1 << 30 }
@@ -89,9 +89,10 @@ fn show_design(_: Staff<Text>, request: Request, id: Slug) -> DesignView {
   database.read(request, state => design_view_of(id, error.found(state.levels.get(id))))
 }
 
-fn save(designer: Staff<Text>, request: Request, id: Slug, draft: Draft) -> Response {
+fn save(designer: Staff<Text>, request: Request, id: Str, body: Later<Draft>) -> Response {
   arrival = Arrivals.next()
-  checked = Design(draft)
+  check_id(id)
+  checked = Design(body.read())
 
   // This is as large as the level's solutions, so it's frozen to keep the read from copying it.
   replays = database.read(request, state => Frozen.of(Replays(state.solutions, id, checked.puzzle)))

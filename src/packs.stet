@@ -1,7 +1,7 @@
 // The routes for packs.
 import error
 import json { Json }
-import server/http { IfSignedIn, Request, Response, Staff }
+import server/http { IfSignedIn, Later, Request, Response, Staff }
 import server/verbs { Verbs }
 import ./access
 import ./design { Title, Tricks }
@@ -9,7 +9,7 @@ import ./game { Trick }
 import ./levels { LevelView }
 import ./paging { Listing, Wanted }
 import ./releasing
-import ./state { database, LevelIds, Pack, Slug, State }
+import ./state { check_id, database, LevelIds, Pack, Slug, State }
 import ./teaching { Problem, Syllabus }
 
 pub fn add_routes(edit router: http.Router<Text>) {
@@ -35,7 +35,9 @@ fn check_view_of(state: State, id: Str) -> CheckView {
   CheckView { is_released: pack.is_released, problems: releasing.problems_of(state, pack) }
 }
 
-fn save(designer: Staff<Text>, request: Request, id: Slug, draft: PackDraft) -> Response {
+fn save(designer: Staff<Text>, request: Request, id: Str, body: Later<PackDraft>) -> Response {
+  check_id(id)
+  draft = body.read()
   syllabus = Syllabus { assumes: draft.assumes, teaches: draft.teaches }
   database.write(request, designer, (state, _) => {
     is_new = not state.packs.has(id)

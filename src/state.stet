@@ -1,4 +1,5 @@
 // The stored data, and the rules that every change to it has to pass.
+import error
 import server/saved_state { Tx }
 import server/store
 import ./access
@@ -16,6 +17,15 @@ const slug_symbols = ascii_set_where(c => c is 'a'..='z' | '0'..='9' | '-')
 pub type Slug = Text
   where 1 <= it.size <= 40 and it.bytes.all(c => slug_symbols.has(c)),
     "must have 1 to 40 lower-case letters, digits and hyphens"
+
+// For a route that creates something. A path that's read as a Slug gets 404 if it isn't one.
+pub fn check_id(id: Str) {
+  _ = error.check_field(
+    "id",
+    Slug.of(id),
+    "must have 1 to 40 lower-case letters, digits and hyphens",
+  )
+}
 
 // `requires` is the design's intended tricks, less those that a solution has bypassed.
 pub data Level { design: Design, revision: Int, requires: List<Trick>, release: Release? = none }
