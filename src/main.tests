@@ -1438,6 +1438,34 @@ test "a level is added only to a released pack, and a draft pack that lists it k
   })
 }
 
+test "a level that's added at position 7 of ten is eighth, and anyone can fetch it" {
+  with_levels_to_add((dee, _, _) => {
+    ids = List.filled_by(10, i => "step-{i}")
+    for id in ids { _ = dee.put("/levels/{id}", draft("@$.", "r")) }
+    release_pack(dee, "long", pack(ids.join(" "), assumes: "push"))
+    expect add_level(dee, "long", "two", 7).status() == 201
+    expect lineup("long") == "{ids[..7].join(", ")}, two, {ids[7..].join(", ")}"
+    expect anonymous().get("/levels/two").status() == 200
+  })
+}
+
+test "a level is really added at every position, whether it goes last or before another" {
+  set_time_limit(5m)
+  levels_after = each(0, 1)
+  with_levels_to_add((dee, _, _) => {
+    release_pack(dee, "long", pack("two", assumes: "push"))
+    for size in 1..200 {
+      (id, position) = ("step-{size}", size - levels_after)
+      _ = dee.put("/levels/{id}", draft("@$.", "r"))
+      added = add_level(dee, "long", id, position)
+      expect added.status() == 201 and added.int_at("levels.size") == size + 1
+      expect added.text_at("levels.{position}.id") == id
+    }
+
+    expect anonymous().get("/packs/long").int_at("levels.size") == 200
+  })
+}
+
 test "a pack is full at 200 levels" {
   with_levels_to_add((dee, _, _) => {
     ids = List.filled_by(199, i => "step-{i}")
