@@ -50,6 +50,7 @@
 14. A released pack never loses a level, and its levels never swap places.
 15. Adding a level to a pack changes no other level, ranking or credit.
 16. A level's design is never replaced by a request that arrived before the last one accepted for it.
+17. If adding a level gets 200 or 201, the pack has that level.
 
 ## Other rules
 - Even a draft level needs a solution that wins, and that uses each trick in its `requires`.

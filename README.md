@@ -254,10 +254,10 @@ report the result, is only tested.
 - A draft pack is released exactly if it has none of the four flaws, and none of its levels is taken.
 - A level that's added (201) goes where it was asked to, and is released at its current revision.
   No other level, pack, record or credit changes. A 200 or a refusal changes nothing at all.
-- Adding a level that the released pack already has gets 200, whatever the position.
+- Adding a level that the released pack already has gets 200, whatever the position. Nothing else
+  gets 200, so after a 200 or a 201 the pack has the level.
 - A released pack with room and no flaws refuses a draft level, at a valid position, exactly if the
-  level would give it a flaw. That it's otherwise really added, and never mistaken for a repeat, is
-  only tested.
+  level would give it a flaw. Otherwise it's added.
 - A trial is accepted exactly if its level is released, and its solution wins with the tricks that it
   requires. It's stored as it was sent, and so is its solution. A tester's moves for the current trial
   are accepted and stored exactly if they win it.

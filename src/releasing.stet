@@ -101,6 +101,14 @@ pub fn add_level(edit state: State, id: Str, level_id: Slug, position: Int?) -> 
     state.packs.row(id) is some(now) and now.extends(was)
   }
 
+  // Unless it's refused, the pack has the level, and it's a repeat just if the pack had it before.
+  claim if succeeds {
+    (old state).packs.row(id) is some(was)
+      and state.packs.row(id) is some(now)
+      and now.levels.has(level_id)
+      and result == not was.levels.has(level_id)
+  }
+
   // A repeat is accepted, whatever its position.
   claim if promises.packs_are_in_order(old state)
       and (old state).packs.row(id) is some(was)
