@@ -1,12 +1,7 @@
 # Notes
 
 ## Open questions
-1. **May an added level put its pack out of order?** The ticket lists no such refusal, but rule 5
-   outranks it. So after the ticket's own checks, a level that would give the pack a new problem gets
-   409 `out_of_order`, as a revision does. A pack's tricks are fixed, so a bonus level with another
-   trick still needs a pack of its own.
-2. **May an added level introduce a taught trick without requiring it?** For now that's refused too,
-   as `skippable` is by a release and a revision, though settled question 2 doesn't name that flaw.
+None.
 
 ## Settled questions
 1. **The game's rules** are those in README.md, with the tricks push, climb, float, block and convoy.
@@ -25,6 +20,7 @@
 8. **Players may know how many drafts a level had.** A revision's number counts them.
 9. **The first start on data from an earlier release may sign the designer out,** once, if
    `DESIGNER_PASSWORD` is set. That data has no hash to compare her password with.
+10. **An added level that gives its pack a new flaw,** `skippable` included, gets 409 `out_of_order`.
 
 ## Rules that must always hold
 1. Every released level has a stored solution that wins when it's replayed.

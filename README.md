@@ -205,6 +205,13 @@ Publishing a trial is a revision, with the same costs. A preview has the same li
 waiting. With 500,000 of the longest solutions, a check took 93 s. A page of a trial's records replays
 only its own players' solutions, and took 33 s for 200 players with 1,000 each.
 
+These are meant to stay as they are:
+
+- A full server can refuse first wins, revisions and large fetches, until it has more memory.
+- `/healthz` doesn't say whether writes work. **Never swap the data while it's in use.**
+- A ranking that's read in pages can miss a player who moves up meanwhile.
+- Only the designer's password can be replaced.
+
 ## What's proved
 
 The proofs trust the store library. They say nothing of a request that panics or runs out of time,
@@ -237,11 +244,15 @@ from elsewhere.
   no `unplanned`, `never_used` or `too_early` trick, whichever levels are added or revised. A
   shortcut can still make a lesson `skippable`.
 - A level never reuses a trial's number, and a trial's design never changes under its number.
+- A level's design is replaced only by a request that's numbered after the last one noted for it.
+  That requests are numbered as they arrive, and that one which makes no revision is noted too, is
+  only tested.
 
 ### What's accepted
 
 These are proved of the functions that the routes call. That the routes pass on what was sent, and
-report the result, is only tested.
+report the result, is only tested. A save or a publish that's been superseded is refused before any
+of this applies.
 
 - A win on a revision that its sender may see is accepted and stored. A player's two limits are the
   only exceptions. Neither applies to a tester or the designer, or keeps out credit or a shortcut
@@ -264,8 +275,8 @@ report the result, is only tested.
 - Only the trial that's named is published, and that ends it.
 - If nothing changes after a preview, publishing succeeds exactly when the preview had no shortcuts
   and no problems. A revision that it makes has the previewed tally, and each player's previewed
-  standing. A preview and a save find the pack's problems with one function, and which problems that
-  lists is only tested.
+  standing. Being superseded counts as a change. A preview and a save find the pack's problems with
+  one function, and which problems that lists is only tested.
 - A preview has a shortcut exactly if a stored solution wins without an intended trick. The search for
   a trick's shortcut finds the shortest, and of equals the earliest. That the preview lists one for
   every such trick is only tested.
@@ -311,8 +322,11 @@ one on a wall, a rock, another crate or the player. Reading the walls, rocks and
   four members, through late wins, shortcuts, trials, additions, changes of role and crashes.
 - That the quota refuses what it should, which limit's refusal comes first, and `Retry-After`. The
   limits are compared with a model of their own, through changes of role, crashes and midnights.
-- That a start with a new password ends the designer's old one and her sessions, and nobody else's.
-  That's compared with a model, after random runs of starts.
+- That a start with a password either stops or leaves just that password with a designer's rights, and
+  signs out no player or tester. That's compared with a model, after random runs of starts.
+- That a save or a publish is superseded exactly when it should be. That's compared with a model, for
+  requests that finish in any order, and tried on the built server with a crowded level.
+- Which names may join, and which ids get 400.
 - That a secret can't be told from any reply, even to a write, by running scenes with and without it.
 - That a stale number is refused before a trial's moves are replayed, and what their reply `skips`.
 - Sign-in and roles, racing requests and disk faults. The built server is run with a pack of 200 of
