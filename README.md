@@ -244,15 +244,14 @@ from elsewhere.
   no `unplanned`, `never_used` or `too_early` trick, whichever levels are added or revised. A
   shortcut can still make a lesson `skippable`.
 - A level never reuses a trial's number, and a trial's design never changes under its number.
-- A level's design is replaced only by a request that's numbered after the last one noted for it.
-  That requests are numbered as they arrive, and that one which makes no revision is noted too, is
-  only tested.
+- Once a request has changed a level's design, no request that arrived before it can change that
+  design. Finding out which arrived first is only tested, and so is that a request which makes no
+  revision keeps earlier ones out too.
 
 ### What's accepted
 
 These are proved of the functions that the routes call. That the routes pass on what was sent, and
-report the result, is only tested. A save or a publish that's been superseded is refused before any
-of this applies.
+report the result, is only tested. A route also refuses a save or a publish that's been superseded.
 
 - A win on a revision that its sender may see is accepted and stored. A player's two limits are the
   only exceptions. Neither applies to a tester or the designer, or keeps out credit or a shortcut
