@@ -1,7 +1,6 @@
 // A plain model of saves and publishes that finish in any order, whichever arrived first.
-import json
 import ./arrivals { Arrival, Arrivals }
-import ./helpers { draft, log_in, pack, refusal, release_pack }
+import ./helpers { draft, log_in, pack, publish, refusal, release_pack, stage }
 
 pub type LevelId = a | b
 pub type Title = first | second
@@ -16,13 +15,13 @@ pub data Request { place: u8, level: LevelId, kind: Kind, title: Title }
 pub fn arrived_as(place: Int) { Arrivals.next.answer_next(Arrival(100 + place)) }
 
 fn design_of(kind: Kind, title: Title) -> Text {
-  design = match kind {
-    :save | :publish => draft("@$.", "r")
-    :losing_save => draft("@$.", "w")
-    :climbing_save => draft("@=$.", "rr")
+  (beach, solution) = match kind {
+    :save | :publish => ("@$.", "r")
+    :losing_save => ("@$.", "w")
+    :climbing_save => ("@=$.", "rr")
   }
 
-  design.replace("A beach", title.name)
+  draft(beach, solution, title: title.name)
 }
 
 // The requests are in the order that they finish, which also decides between equal places.
@@ -36,7 +35,7 @@ pub fn compare(requests: [Request]) {
     Request { place, level, kind, title } = request
     (path, design) = ("/levels/{level}", design_of(kind, title))
     trial = if kind is :publish {
-      some(dee.put("{path}/trial", design).int_at("trial"))
+      some(stage(dee, level.name, design).int_at("trial"))
     } else {
       none
     }
@@ -46,7 +45,7 @@ pub fn compare(requests: [Request]) {
 
     arrived_as(Int(place) * requests.size + turn)
     reply = match trial {
-      some(number) => dee.post("{path}/trial/publish", json.object().put("trial", number).finish())
+      some(number) => publish(dee, level.name, number)
       none => dee.put(path, design)
     }
 

@@ -17,11 +17,17 @@ pub fn try_password(name: Str, password: Str) -> Reply {
   anonymous().post("/login", json.object().put("name", name).put("password", password).finish())
 }
 
-// The rows and the tricks are separated by spaces. The tide runs to the right, every third move.
-pub fn draft(rows: Str, solution: Str, requires: Str = "") -> Text {
-  tide = json.object().put("period", 3).put("toward", "right")
+// The rows and the tricks are separated by spaces. The tide comes in every third move.
+pub fn draft(
+  rows: Str,
+  solution: Str,
+  requires: Str = "",
+  title: Str = "A beach",
+  toward: Str = "right",
+) -> Text {
+  tide = json.object().put("period", 3).put("toward", toward)
   json.object()
-    .put("title", "A beach")
+    .put("title", title)
     .object("puzzle", json.object().put("rows", rows.words().list()).object("tide", tide))
     .put("solution", solution)
     .put("requires", requires.words().list())
@@ -51,6 +57,9 @@ pub const sealed_beach = "-@--- -$=.- --#-- -----"
 // The same beach, with a rock that stops `around` but not `far_around`.
 pub const rocky_beach = "-@--- #$=.- ----- -----"
 pub const far_around = "drddllurrdru"
+
+// A design for one of those beaches that's won by waiting, and is meant to require float.
+pub fn floating(beach: Str) -> Text { draft(beach, "www", "float") }
 
 // Each list is separated by spaces.
 pub fn pack(levels: Str, teaches: Str = "", assumes: Str = "") -> Text {
@@ -95,18 +104,17 @@ pub fn add_level(designer: TestClient, pack_id: Str, level: Str, position: Int? 
 // A released pack's levels, as in "shove, drift".
 pub fn lineup(pack_id: Str) -> Text { rows(anonymous().get("/packs/{pack_id}"), "id", "levels") }
 
-// Stages a trial of "drift" that's meant to require float.
-pub fn stage(designer: TestClient, beach: Str) -> Reply {
-  designer.put("/levels/drift/trial", draft(beach, "www", "float"))
+pub fn stage(designer: TestClient, level: Str, design: Str) -> Reply {
+  designer.put("/levels/{level}/trial", design)
 }
 
-pub fn try_trial(member: TestClient, trial: Int, moves: Str) -> Reply {
+pub fn try_trial(member: TestClient, level: Str, trial: Int, moves: Str) -> Reply {
   body = json.object().put("moves", moves).put("trial", trial)
-  member.post("/levels/drift/trial/solutions", body.finish())
+  member.post("/levels/{level}/trial/solutions", body.finish())
 }
 
-pub fn publish(designer: TestClient, trial: Int) -> Reply {
-  designer.post("/levels/drift/trial/publish", json.object().put("trial", trial).finish())
+pub fn publish(designer: TestClient, level: Str, trial: Int) -> Reply {
+  designer.post("/levels/{level}/trial/publish", json.object().put("trial", trial).finish())
 }
 
 // Releases four copies of a level that `waits_then_push` wins, and then "drift".

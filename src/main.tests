@@ -17,7 +17,7 @@ import ./helpers {
   around, designer_settings, draft, draft_bay, pack, ranking, rows, release_bay, leaky_beach,
   log_in, new_tester, refusal, sealed_beach, sign_up, submit, release_steps, try_password,
   until_midnight, waits_then_push, release_drift, rocky_beach, stage, far_around, try_trial,
-  publish, add_level, lineup, release_pack,
+  publish, add_level, lineup, release_pack, floating,
 }
 import ./limits_model
 import ./model { Action, Sketch }
@@ -271,7 +271,7 @@ test "an id is either saved or refused with the rule, which no other route or ca
     }
 
     if is_good { return }
-    expect dee.put("{level_path}/trial", step).status() == 404
+    expect stage(dee, id.percent_encode(), step).status() == 404
     expect dee.post("{pack_path}/release", "").status() == 404
   })
 }
@@ -307,7 +307,7 @@ test "the tide runs the way that the designer says, and players are told which" 
 
     for (needed, beach) in beaches {
       for (toward, _) in beaches {
-        reply = dee.put("/levels/a", draft(beach, "www", "convoy").replace("right", toward))
+        reply = dee.put("/levels/a", draft(beach, "www", "convoy", toward: toward))
         if toward != needed { expect refusal(reply) == "422 not_a_win" }
       }
 
@@ -950,7 +950,7 @@ test "testers see a trial without its solution, and players see no change" {
   with_drift_solved((dee, tess, ann) => {
     public = ["/levels/drift", "/packs/bay", "/levels/drift/ranking", "/levels/drift/revisions"]
     before = public.map(path => ann.get(path).body)
-    staged = stage(dee, rocky_beach)
+    staged = stage(dee, "drift", floating(rocky_beach))
     expect staged.status() == 201
     expect staged.body
       == `{"level":"drift","trial":1,"title":"A beach","puzzle":`
@@ -964,19 +964,19 @@ test "testers see a trial without its solution, and players see no change" {
 
 test "a trial's routes refuse those who may not use them, whether or not there's a trial" {
   with_drift_solved((dee, tess, ann) => {
-    if each(true, false) { _ = stage(dee, rocky_beach) }
+    if each(true, false) { _ = stage(dee, "drift", floating(rocky_beach)) }
     for (client, status) in [(ann, 403), (anonymous(), 401)] {
       expect client.get("/trials").status() == status
       expect client.get("/levels/drift/trial").status() == status
       expect client.get("/levels/lost/trial").status() == status
-      expect try_trial(client, 1, "www").status() == status
+      expect try_trial(client, "drift", 1, "www").status() == status
       expect client.post("/levels/drift/trial/solutions", `{}`).status() == status
     }
 
     for (client, status) in [(tess, 403), (ann, 403), (anonymous(), 401)] {
-      expect stage(client, sealed_beach).status() == status
+      expect stage(client, "drift", floating(sealed_beach)).status() == status
       expect client.delete("/levels/drift/trial").status() == status
-      expect publish(client, 1).status() == status
+      expect publish(client, "drift", 1).status() == status
       expect client.get("/levels/drift/trial/check").status() == status
       expect client.get("/levels/drift/trial/records").status() == status
     }
@@ -989,14 +989,12 @@ test "a trial needs a released level and a sound design, and a refusal uses up n
     release_drift(dee)
     sound = draft(sealed_beach, "www", "float")
     _ = dee.put("/levels/spare", sound)
-    expect refusal(dee.put("/levels/spare/trial", sound)) == "409 not_released"
-    expect dee.put("/levels/lost/trial", sound).status() == 404
-    expect refusal(dee.put("/levels/drift/trial", draft(sealed_beach, "w", "float")))
-      == "422 not_a_win"
-    expect refusal(dee.put("/levels/drift/trial", draft(sealed_beach, "www", "push")))
-      == "422 trick_not_used"
+    expect refusal(stage(dee, "spare", sound)) == "409 not_released"
+    expect stage(dee, "lost", sound).status() == 404
+    expect refusal(stage(dee, "drift", draft(sealed_beach, "w", "float"))) == "422 not_a_win"
+    expect refusal(stage(dee, "drift", draft(sealed_beach, "www", "push"))) == "422 trick_not_used"
     expect dee.get("/levels/drift/trial").status() == 404
-    expect stage(dee, sealed_beach).int_at("trial") == 1
+    expect stage(dee, "drift", floating(sealed_beach)).int_at("trial") == 1
   })
 }
 
@@ -1004,10 +1002,10 @@ test "each level numbers its own trials, and reuses no number after a drop or a 
   with_server(() => {
     dee = log_in("dee")
     release_bay(dee)
-    expect dee.put("/levels/shove/trial", draft("@$-.", "rr")).status() == 201
-    expect stage(dee, rocky_beach).status() == 201
+    expect stage(dee, "shove", draft("@$-.", "rr")).status() == 201
+    expect stage(dee, "drift", floating(rocky_beach)).status() == 201
     for _ in 0..2 {
-      replaced = stage(dee, sealed_beach)
+      replaced = stage(dee, "drift", floating(sealed_beach))
       expect replaced.status() == 200 and replaced.int_at("trial") == 2
     }
 
@@ -1015,7 +1013,7 @@ test "each level numbers its own trials, and reuses no number after a drop or a 
     expect dee.delete("/levels/drift/trial").status() == 404
     kill()
     start([])
-    expect stage(dee, sealed_beach).status() == 201
+    expect stage(dee, "drift", floating(sealed_beach)).status() == 201
 
     first = dee.get("/trials?limit=1")
     expect rows(first, "level trial") == "drift 3"
@@ -1027,9 +1025,7 @@ test "the designer's solution to a trial is a submitted one, which can disprove 
   with_server(() => {
     dee = log_in("dee")
     release_drift(dee)
-    for _ in 0..2 {
-      _ = dee.put("/levels/drift/trial", draft(leaky_beach, around))
-    }
+    for _ in 0..2 { _ = stage(dee, "drift", draft(leaky_beach, around)) }
 
     expect anonymous().get("/levels/drift").json_at("requires") == "[]"
     expect ranking("drift") == "" and dee.get("/me/records").int_at("items.size") == 0
@@ -1044,14 +1040,14 @@ test "the designer's solution to a trial is a submitted one, which can disprove 
 
 test "a tester's win on a trial is kept once, says what it skips, and earns nothing" {
   with_drift_solved((dee, tess, _) => {
-    expect try_trial(tess, 1, "www").status() == 404
-    _ = stage(dee, rocky_beach)
-    expect refusal(try_trial(tess, 1, around)) == "422 blocked_move"
-    expect refusal(try_trial(tess, each(0, 2), around)) == "409 stale_trial"
+    expect try_trial(tess, "drift", 1, "www").status() == 404
+    _ = stage(dee, "drift", floating(rocky_beach))
+    expect refusal(try_trial(tess, "drift", 1, around)) == "422 blocked_move"
+    expect refusal(try_trial(tess, "drift", each(0, 2), around)) == "409 stale_trial"
 
     won = `{"length":12,"tricks":["push","climb"]}`
     for status in [201, 200] {
-      reply = try_trial(tess, 1, far_around)
+      reply = try_trial(tess, "drift", 1, far_around)
       expect reply.status() == status
       expect reply.json_at("win") == won and reply.json_at("win_now") == won
       expect reply.json_at("skips") == `["float"]` and reply.json_at("bypassed") == "[]"
@@ -1062,7 +1058,8 @@ test "a tester's win on a trial is kept once, says what it skips, and earns noth
     expect ranking("drift") == "1 bob 3, 2 ann 8"
 
     stored = stored_rows().size
-    expect try_trial(tess.with_header("idempotency-key", "new"), 1, far_around).status() == 200
+    expect try_trial(tess.with_header("idempotency-key", "new"), "drift", 1, far_around).status()
+      == 200
     expect stored_rows().size == stored
   })
 }
@@ -1072,8 +1069,8 @@ test "a shortcut on a trial drops the live claim at once, and outlasts the trial
     dee = log_in("dee")
     release_drift(dee)
     tess = new_tester(dee, "tess")
-    _ = stage(dee, rocky_beach)
-    reply = try_trial(tess, 1, far_around)
+    _ = stage(dee, "drift", floating(rocky_beach))
+    reply = try_trial(tess, "drift", 1, far_around)
     expect reply.json_at("skips") == `["float"]` and reply.json_at("bypassed") == `["float"]`
     expect anonymous().get("/levels/drift").json_at("requires") == "[]"
 
@@ -1082,15 +1079,17 @@ test "a shortcut on a trial drops the live claim at once, and outlasts the trial
     expect rows(tess.get("/levels/drift/solutions"), "moves trial revision")
       == "{far_around} 1 null"
     expect refusal(dee.put("/levels/drift", draft(rocky_beach, "www", "float"))) == "409 shortcut"
-    staged = stage(dee, sealed_beach)
+    staged = stage(dee, "drift", floating(sealed_beach))
     expect staged.status() == 201 and staged.int_at("trial") == 2
   })
 }
 
 test "no limit refuses a tester's win on a trial" {
   with_drift_solved((dee, tess, _) => {
-    _ = stage(dee, rocky_beach)
-    for waits in 3..=303 { expect try_trial(tess, 1, "w".repeat(waits)).status() == 201 }
+    _ = stage(dee, "drift", floating(rocky_beach))
+    for waits in 3..=303 {
+      expect try_trial(tess, "drift", 1, "w".repeat(waits)).status() == 201
+    }
   })
 }
 
@@ -1098,7 +1097,7 @@ test "a preview says whose records would stand, and counts each solution as it c
   with_drift_solved((dee, tess, _) => {
     expect dee.get("/levels/drift/trial/check").status() == 404
     expect dee.get("/levels/drift/trial/records").status() == 404
-    _ = stage(dee, rocky_beach)
+    _ = stage(dee, "drift", floating(rocky_beach))
     expect dee.get("/levels/drift/trial/check").body
       == `{"trial":1,"records":{"stands":1,"longer":0,"broken":1,"restored":0,"still_broken":0},`
         + `"shortcuts":[],"problems":[]}`
@@ -1109,7 +1108,7 @@ test "a preview says whose records would stand, and counts each solution as it c
     next = dee.get("/levels/drift/trial/records?limit=1").text_at("next")
     expect rows(dee.get("/levels/drift/trial/records?from={next}"), fields) == "bob stands 3 3"
 
-    _ = try_trial(tess, 1, far_around)
+    _ = try_trial(tess, "drift", 1, far_around)
     expect dee.get("/levels/drift/trial/check").json_at("shortcuts")
       == `[{"trick":"float","by":"tess","moves":"drddllurrdru"}]`
   })
@@ -1127,7 +1126,7 @@ test "a preview gives each trick's shortest shortcut, and of equals the earliest
       expect submit(player, "drift", moves).status() == 201
     }
 
-    _ = dee.put("/levels/drift/trial", draft(leaky_beach, "rdu", "float climb"))
+    _ = stage(dee, "drift", draft(leaky_beach, "rdu", "float climb"))
     expect rows(dee.get("/levels/drift/trial/check"), "trick by moves", "shortcuts")
       == "float bo {padded}, climb dee www"
   })
@@ -1137,39 +1136,39 @@ test "a preview lists the problems that the pack would gain" {
   with_server(() => {
     dee = log_in("dee")
     release_drift(dee)
-    _ = dee.put("/levels/drift/trial", draft(leaky_beach, "www"))
+    _ = stage(dee, "drift", draft(leaky_beach, "www"))
     expect dee.get("/levels/drift/trial/check").json_at("problems")
       == `[{"flaw":"skippable","trick":"float","position":0}]`
 
-    expect dee.put("/levels/drift/trial", draft(leaky_beach, around)).status() == 200
+    expect stage(dee, "drift", draft(leaky_beach, around)).status() == 200
     check = dee.get("/levels/drift/trial/check")
     expect check.json_at("shortcuts") == "[]"
       and check.json_at("problems")
         == `[{"flaw":"unplanned","trick":"push","position":0},{"flaw":"never_used","trick":"float"}]`
-    expect refusal(publish(dee, 2)) == "409 out_of_order"
+    expect refusal(publish(dee, "drift", 2)) == "409 out_of_order"
 
     // That solution has made the live lesson skippable, so it's no longer a new problem.
-    _ = dee.put("/levels/drift/trial", draft(sealed_beach, "www"))
+    _ = stage(dee, "drift", draft(sealed_beach, "www"))
     expect dee.get("/levels/drift/trial/check").json_at("problems") == "[]"
-    expect publish(dee, 3).status() == 200
+    expect publish(dee, "drift", 3).status() == 200
   })
 }
 
 test "a leaky trial isn't published, and its replacement is, with the previewed standings" {
   with_drift_solved((dee, tess, _) => {
-    expect publish(dee, 1).status() == 404
-    _ = stage(dee, rocky_beach)
-    _ = try_trial(tess, 1, far_around)
-    expect refusal(publish(dee, 1)) == "409 shortcut"
+    expect publish(dee, "drift", 1).status() == 404
+    _ = stage(dee, "drift", floating(rocky_beach))
+    _ = try_trial(tess, "drift", 1, far_around)
+    expect refusal(publish(dee, "drift", 1)) == "409 shortcut"
     expect tess.get("/levels/drift/trial").int_at("trial") == 1
 
     for _ in 0..2 {
-      staged = stage(dee, sealed_beach)
+      staged = stage(dee, "drift", floating(sealed_beach))
       expect staged.status() == 200 and staged.int_at("trial") == 2
     }
 
-    expect refusal(try_trial(tess, 1, "www")) == "409 stale_trial"
-    expect refusal(publish(dee, 1)) == "409 stale_trial"
+    expect refusal(try_trial(tess, "drift", 1, "www")) == "409 stale_trial"
+    expect refusal(publish(dee, "drift", 1)) == "409 stale_trial"
     expect submit(sign_up("cat"), "drift", around).status() == 201
     check = dee.get("/levels/drift/trial/check")
     expect check.json_at("shortcuts") == "[]"
@@ -1178,7 +1177,7 @@ test "a leaky trial isn't published, and its replacement is, with the previewed 
 
     kill()
     start([])
-    published = publish(dee, 2)
+    published = publish(dee, "drift", 2)
     expect published.status() == 200 and published.body == dee.get("/levels/drift/design").body
     expect published.int_at("level.revision") == 2
     expect published.json_at("level.requires") == `["float"]`
@@ -1194,15 +1193,15 @@ test "a save leaves the trial in place, and a trial of the live design makes no 
   with_server(() => {
     dee = log_in("dee")
     release_drift(dee)
-    _ = stage(dee, sealed_beach)
-    renamed = draft(leaky_beach, "www", "float").replace("A beach", "Another")
+    _ = stage(dee, "drift", floating(sealed_beach))
+    renamed = draft(leaky_beach, "www", "float", title: "Another")
     expect dee.put("/levels/drift", renamed).int_at("level.revision") == 2
     expect dee.get("/levels/drift/trial").int_at("trial") == 1
-    published = publish(dee, 1)
+    published = publish(dee, "drift", 1)
     expect published.int_at("level.revision") == 3 and published.text_at("level.title") == "A beach"
 
-    expect stage(dee, sealed_beach).int_at("trial") == 2
-    again = publish(dee, 2)
+    expect stage(dee, "drift", floating(sealed_beach)).int_at("trial") == 2
+    again = publish(dee, "drift", 2)
     expect again.status() == 200 and again.int_at("level.revision") == 3
     expect dee.get("/levels/drift/trial").status() == 404
   })
@@ -1211,9 +1210,9 @@ test "a save leaves the trial in place, and a trial of the live design makes no 
 test "a win on a trial isn't ranked when it's published, until it's submitted again" {
   with_drift_solved((dee, tess, _) => {
     _ = submit(tess, "drift", "rdwuww")
-    _ = stage(dee, sealed_beach)
-    _ = try_trial(tess, 1, "rlw")
-    _ = publish(dee, 1)
+    _ = stage(dee, "drift", floating(sealed_beach))
+    _ = try_trial(tess, "drift", 1, "rlw")
+    _ = publish(dee, "drift", 1)
     expect ranking("drift") == "1 bob 3, 2 tess 6"
     expect submit(tess, "drift", "rlw").status() == 201
     expect ranking("drift") == "1 bob 3, 1 tess 3"
@@ -1222,20 +1221,20 @@ test "a win on a trial isn't ranked when it's published, until it's submitted ag
 
 test "publishing again under the same idempotency key gets the first reply" {
   with_drift_solved((dee, _, _) => {
-    _ = stage(dee, sealed_beach)
+    _ = stage(dee, "drift", floating(sealed_beach))
     keyed = dee.with_header("idempotency-key", "once")
-    first = publish(keyed, 1)
-    if each(true, false) { _ = stage(dee, rocky_beach) }
-    retry = publish(keyed, 1)
+    first = publish(keyed, "drift", 1)
+    if each(true, false) { _ = stage(dee, "drift", floating(rocky_beach)) }
+    retry = publish(keyed, "drift", 1)
     expect retry.status() == 200 and retry.body == first.body
   })
 }
 
 test "a trial that's staged while another is being published is never published in its place" {
   with_drift_solved((dee, _, _) => {
-    _ = stage(dee, sealed_beach)
+    _ = stage(dee, "drift", floating(sealed_beach))
     replies = simulate(only: [], () => tasks.map_index(2, i => {
-      if i == 0 { publish(dee, 1) } else { stage(dee, rocky_beach) }
+      if i == 0 { publish(dee, "drift", 1) } else { stage(dee, "drift", floating(rocky_beach)) }
     }))
 
     is_published = replies[0].status() == 200
@@ -1248,9 +1247,9 @@ test "a trial that's staged while another is being published is never published 
 
 test "a shortcut that races with publishing either stops it, or is told that the trial is gone" {
   with_drift_solved((dee, tess, _) => {
-    _ = stage(dee, rocky_beach)
+    _ = stage(dee, "drift", floating(rocky_beach))
     replies = simulate(only: [], () => tasks.map_index(2, i => {
-      if i == 0 { publish(dee, 1) } else { try_trial(tess, 1, far_around) }
+      if i == 0 { publish(dee, "drift", 1) } else { try_trial(tess, "drift", 1, far_around) }
     }))
 
     expect replies.map(reply => reply.status()) is [200, 404] | [409, 201]
@@ -1259,8 +1258,8 @@ test "a shortcut that races with publishing either stops it, or is told that the
 
 test "whatever fails, a trial is either published and ended, or still there" {
   with_drift_solved((dee, _, _) => {
-    _ = stage(dee, sealed_beach)
-    published = simulate(() => publish(dee, 1))
+    _ = stage(dee, "drift", floating(sealed_beach))
+    published = simulate(() => publish(dee, "drift", 1))
     is_revised = dee.get("/levels/drift").int_at("revision") == 2
     if published.end is :status(200) { expect is_revised }
     expect dee.get("/levels/drift/trial").status() == if is_revised { 404 } else { 200 }
@@ -1273,7 +1272,7 @@ fn with_chosen_arrivals(scene: fn()) {
 }
 
 fn drift_titled(title: Str, solution: Str = "www") -> Text {
-  draft(leaky_beach, solution, "float").replace("A beach", title)
+  draft(leaky_beach, solution, "float", title: title)
 }
 
 test "a save that a correction has overtaken changes nothing, until it's sent again" {
@@ -1326,9 +1325,13 @@ test "of saves and a publish that race, each is either superseded or makes a rev
   with_server(() => {
     dee = log_in("dee")
     release_drift(dee)
-    _ = stage(dee, sealed_beach)
+    _ = stage(dee, "drift", floating(sealed_beach))
     replies = simulate(only: [], () => tasks.map_index(3, i => {
-      if i == 0 { publish(dee, 1) } else { dee.put("/levels/drift", drift_titled("Save {i}")) }
+      if i == 0 {
+        publish(dee, "drift", 1)
+      } else {
+        dee.put("/levels/drift", drift_titled("Save {i}"))
+      }
     }))
 
     refused = replies.filter(reply => reply.status() != 200)
@@ -1357,7 +1360,7 @@ test "an added level is released in its place, at its current revision, and chan
     guest = anonymous()
     others = ["/levels/drift", "/levels/drift/ranking", "/levels/drift/revisions", "/me/records"]
     before = others.map(path => ann.get(path).body)
-    _ = dee.put("/levels/two", draft("@$.", "r").replace("A beach", "Another"))
+    _ = dee.put("/levels/two", draft("@$.", "r", title: "Another"))
 
     added = add_level(dee, "bay", "two", 1)
     expect added.status() == 201 and rows(added, "id", "levels") == "one, two, drift"
@@ -1371,7 +1374,7 @@ test "an added level is released in its place, at its current revision, and chan
 
 test "an added level is ranked from then on, and can have a trial" {
   with_levels_to_add((dee, tess, ann) => {
-    _ = dee.put("/levels/two", draft("@$.", "r").replace("A beach", "Another"))
+    _ = dee.put("/levels/two", draft("@$.", "r", title: "Another"))
     expect submit(tess, "two", "r").status() == 201
     _ = add_level(dee, "bay", "two", 1)
     expect ranking("two") == ""
@@ -1380,7 +1383,7 @@ test "an added level is ranked from then on, and can have a trial" {
     expect record.status() == 201 and record.json_at("is_record") == "true"
     expect submit(tess, "two", "r").status() == 201
     expect ranking("two") == "1 tess 1, 2 ann 2"
-    expect dee.put("/levels/two/trial", draft("@$.", "r")).status() == 201
+    expect stage(dee, "two", draft("@$.", "r")).status() == 201
   })
 }
 
@@ -1575,10 +1578,10 @@ fn set_up_player(name: Str) -> Customer {
   )
   _ = dee.put("/levels/drift", draft(sealed_beach, "www", "float"))
   _ = submit(player, "drift", "www")
-  _ = stage(dee, rocky_beach)
-  _ = try_trial(dee, 1, "rlw")
-  trial = dee.put("/levels/shove/trial", draft("@$.-", "r", "push")).int_at("trial")
-  _ = dee.post("/levels/shove/trial/publish", json.object().put("trial", trial).finish())
+  _ = stage(dee, "drift", floating(rocky_beach))
+  _ = try_trial(dee, "drift", 1, "rlw")
+  trial = stage(dee, "shove", draft("@$.-", "r", "push")).int_at("trial")
+  _ = publish(dee, "shove", trial)
   _ = dee.put("/testers/{name}", "")
   _ = dee.delete("/testers/{name}")
   _ = dee.put("/packs/cove", pack("spare", "float"))
@@ -1719,13 +1722,16 @@ test "players can't tell that there's a trial, or that it was tried" {
     tess = new_tester(dee, "tess")
     _ = submit(ann, "drift", "rlw")
     _ = worlds.secretly(owner: dee, outsiders: [ann, anonymous()], () => {
-      _ = stage(dee, sealed_beach)
-      expect try_trial(tess, 1, "rdu").status() == 201
-      stage(dee, rocky_beach)
+      _ = stage(dee, "drift", floating(sealed_beach))
+      expect try_trial(tess, "drift", 1, "rdu").status() == 201
+      stage(dee, "drift", floating(rocky_beach))
     })
 
     for player in [ann, bo] { expect submit(player, "drift", "rdu").status() == 201 }
-    for outsider in [ann, anonymous()] { _ = (try_trial(outsider, 2, "www"), publish(outsider, 2)) }
+    for outsider in [ann, anonymous()] {
+      _ = (try_trial(outsider, "drift", 2, "www"), publish(outsider, "drift", 2))
+    }
+
     worlds.also_get(["/levels/drift/ranking?limit=1", "/levels/drift/solutions?limit=1"])
   })
 }
@@ -1737,11 +1743,11 @@ test "testers can't tell which moves the designer won a trial with, even by send
     _ = worlds.secretly_either(
       owner: dee,
       outsiders: [tess],
-      () => dee.put("/levels/drift/trial", draft(sealed_beach, "rlw", "float")),
-      () => dee.put("/levels/drift/trial", draft(sealed_beach, "rwl", "float")),
+      () => stage(dee, "drift", draft(sealed_beach, "rlw", "float")),
+      () => stage(dee, "drift", draft(sealed_beach, "rwl", "float")),
     )
 
-    expect try_trial(tess, 1, "rlw").status() == 201
+    expect try_trial(tess, "drift", 1, "rlw").status() == 201
   })
 }
 

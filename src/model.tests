@@ -5,7 +5,7 @@ import random
 import server/scenarios { Reply, TestClient, anonymous, kill, start }
 import ./helpers {
   add_level, around, draft, leaky_beach, log_in, new_tester, pack, refusal, rows, sealed_beach,
-  sign_up,
+  sign_up, stage,
 }
 
 // Dee is the designer, and Ann starts as a tester.
@@ -390,7 +390,7 @@ fn take_action(edit model: Model, clients: [TestClient], action: Action) -> Text
     }
     :stage(id, sketch) => {
       body = draft(sketch.beach.rows, sketch.solution.moves, sketch.intent.tricks)
-      agreed("stage", dee.put("/levels/{id}/trial", body), model.stage(id, sketch))
+      agreed("stage", stage(dee, id.name, body), model.stage(id, sketch))
     }
     :drop_trial(id) => agreed("drop", dee.delete("/levels/{id}/trial"), model.drop_trial(id))
     :try_trial(id, by, route, back) => try_trial(edit model, clients[Int(by)], id, by, route, back)
@@ -448,8 +448,7 @@ fn try_trial(
 ) -> Text {
   was = copy model.levels[Int(id)]
   trial = was.trials.size - back
-  body = json.object().put("moves", route.moves).put("trial", trial).finish()
-  reply = client.post("/levels/{id}/trial/solutions", body)
+  reply = helpers.try_trial(client, id.name, trial, route.moves)
   outcome = agreed("try", reply, model.try_trial(id, by, route, trial))
   if reply.status() >= 400 { return outcome }
 
@@ -467,7 +466,7 @@ fn publish(edit model: Model, dee: TestClient, id: LevelId, back: Back) -> Text 
   was = copy model.levels[Int(id)]
   trial = was.trials.size - back
   (check, records) = (dee.get("/levels/{id}/trial/check"), dee.get("/levels/{id}/trial/records"))
-  reply = dee.post("/levels/{id}/trial/publish", json.object().put("trial", trial).finish())
+  reply = helpers.publish(dee, id.name, trial)
   outcome = agreed("publish", reply, model.publish(id, trial))
   if not was.has_trial or back != 0 { return outcome }
 
