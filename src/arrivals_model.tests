@@ -28,7 +28,7 @@ fn design_of(kind: Kind, title: Title) -> Text {
 pub fn compare(requests: [Request]) {
   dee = log_in("dee")
   for level in LevelId.all { _ = dee.put("/levels/{level}", design_of(:save, :first)) }
-  release_pack(dee, "bay", pack("a b", assumes: "push"))
+  release_pack(dee, "pair", pack("a b", assumes: "push"))
 
   var accepted = List<Request>()
   for turn, request in requests {

@@ -71,28 +71,55 @@ pub fn pack(levels: Str, teaches: Str = "", assumes: Str = "") -> Text {
     .finish()
 }
 
+// Drafts a copy of the simplest level under each id. `waits_then_push` wins them.
+pub fn draft_steps(designer: TestClient, ids: Str) {
+  for id in ids.words() {
+    expect designer.put("/levels/{id}", draft("@$.", "r")).status() == 201
+  }
+}
+
+pub fn waits_then_push(length: Int) -> Text { "w".repeat(length - 1) + "r" }
+
+pub fn draft_drift(designer: TestClient) {
+  expect designer.put("/levels/drift", floating(leaky_beach)).status() == 201
+}
+
+fn draft_pack(designer: TestClient, id: Str, drafted: Str) {
+  expect designer.put("/packs/{id}", drafted).status() == 201
+}
+
+pub fn release(designer: TestClient, pack_id: Str) {
+  expect designer.post("/packs/{pack_id}/release", "").status() == 200
+}
+
+pub fn release_pack(designer: TestClient, id: Str, drafted: Str) {
+  draft_pack(designer, id, drafted)
+  release(designer, id)
+}
+
 // Drafts the pack "bay", whose level "shove" teaches push, and whose "drift" then teaches float.
 pub fn draft_bay(designer: TestClient) {
   expect designer.put("/levels/shove", draft("@$.", "r", "push")).status() == 201
-  expect designer.put("/levels/drift", draft(leaky_beach, "www", "float")).status() == 201
-  expect designer.put("/packs/bay", pack("shove drift", "push float")).status() == 201
+  draft_drift(designer)
+  draft_pack(designer, "bay", pack("shove drift", "push float"))
 }
 
 pub fn release_bay(designer: TestClient) {
   draft_bay(designer)
-  expect designer.post("/packs/bay/release", "").status() == 200
+  release(designer, "bay")
 }
 
-// Releases "drift" alone, in a pack that teaches float and assumes nothing.
+// Releases "drift" alone, in the pack "lagoon", which teaches float and assumes nothing.
 pub fn release_drift(designer: TestClient) {
-  expect designer.put("/levels/drift", draft(leaky_beach, "www", "float")).status() == 201
-  expect designer.put("/packs/bay", pack("drift", "float")).status() == 201
-  expect designer.post("/packs/bay/release", "").status() == 200
+  draft_drift(designer)
+  release_pack(designer, "lagoon", pack("drift", "float"))
 }
 
-pub fn release_pack(designer: TestClient, id: Str, drafted: Str) {
-  expect designer.put("/packs/{id}", drafted).status() == 201
-  expect designer.post("/packs/{id}/release", "").status() == 200
+// Releases the pack "steps", which has four steps and then "drift".
+pub fn release_steps(designer: TestClient) {
+  draft_steps(designer, "a b c d")
+  draft_drift(designer)
+  release_pack(designer, "steps", pack("a b c d drift", "float", assumes: "push"))
 }
 
 pub fn add_level(designer: TestClient, pack_id: Str, level: Str, position: Int? = none) -> Reply {
@@ -116,19 +143,6 @@ pub fn try_trial(member: TestClient, level: Str, trial: Int, moves: Str) -> Repl
 pub fn publish(designer: TestClient, level: Str, trial: Int) -> Reply {
   designer.post("/levels/{level}/trial/publish", json.object().put("trial", trial).finish())
 }
-
-// Releases four copies of a level that `waits_then_push` wins, and then "drift".
-pub fn release_steps(designer: TestClient) {
-  for id in ["a", "b", "c", "d"] {
-    expect designer.put("/levels/{id}", draft("@$.", "r")).status() == 201
-  }
-
-  expect designer.put("/levels/drift", draft(leaky_beach, "www", "float")).status() == 201
-  expect designer.put("/packs/steps", pack("a b c d drift", "float", "push")).status() == 201
-  expect designer.post("/packs/steps/release", "").status() == 200
-}
-
-pub fn waits_then_push(length: Int) -> Text { "w".repeat(length - 1) + "r" }
 
 pub fn until_midnight() -> Duration { Duration.from_ms(86_400_000 - checkpoint().at % 86_400_000) }
 

@@ -17,7 +17,7 @@ import ./helpers {
   around, designer_settings, draft, draft_bay, pack, ranking, rows, release_bay, leaky_beach,
   log_in, new_tester, refusal, sealed_beach, sign_up, submit, release_steps, try_password,
   until_midnight, waits_then_push, release_drift, rocky_beach, stage, far_around, try_trial,
-  publish, add_level, lineup, release_pack, floating,
+  publish, add_level, lineup, release_pack, floating, draft_steps, draft_drift, release,
 }
 import ./limits_model
 import ./model { Action, Sketch }
@@ -447,7 +447,7 @@ test "whatever name a member joins with, the designer can let them test, and sto
 test "levels are listed a page at a time" {
   with_server(() => {
     dee = log_in("dee")
-    for id in ["c", "a", "b"] { _ = dee.put("/levels/{id}", draft("@$.", "r")) }
+    draft_steps(dee, "c a b")
     tess = new_tester(dee, "tess")
     first = tess.get("/levels?limit=2")
     expect first.int_at("items.size") == 2 and first.text_at("items.1.id") == "b"
@@ -477,7 +477,7 @@ test "a shortcut withdraws a level's claim, until a revision closes it" {
   with_server(() => {
     dee = log_in("dee")
     tess = new_tester(dee, "tess")
-    _ = dee.put("/levels/a", draft(leaky_beach, "www", "float"))
+    _ = dee.put("/levels/a", floating(leaky_beach))
     expect submit(tess, "a", "rdu").json_at("bypassed") == "[]"
     expect submit(tess, "a", around).json_at("bypassed") == `["float"]`
     expect tess.get("/levels/a").json_at("requires") == "[]"
@@ -485,17 +485,17 @@ test "a shortcut withdraws a level's claim, until a revision closes it" {
 
     shortcuts = dee.get("/levels/a/solutions?without=float")
     expect shortcuts.int_at("items.size") == 1 and shortcuts.text_at("items.0.by") == "tess"
-    expect refusal(dee.put("/levels/a", draft(leaky_beach, "www", "float"))) == "409 shortcut"
+    expect refusal(dee.put("/levels/a", floating(leaky_beach))) == "409 shortcut"
 
     for _ in 0..2 {
-      expect dee.put("/levels/a", draft(sealed_beach, "www", "float")).int_at("level.revision") == 2
+      expect dee.put("/levels/a", floating(sealed_beach)).int_at("level.revision") == 2
     }
 
     expect tess.get("/levels/a").json_at("requires") == `["float"]`
     expect tess.get("/levels/a/solutions").json_at("items.1.win_now") == "null"
 
     // The shortcut is remembered, though it doesn't work on the current revision.
-    expect refusal(dee.put("/levels/a", draft(leaky_beach, "www", "float"))) == "409 shortcut"
+    expect refusal(dee.put("/levels/a", floating(leaky_beach))) == "409 shortcut"
   })
 }
 
@@ -503,7 +503,7 @@ test "the designer's own earlier solution can be a shortcut" {
   with_server(() => {
     dee = log_in("dee")
     _ = dee.put("/levels/a", draft(leaky_beach, around))
-    expect refusal(dee.put("/levels/a", draft(leaky_beach, "www", "float"))) == "409 shortcut"
+    expect refusal(dee.put("/levels/a", floating(leaky_beach))) == "409 shortcut"
   })
 }
 
@@ -548,7 +548,7 @@ test "a tester's shortcut is kept however many solutions she has, and stops a la
     }
 
     expect submit(tess, "drift", around).status() == 201
-    expect refusal(dee.put("/levels/drift", draft(leaky_beach, "www", "float"))) == "409 shortcut"
+    expect refusal(dee.put("/levels/drift", floating(leaky_beach))) == "409 shortcut"
   })
 }
 
@@ -611,17 +611,16 @@ test "a revision can't put a released pack out of order" {
 test "players' shortcuts leave a pack released, and its levels can be mended one at a time" {
   with_server(() => {
     (dee, ann) = (log_in("dee"), sign_up("ann"))
-    _ = dee.put("/levels/drift", draft(leaky_beach, "www", "float"))
+    draft_drift(dee)
     _ = dee.put("/levels/hop", draft("@=-$. -----", "rrr", "climb"))
-    _ = dee.put("/packs/bay", pack("drift hop", "float climb", assumes: "push"))
-    _ = dee.post("/packs/bay/release", "")
+    release_pack(dee, "dunes", pack("drift hop", "float climb", assumes: "push"))
     expect submit(ann, "hop", "drrur").status() == 201
     expect submit(ann, "drift", around).status() == 201
-    expect dee.get("/packs/bay/check").int_at("problems.size") == 2
-    expect anonymous().get("/packs/bay").json_at("levels.0.requires") == "[]"
+    expect dee.get("/packs/dunes/check").int_at("problems.size") == 2
+    expect anonymous().get("/packs/dunes").json_at("levels.0.requires") == "[]"
 
-    expect dee.put("/levels/drift", draft(sealed_beach, "www", "float")).status() == 200
-    expect dee.get("/packs/bay/check").int_at("problems.size") == 1
+    expect dee.put("/levels/drift", floating(sealed_beach)).status() == 200
+    expect dee.get("/packs/dunes/check").int_at("problems.size") == 1
   })
 }
 
@@ -649,7 +648,7 @@ test "a solution from before the release earns nothing until it's submitted agai
     tess = new_tester(dee, "tess")
     draft_bay(dee)
     _ = submit(tess, "shove", "r")
-    _ = dee.post("/packs/bay/release", "")
+    release(dee, "bay")
     _ = submit(tess, "shove", "wr")
     _ = dee.put("/levels/shove", draft("@$.-", "r", "push"))
     expect ranking("shove") == "1 tess 2"
@@ -835,7 +834,7 @@ test "players don't see the revisions from before a level's release" {
     draft_bay(dee)
     _ = dee.put("/levels/shove", draft("@$-.", "rr", "push"))
     expect guest.get("/levels/shove/revisions").status() == 404
-    _ = dee.post("/packs/bay/release", "")
+    release(dee, "bay")
     expect rows(guest.get("/levels/shove/revisions"), "revision") == "2"
     expect guest.get("/levels/shove/revisions/1/records").status() == 404
     expect rows(dee.get("/levels/shove/revisions"), "revision") == "2, 1"
@@ -870,7 +869,7 @@ test "a win on a draft earns nothing, even if it's sent after the release" {
     dee = log_in("dee")
     draft_bay(dee)
     _ = dee.put("/levels/shove", draft("@$-.", "rr", "push"))
-    _ = dee.post("/packs/bay/release", "")
+    release(dee, "bay")
     (ann, tess) = (sign_up("ann"), new_tester(dee, "tess"))
     on_draft = `{"moves":"r","revision":1}`
     expect ann.post("/levels/shove/solutions", on_draft).status() == 404
@@ -901,11 +900,7 @@ test "a shortcut that races with a new claim always defeats it" {
     tess = new_tester(dee, "tess")
     _ = dee.put("/levels/a", draft(leaky_beach, "www"))
     _ = simulate(only: [], () => tasks.map_index(2, i => {
-      if i == 0 {
-        dee.put("/levels/a", draft(leaky_beach, "www", "float"))
-      } else {
-        submit(tess, "a", around)
-      }
+      if i == 0 { dee.put("/levels/a", floating(leaky_beach)) } else { submit(tess, "a", around) }
     }))
 
     expect tess.get("/levels/a").json_at("requires") == "[]"
@@ -948,7 +943,7 @@ fn with_drift_solved(scene: fn(TestClient, TestClient, TestClient)) {
 
 test "testers see a trial without its solution, and players see no change" {
   with_drift_solved((dee, tess, ann) => {
-    public = ["/levels/drift", "/packs/bay", "/levels/drift/ranking", "/levels/drift/revisions"]
+    public = ["/levels/drift", "/packs/lagoon", "/levels/drift/ranking", "/levels/drift/revisions"]
     before = public.map(path => ann.get(path).body)
     staged = stage(dee, "drift", floating(rocky_beach))
     expect staged.status() == 201
@@ -987,7 +982,7 @@ test "a trial needs a released level and a sound design, and a refusal uses up n
   with_server(() => {
     dee = log_in("dee")
     release_drift(dee)
-    sound = draft(sealed_beach, "www", "float")
+    sound = floating(sealed_beach)
     _ = dee.put("/levels/spare", sound)
     expect refusal(stage(dee, "spare", sound)) == "409 not_released"
     expect stage(dee, "lost", sound).status() == 404
@@ -1034,7 +1029,7 @@ test "the designer's solution to a trial is a submitted one, which can disprove 
     listed = dee.get("/levels/drift/solutions")
     expect rows(listed, "moves revision") == "www 1, {around} null"
     expect not listed.json_at("items.0").contains("trial") and listed.int_at("items.1.trial") == 1
-    expect refusal(dee.put("/levels/drift", draft(leaky_beach, "www", "float"))) == "409 shortcut"
+    expect refusal(dee.put("/levels/drift", floating(leaky_beach))) == "409 shortcut"
   })
 }
 
@@ -1078,7 +1073,7 @@ test "a shortcut on a trial drops the live claim at once, and outlasts the trial
     expect dee.delete("/levels/drift/trial").status() == 404
     expect rows(tess.get("/levels/drift/solutions"), "moves trial revision")
       == "{far_around} 1 null"
-    expect refusal(dee.put("/levels/drift", draft(rocky_beach, "www", "float"))) == "409 shortcut"
+    expect refusal(dee.put("/levels/drift", floating(rocky_beach))) == "409 shortcut"
     staged = stage(dee, "drift", floating(sealed_beach))
     expect staged.status() == 201 and staged.int_at("trial") == 2
   })
@@ -1342,14 +1337,14 @@ test "of saves and a publish that race, each is either superseded or makes a rev
   })
 }
 
-// The released "bay" has "one" and "drift", whose lesson Ann's shortcut has made skippable. "two"
+// The released "coast" has "one" and "drift", whose lesson Ann's shortcut has made skippable. "two"
 // and "three" are drafts. The scene is given the designer, a tester and Ann.
 fn with_levels_to_add(scene: fn(TestClient, TestClient, TestClient)) {
   with_server(() => {
     (dee, ann) = (log_in("dee"), sign_up("ann"))
-    for id in ["one", "two", "three"] { _ = dee.put("/levels/{id}", draft("@$.", "r")) }
-    _ = dee.put("/levels/drift", draft(leaky_beach, "www", "float"))
-    release_pack(dee, "bay", pack("one drift", "float", assumes: "push"))
+    draft_steps(dee, "one two three")
+    draft_drift(dee)
+    release_pack(dee, "coast", pack("one drift", "float", assumes: "push"))
     expect submit(ann, "drift", around).status() == 201
     scene(dee, new_tester(dee, "tess"), ann)
   })
@@ -1362,10 +1357,10 @@ test "an added level is released in its place, at its current revision, and chan
     before = others.map(path => ann.get(path).body)
     _ = dee.put("/levels/two", draft("@$.", "r", title: "Another"))
 
-    added = add_level(dee, "bay", "two", 1)
+    added = add_level(dee, "coast", "two", 1)
     expect added.status() == 201 and rows(added, "id", "levels") == "one, two, drift"
-    expect guest.get("/packs/bay").body == added.body
-    expect rows(guest.get("/packs"), "id level_count") == "bay 3"
+    expect guest.get("/packs/coast").body == added.body
+    expect rows(guest.get("/packs"), "id level_count") == "coast 3"
     expect rows(guest.get("/levels"), "id") == "drift, one, two"
     expect rows(guest.get("/levels/two/revisions"), "revision") == "2"
     expect others.map(path => ann.get(path).body) == before
@@ -1376,7 +1371,7 @@ test "an added level is ranked from then on, and can have a trial" {
   with_levels_to_add((dee, tess, ann) => {
     _ = dee.put("/levels/two", draft("@$.", "r", title: "Another"))
     expect submit(tess, "two", "r").status() == 201
-    _ = add_level(dee, "bay", "two", 1)
+    _ = add_level(dee, "coast", "two", 1)
     expect ranking("two") == ""
 
     record = submit(ann, "two", "wr")
@@ -1389,39 +1384,39 @@ test "an added level is ranked from then on, and can have a trial" {
 
 test "a level goes last by default, and stays where it is after a retry or a crash" {
   with_levels_to_add((dee, _, _) => {
-    _ = add_level(dee, "bay", "two", 1)
-    added = add_level(dee, "bay", "three")
+    _ = add_level(dee, "coast", "two", 1)
+    added = add_level(dee, "coast", "three")
     expect added.status() == 201
     for position in [0, 99] {
-      again = add_level(dee, "bay", "two", position)
+      again = add_level(dee, "coast", "two", position)
       expect again.status() == 200 and again.body == added.body
     }
 
     kill()
     start([])
-    expect lineup("bay") == "one, two, drift, three"
-    expect refusal(dee.put("/packs/bay", pack("one drift", "float", "push"))) == "409 released"
+    expect lineup("coast") == "one, two, drift, three"
+    expect refusal(dee.put("/packs/coast", pack("one drift", "float", "push"))) == "409 released"
   })
 }
 
 test "only the designer adds a level, and only a real one, at a position in a real pack" {
   with_levels_to_add((dee, tess, ann) => {
     for (client, status) in [(tess, 403), (ann, 403), (anonymous(), 401)] {
-      expect add_level(client, "bay", "two").status() == status
+      expect add_level(client, "coast", "two").status() == status
     }
 
     for level in ["two", "nothing"] { expect add_level(dee, "nowhere", level).status() == 404 }
-    expect refusal(add_level(dee, "bay", "nothing", 3)) == "422 unknown_level"
+    expect refusal(add_level(dee, "coast", "nothing", 3)) == "422 unknown_level"
     for position in [3, -1, Int.max_value(), Int.min_value()] {
-      expect refusal(add_level(dee, "bay", "two", position)) == "422 bad_position"
+      expect refusal(add_level(dee, "coast", "two", position)) == "422 bad_position"
     }
 
-    expect add_level(dee, "bay", "Not an id").status() == 400
+    expect add_level(dee, "coast", "Not an id").status() == 400
     expect anonymous().get("/levels/two").status() == 404
 
-    expect add_level(dee, "bay", "two", 2).status() == 201
-    expect dee.post("/packs/bay/levels", `{"level":"three","position":null}`).status() == 201
-    expect lineup("bay") == "one, drift, two, three"
+    expect add_level(dee, "coast", "two", 2).status() == 201
+    expect dee.post("/packs/coast/levels", `{"level":"three","position":null}`).status() == 201
+    expect lineup("coast") == "one, drift, two, three"
   })
 }
 
@@ -1433,9 +1428,9 @@ test "a level is added only to a released pack, and a draft pack that lists it k
       expect refusal(add_level(dee, "cove", level)) == "409 not_released"
     }
 
-    expect refusal(add_level(dee, "bay", "three", each<Int?>(none, 99))) == "409 level_taken"
-    expect add_level(dee, "bay", "two", 0).status() == 201
-    expect lineup("bay") == "two, one, drift"
+    expect refusal(add_level(dee, "coast", "three", each<Int?>(none, 99))) == "409 level_taken"
+    expect add_level(dee, "coast", "two", 0).status() == 201
+    expect lineup("coast") == "two, one, drift"
     expect rows(dee.get("/packs/cove"), "id", "levels") == "two"
     expect refusal(dee.post("/packs/cove/release", "")) == "409 level_taken"
   })
@@ -1444,7 +1439,7 @@ test "a level is added only to a released pack, and a draft pack that lists it k
 test "a level that's added at position 7 of ten is eighth, and anyone can fetch it" {
   with_levels_to_add((dee, _, _) => {
     ids = List.filled_by(10, i => "step-{i}")
-    for id in ids { _ = dee.put("/levels/{id}", draft("@$.", "r")) }
+    draft_steps(dee, ids.join(" "))
     release_pack(dee, "long", pack(ids.join(" "), assumes: "push"))
     expect add_level(dee, "long", "two", 7).status() == 201
     expect lineup("long") == "{ids[..7].join(", ")}, two, {ids[7..].join(", ")}"
@@ -1472,7 +1467,7 @@ test "a level is really added at every position, whether it goes last or before 
 test "a pack is full at 200 levels" {
   with_levels_to_add((dee, _, _) => {
     ids = List.filled_by(199, i => "step-{i}")
-    for id in ids { _ = dee.put("/levels/{id}", draft("@$.", "r")) }
+    draft_steps(dee, ids.join(" "))
     release_pack(dee, "long", pack(ids.join(" "), assumes: "push"))
     expect add_level(dee, "long", "two").status() == 201
     expect refusal(add_level(dee, "long", "three")) == "409 pack_full"
@@ -1488,7 +1483,7 @@ test "an added level can't use a trick that's unplanned, or use one too early" {
     dee = log_in("dee")
     release_bay(dee)
     _ = dee.put("/levels/hop", draft("@=-$.", "rrr", "climb"))
-    _ = dee.put("/levels/wait", draft(sealed_beach, "www", "float"))
+    _ = dee.put("/levels/wait", floating(sealed_beach))
     expect refusal(add_level(dee, "bay", "hop", 3)) == "422 bad_position"
     expect refusal(add_level(dee, "bay", "hop")) == "409 out_of_order"
     expect refusal(add_level(dee, "bay", "wait", 0)) == "409 out_of_order"
@@ -1506,7 +1501,7 @@ test "an added level has to require a trick that it introduces, even after a sho
     release_bay(dee)
     if each(true, false) { _ = submit(sign_up("ann"), "drift", around) }
     _ = dee.put("/levels/loose", draft(sealed_beach, "www"))
-    _ = dee.put("/levels/strict", draft(sealed_beach, "www", "float"))
+    _ = dee.put("/levels/strict", floating(sealed_beach))
     expect refusal(add_level(dee, "bay", "loose", 1)) == "409 out_of_order"
     expect add_level(dee, "bay", "loose", 2).status() == 201
     expect add_level(dee, "bay", "strict", 1).status() == 201
@@ -1516,19 +1511,19 @@ test "an added level has to require a trick that it introduces, even after a sho
 
 test "of packs that race for a level, just one gets it, and no other addition is lost" {
   with_levels_to_add((dee, _, _) => {
-    _ = dee.put("/levels/four", draft("@$.", "r"))
+    draft_steps(dee, "four")
     release_pack(dee, "reef", pack("four", assumes: "push"))
     _ = dee.put("/packs/cove", pack("two", assumes: "push"))
     replies = simulate(only: [], () => tasks.map_index(4, i => match i {
-      0 => add_level(dee, "bay", "two", 0)
+      0 => add_level(dee, "coast", "two", 0)
       1 => add_level(dee, "reef", "two")
       2 => dee.post("/packs/cove/release", "")
-      else => add_level(dee, "bay", "three")
+      else => add_level(dee, "coast", "three")
     }))
 
     statuses = replies.map(reply => reply.status())
     expect statuses is [201, 409, 409, 201] | [409, 201, 409, 201] | [409, 409, 200, 201]
-    expect lineup("bay") == (if statuses[0] == 201 { "two, " } else { "" }) + "one, drift, three"
+    expect lineup("coast") == (if statuses[0] == 201 { "two, " } else { "" }) + "one, drift, three"
     expect lineup("reef") == if statuses[1] == 201 { "four, two" } else { "four" }
   })
 }
@@ -1537,26 +1532,26 @@ test "a revision that races with its level's addition never puts the pack out of
   with_levels_to_add((dee, _, _) => {
     replies = simulate(only: [], () => tasks.map_index(2, i => {
       if i == 0 {
-        add_level(dee, "bay", "two")
+        add_level(dee, "coast", "two")
       } else {
         dee.put("/levels/two", draft("@=-$.", "rrr"))
       }
     }))
 
     expect replies.map(reply => reply.status()) is [201, 409] | [409, 200]
-    expect rows(dee.get("/packs/bay/check"), "flaw trick", "problems") == "skippable float"
+    expect rows(dee.get("/packs/coast/check"), "flaw trick", "problems") == "skippable float"
   })
 }
 
 test "whatever fails, a level is either added and released, or neither, and a retry is safe" {
   with_levels_to_add((dee, _, ann) => {
-    added = simulate(() => add_level(dee, "bay", "two", 1))
+    added = simulate(() => add_level(dee, "coast", "two", 1))
     is_released = ann.get("/levels/two").status() == 200
     if added.end is :status(201) { expect is_released }
-    expect lineup("bay") == if is_released { "one, two, drift" } else { "one, drift" }
+    expect lineup("coast") == if is_released { "one, two, drift" } else { "one, drift" }
 
-    expect add_level(dee, "bay", "two", 1).status() == if is_released { 200 } else { 201 }
-    expect lineup("bay") == "one, two, drift"
+    expect add_level(dee, "coast", "two", 1).status() == if is_released { 200 } else { 201 }
+    expect lineup("coast") == "one, two, drift"
   })
 }
 
@@ -1565,7 +1560,7 @@ fn with_bay(scene: fn()) {
   with_server(() => {
     dee = log_in("dee")
     release_bay(dee)
-    _ = dee.put("/levels/spare", draft(leaky_beach, "www", "float"))
+    _ = dee.put("/levels/spare", floating(leaky_beach))
     scene()
   })
 }
@@ -1576,7 +1571,7 @@ fn set_up_player(name: Str) -> Customer {
     "/levels/drift/solutions",
     json.object().put("moves", around).put("revision", 1).finish(),
   )
-  _ = dee.put("/levels/drift", draft(sealed_beach, "www", "float"))
+  _ = dee.put("/levels/drift", floating(sealed_beach))
   _ = submit(player, "drift", "www")
   _ = stage(dee, "drift", floating(rocky_beach))
   _ = try_trial(dee, "drift", 1, "rlw")
@@ -1647,8 +1642,7 @@ test "a ranking's cursor doesn't tell that there's a draft" {
 test "the pages of levels and packs don't tell that there's a draft" {
   two_worlds.run(with_bay, worlds => {
     (dee, ann) = (log_in("dee"), sign_up("ann"))
-    _ = dee.put("/packs/cove", pack("spare", "float"))
-    expect dee.post("/packs/cove/release", "").status() == 200
+    release_pack(dee, "cove", pack("spare", "float"))
     for id in ["buoy", "eel", "wreck"] {
       _ = worlds.secretly(owner: dee, outsiders: [ann, anonymous()], () => {
         _ = dee.put("/levels/{id}", draft("@$.", "r"))
@@ -1775,9 +1769,24 @@ test "the server agrees with a plain list of what was submitted" (actions: Actio
   with_server(() => _ = model.compare(opening + actions))
 }
 
+// Plays `count` stories, each on a new server. They begin with each of the `starts` in turn, and go
+// on as `story_for` says for their seed. Returns the kinds of outcome that came up, in order.
+fn outcomes_of(
+  starts: [List<Action>],
+  count: Int,
+  story_for: fn(u64) -> List<Action>,
+) -> List<Text> {
+  var seen = Set<Text>()
+  for seed in 0..count {
+    story = starts[seed % starts.size] + story_for(u64(seed))
+    with_server(() => seen.add_all(model.compare(story)))
+  }
+
+  seen.keys().sorted()
+}
+
 test "the server agrees with the plain list through long stories, which reach every outcome" {
   set_time_limit(5m)
-  var seen = Set<Text>()
   starts: List<List<Action>> = [
     [],
     opening,
@@ -1785,12 +1794,9 @@ test "the server agrees with the plain list through long stories, which reach ev
     opening + [:release(:p)],
     redrawn,
   ]
-  for seed in 0..10 {
-    story = starts[seed % starts.size] + model.long_story(u64(seed), 80)
-    with_server(() => seen.add_all(model.compare(story)))
-  }
+  seen = outcomes_of(starts, 10, seed => model.long_story(seed, 80))
 
-  expect seen.keys().sorted() == [
+  expect seen == [
     "a partial shortcut",
     "a shortcut",
     "broken",
@@ -1835,7 +1841,6 @@ const tried: List<Action> = [
 
 test "the server agrees with the plain list through stories with trials, which reach every outcome" {
   set_time_limit(5m)
-  var seen = Set<Text>()
   starts: List<List<Action>> = [
     [],
     opening + tried,
@@ -1843,13 +1848,10 @@ test "the server agrees with the plain list through stories with trials, which r
     opening + [:release(:q)],
     redrawn,
   ]
-  for seed in 0..10 {
-    story = starts[seed % starts.size] + model.story_with_trials(u64(seed), 50)
-    with_server(() => seen.add_all(model.compare(story)))
-  }
+  seen = outcomes_of(starts, 10, seed => model.story_with_trials(seed, 50))
 
   kinds = ["stage", "drop", "try", "publish", "a shortcut from"]
-  expect seen.keys().filter(outcome => kinds.any(kind => outcome.starts_with(kind))).sorted() == [
+  expect seen.filter(outcome => kinds.any(kind => outcome.starts_with(kind))) == [
     "a shortcut from a trial",
     "drop 204",
     "drop 404 not_found",
@@ -1876,7 +1878,6 @@ test "the server agrees with the plain list through stories with trials, which r
 
 test "the server agrees with the plain list through stories with additions, which reach every outcome" {
   set_time_limit(5m)
-  var seen = Set<Text>()
   teaching_float: List<Action> = opening + [:draft_pack(:p, :only_a, :only_float), :release(:p)]
   shortcut = Action.solve(:a, :bo, :circling, back: 0)
   loose = Action.revise(:b, Sketch { beach: :sealed, solution: :waiting, intent: :nothing })
@@ -1889,13 +1890,10 @@ test "the server agrees with the plain list through stories with additions, whic
     teaching_float + [unplanned],
     teaching_float + [:draft_pack(:q, :only_b, :anything), :release(:q)],
   ]
-  for seed in 0..24 {
-    story = starts[seed % starts.size] + model.story_with_additions(u64(seed), 12)
-    with_server(() => seen.add_all(model.compare(story)))
-  }
+  seen = outcomes_of(starts, 24, seed => model.story_with_additions(seed, 12))
 
   // With two levels, no pack is ever full.
-  expect seen.keys().filter(outcome => outcome.starts_with("add")).sorted() == [
+  expect seen.filter(outcome => outcome.starts_with("add")) == [
     "add 200",
     "add 201",
     "add 404 not_found",
