@@ -7,90 +7,41 @@ import server/account
 import server/request_search
 import server/rules
 import server/scenarios {
-  Reply, TestClient, anonymous, as_user, checkpoint, count_writes_containing, set_disk_fault,
-  stored_rows, move_clock, kill, start, wait,
+  Reply, TestClient, anonymous, kill, move_clock, set_disk_fault, start, stored_rows, wait,
 }
 import server/two_worlds
 import server/verbs { Verbs }
 import ./arrivals_model { arrived_as }
 import ./helpers {
-  around, designer_settings, draft, draft_bay, pack, ranking, rows, release_bay, leaky_beach,
-  log_in, new_tester, refusal, sealed_beach, sign_up, submit, release_steps, try_password,
-  until_midnight, waits_then_push, release_drift, rocky_beach, stage, far_around, try_trial,
-  publish, add_level, lineup, release_pack, floating, draft_steps, draft_drift, release,
+  add_level, around, designer_settings, draft, draft_bay, draft_drift, draft_steps, far_around,
+  floating, leaky_beach, lineup, log_in, new_tester, pack, publish, ranking, refusal, release,
+  release_bay, release_drift, release_pack, release_steps, rocky_beach, rows, sealed_beach, sign_up,
+  stage, submit, try_trial, until_midnight, waits_then_push,
 }
 import ./limits_model
 import ./model { Action, Sketch }
-import ./starts_model
 
 with scenarios
 
-fn with_server(scene: fn()) { scenarios.run(main, settings: designer_settings, scene) }
+pub fn with_server(scene: fn()) { scenarios.run(main, settings: designer_settings, scene) }
 
-test "only the designer drafts a level, and it survives a crash" {
-  with_server(() => {
-    (dee, shove) = (log_in("dee"), draft("@$.", "r"))
-    expect anonymous().put("/levels/shove", shove).status() == 401
-    expect sign_up("ann").put("/levels/shove", shove).status() == 403
-    expect dee.put("/levels/shove", draft("-$.", "r")).status() == 400
-    expect dee.put("/levels/shove", shove).status() == 201
+pub fn with_no_designer(scene: fn()) { scenarios.run(main, scene) }
 
-    kill()
-    start([])
-    expect dee.put("/levels/shove", shove).status() == 200
-  })
+// Unlike `with_server`, this uses the test's `Arrivals`.
+pub fn with_chosen_arrivals(scene: fn()) {
+  scenarios.run(() => main(), settings: designer_settings, scene)
 }
 
-test "a start with a new password for the designer ends her old one, and her sessions" {
-  with_server(() => {
-    dee = log_in("dee")
-    draft_bay(dee)
-    levels = dee.get("/levels").body
-    start(["DESIGNER_PASSWORD=dee password"])
-    expect dee.get("/levels/drift/design").status() == 200
-
-    start(["DESIGNER_PASSWORD=her new password"])
-    expect dee.put("/levels/shove", draft("@$.-", "r")).status() == 401
-    expect try_password("dee", "dee password").status() == 401
-    recovered = as_user("dee").with_login(try_password("dee", "her new password"))
-    expect recovered.get("/levels").body == levels
-
-    since = checkpoint()
-    start(["DESIGNER_PASSWORD=x"])
-    expect since.exit_codes() == [0, 2] and since.was_logged("DESIGNER_PASSWORD")
-
-    start(["DESIGNER_PASSWORD="])
-    expect try_password("dee", "her new password").status() == 200
-    expect recovered.get("/levels/drift/design").status() == 200
-    expect count_writes_containing("her new password") == 0
-  })
+// The server runs as an earlier release, until the scene starts it with UPGRADED=1.
+pub fn with_earlier_release(keeps_hash: Bool, scene: fn()) {
+  given = if keeps_hash { designer_settings + ["KEEPS_HASH=1"] } else { designer_settings }
+  scenarios.run(either_main, settings: given, scene)
 }
 
-test "if a new password can't be saved, the server doesn't go on serving with the old one" {
-  with_server(() => {
-    dee = log_in("dee")
-    kill()
-    set_disk_fault(each(:full, :error))
-    since = checkpoint()
-    start(["DESIGNER_PASSWORD=her new password"])
-    expect since.exit_codes() == [1]
-    expect dee.get("/me/records").end is :refused
-
-    set_disk_fault(:ok)
-    start([])
-    expect dee.get("/me/records").status() == 401
-    expect try_password("dee", "her new password").status() == 200
-  })
-}
-
-// Earlier releases let a name mix any letters.
-fn add_earlier_routes(edit router: http.Router<Text>) {
-  add_routes(edit router)
-  router.with(members.slow, group => group.write("POST /earlier/join", join_with_any_name))
-}
-
-fn join_with_any_name(_: http.Anyone<http.NoLimit>, request: http.Request) -> http.Response {
-  members.sign_up_by_name(request, database)
+fn either_main() -> u8 {
+  if settings.has("UPGRADED") { return main() }
+  earlier_main() catch _ { return 1 }
+  0
 }
 
 // Starts as earlier releases did, where each new name became another designer. The first of them
@@ -116,106 +67,27 @@ fn earlier_main() {
   }
 }
 
-fn either_main() -> u8 {
-  if settings.has("UPGRADED") { return main() }
-  earlier_main() catch _ { return 1 }
-  0
+// Earlier releases let a name mix any letters.
+fn add_earlier_routes(edit router: http.Router<Text>) {
+  add_routes(edit router)
+  router.with(members.slow, group => group.write("POST /earlier/join", join_with_any_name))
 }
 
-test "a password that was stolen before the upgrade is replaced too" {
-  scenarios.run(either_main, settings: designer_settings, () => {
-    dee = log_in("dee")
-    start(["UPGRADED=1", "DESIGNER_PASSWORD="])
-    expect dee.get("/me/records").status() == 200
-
-    start(["DESIGNER_PASSWORD=her new password"])
-    expect dee.get("/me/records").status() == 401
-    expect try_password("dee", "dee password").status() == 401
-    expect try_password("dee", "her new password").status() == 200
-  })
+fn join_with_any_name(_: http.Anyone<http.NoLimit>, request: http.Request) -> http.Response {
+  members.sign_up_by_name(request, database)
 }
 
-test "a start that names a player or a tester as the designer leaves their account alone" {
+test "only the designer drafts a level, and it survives a crash" {
   with_server(() => {
-    ann = if each(true, false) { sign_up("ann") } else { new_tester(log_in("dee"), "ann") }
-    role = try_password("ann", "ann password").int_at("role")
-    expect_name_refused("ann", "not her password")
-    start(["DESIGNER_PASSWORD="])
-    expect ann.get("/me/records").status() == 200
-    expect try_password("ann", "ann password").int_at("role") == role
-    expect try_password("ann", "not her password").status() == 401
-    expect ann.put("/levels/shove", draft("@$.", "r")).status() == 403
-  })
-}
+    (dee, shove) = (log_in("dee"), draft("@$.", "r"))
+    expect anonymous().put("/levels/shove", shove).status() == 401
+    expect sign_up("ann").put("/levels/shove", shove).status() == 403
+    expect dee.put("/levels/shove", draft("-$.", "r")).status() == 400
+    expect dee.put("/levels/shove", shove).status() == 201
 
-// Expects a start with these settings to stop, and to blame the name.
-fn expect_name_refused(name: Str, password: Str) {
-  since = checkpoint()
-  start(["DESIGNER_NAME={name}", "DESIGNER_PASSWORD={password}"])
-  expect since.exit_codes().last() == 2 and since.was_logged("DESIGNER_NAME")
-}
-
-test "a start with a password stops, and changes no account, unless it names the designer" {
-  with_server(() => {
-    (dee, ann) = (log_in("dee"), sign_up("ann"))
-    for name in ["", "dee2", "ann"] { expect_name_refused(name, "her new password") }
-
-    start(["DESIGNER_NAME=", "DESIGNER_PASSWORD="])
-    expect dee.get("/testers").status() == 200 and ann.get("/me/records").status() == 200
-    for name in ["dee", "ann"] { expect try_password(name, "{name} password").status() == 200 }
-    for name in ["dee", "dee2", "ann"] {
-      expect try_password(name, "her new password").status() == 401
-    }
-
-    start(["DESIGNER_NAME=Dee", "DESIGNER_PASSWORD=her new password"])
-    expect dee.get("/testers").status() == 401
-    expect try_password("dee", "dee password").status() == 401
-    expect try_password("dee", "her new password").status() == 200
-    expect ann.get("/me/records").status() == 200
-  })
-}
-
-test "without a designer, a password needs a name, and a member's name makes nobody one" {
-  scenarios.run(main, () => {
-    ann = sign_up("ann")
-    expect_name_refused("", "dee password")
-    start(["DESIGNER_NAME=ann"])
-    expect ann.get("/testers").status() == 403
-    expect try_password("ann", "dee password").status() == 401
-
-    start(["DESIGNER_NAME=dee"])
-    expect log_in("dee").get("/testers").status() == 200
-  })
-}
-
-test "of an earlier release's designers, a start with a password leaves just the one that it names" {
-  scenarios.run(either_main, settings: designer_settings + ["KEEPS_HASH=1"], () => {
-    dee = log_in("dee")
-    expect dee.put("/levels/shove", draft("@$.", "r")).status() == 201
-    start(["DESIGNER_NAME=dee2", "DESIGNER_PASSWORD=dee2 password"])
-    dee2 = log_in("dee2")
-
-    start(["UPGRADED=1"])
-    expect try_password("dee", "dee password").status() == 401
-    expect dee.get("/me/records").status() == 401
-    expect dee2.get("/levels/shove/design").text_at("solution") == "r"
-    expect rows(dee2.get("/levels/shove/solutions"), "by moves") == "dee r"
-    expect anonymous().post("/join", "name=dee&password=dee+password", :form).status() == 409
-
-    expect_name_refused("dee", each("dee password", "dee2 password", "her new password"))
-    start(["DESIGNER_NAME=", "DESIGNER_PASSWORD="])
-    expect try_password("dee", "dee password").status() == 401
-    expect dee2.get("/testers").int_at("items.size") == 0
-  })
-}
-
-test "a second designer is shut out however many members joined before her" {
-  scenarios.run(either_main, settings: designer_settings, () => {
-    for number in 0..250 { _ = sign_up("player{number}") }
-    start(["DESIGNER_NAME=dee2", "DESIGNER_PASSWORD=dee2 password"])
-    dee2 = log_in("dee2")
-    start(designer_settings + ["UPGRADED=1"])
-    expect dee2.get("/me/records").status() == 401
+    kill()
+    start([])
+    expect dee.put("/levels/shove", shove).status() == 200
   })
 }
 
@@ -313,134 +185,6 @@ test "the tide runs the way that the designer says, and players are told which" 
 
       expect dee.get("/levels/a").text_at("puzzle.tide.toward") == needed
     }
-  })
-}
-
-test "a member sees drafts only while they're a tester, and never their solutions" {
-  with_server(() => {
-    (dee, ann) = (log_in("dee"), sign_up("ann"))
-    _ = dee.put("/levels/shove", draft("@$.", "r"))
-    expect ann.get("/levels/shove").status() == 404
-    expect ann.put("/testers/ann", "").status() == 403
-    expect dee.put("/testers/nobody", "").status() == 404
-    expect refusal(dee.delete("/testers/dee")) == "403 outranked"
-
-    expect dee.put("/testers/ann", "").status() == 204
-    expect ann.get("/levels/shove").text_at("puzzle.rows.0") == "@$."
-    expect ann.get("/levels/shove/design").status() == 403
-    expect ann.put("/levels/shove", draft("@$.", "r")).status() == 403
-
-    expect dee.delete("/testers/ann").status() == 204
-    expect ann.get("/levels/shove").status() == 404
-    expect ann.get("/levels").int_at("items.size") == 0
-  })
-}
-
-test "only the designer lists the testers" {
-  with_server(() => {
-    dee = log_in("dee")
-    expect dee.get("/testers").body == `{"items":[],"next":null}`
-    (tess, _) = (new_tester(dee, "tess"), new_tester(dee, "tom"))
-    _ = dee.delete("/testers/tom")
-    expect dee.get("/testers").body == `{"items":[{"name":"tess"}],"next":null}`
-    expect tess.get("/testers").status() == 403 and anonymous().get("/testers").status() == 401
-  })
-}
-
-test "testers are listed a page at a time, whichever players joined between them" {
-  with_server(() => {
-    dee = log_in("dee")
-    for name in ["ann", "tess", "tom", "bo", "cy", "tia", "di", "ty", "ed"] {
-      _ = if name.starts_with("t") { new_tester(dee, name) } else { sign_up(name) }
-    }
-
-    first = dee.get("/testers?limit=2")
-    second = dee.get("/testers?limit=2&from={first.text_at("next")}")
-    expect rows(first, "name") == "tess, tom" and rows(second, "name") == "tia, ty"
-    expect second.json_at("next") == "null"
-
-    // As in any list, a cursor that wasn't given out gets the first page.
-    expect rows(dee.get("/testers?limit=2&from=zzz"), "name") == "tess, tom"
-  })
-}
-
-fn try_joining(name: Str) -> Reply {
-  anonymous()
-    .post("/join", json.object().put("name", name).put("password", "a long password").finish())
-}
-
-test "nobody joins with a name that mixes Latin, Greek or Cyrillic letters" {
-  with_server(() => {
-    for name in ["d\u{435}e", "b\u{3bf}b"] {
-      reply = try_joining(name)
-      expect reply.status() == 400 and reply.contains("Latin, Greek and Cyrillic")
-      expect try_password(name, "a long password").status() == 401
-    }
-
-    for name in ["Юля", "dée", "Νίκος7", "太郎taro", "b0b"] {
-      expect try_joining(name).status() == 200
-    }
-  })
-}
-
-// The last two belong to the Latin and Cyrillic scripts, but aren't letters.
-table Symbol     | typed: Str | alphabet: Str {
-  latin          | "e"        | "Latin"
-  latin_capital  | "É"        | "Latin"
-  latin_wide     | "\u{ff44}" | "Latin"
-  greek          | "\u{3bf}"  | "Greek"
-  greek_capital  | "\u{1f08}" | "Greek"
-  cyrillic       | "\u{435}"  | "Cyrillic"
-  cyrillic_rare  | "\u{501}"  | "Cyrillic"
-  han            | "太"       | ""
-  digit          | "7"        | ""
-  dash           | "-"        | ""
-  roman_numeral  | "\u{2163}" | ""
-  thousands_sign | "\u{482}"  | ""
-}
-
-type Symbols = List<Symbol> where 1 <= it.size <= 6
-
-test "a name is refused just if its letters are from two of those alphabets" (symbols: Symbols) {
-  set_time_limit(5m)
-  alphabets = Set.of(symbols.map(it => "{it.alphabet}").filter(it => not it.is_empty()))
-  with_server(() => {
-    reply = try_joining(symbols.map(it => it.typed).join(""))
-    expect reply.status() == if alphabets.size > 1 { 400 } else { 200 }
-  })
-}
-
-test "a member whose name already mixes them still logs in" {
-  scenarios.run(either_main, settings: designer_settings, () => {
-    login = json.object().put("name", "d\u{435}e").put("password", "a long password")
-    expect anonymous().post("/earlier/join", login.finish()).status() == 200
-    start(["UPGRADED=1"])
-    expect try_password("d\u{435}e", "a long password").text_at("name") == "d\u{435}e"
-    expect try_joining("d\u{435}e").status() == 400
-  })
-}
-
-test "nobody joins with an email address, which couldn't be made a tester" {
-  with_server(() => { expect try_joining("tess@example.com").status() == 400 })
-}
-
-test "whatever name a member joins with, the designer can let them test, and stop them" {
-  with_server(() => {
-    dee = log_in("dee")
-    _ = dee.put("/levels/shove", draft("@$.", "r"))
-    var joined = Set<Text>()
-    for symbol in List.filled_by(95, i => "{Char(u8(32 + i))}") + ["é", "ß", "＠", "🌊"] {
-      for name in ["{symbol}a", "a{symbol}b", "a{symbol}b@c.org"] {
-        reply = try_joining(name)
-        if reply.status() is 400 | 409 { continue }
-        joined.add(name)
-        (member, path) = (as_user(name).with_login(reply), "/testers/{name.percent_encode()}")
-        expect dee.put(path, "").status() == 204 and member.get("/levels/shove").status() == 200
-        expect dee.delete(path).status() == 204 and member.get("/levels/shove").status() == 404
-      }
-    }
-
-    expect ["a b", "a.b", "a_b", "a%b", "@a", "éa"].all(name => joined.has(name))
   })
 }
 
@@ -1261,11 +1005,6 @@ test "whatever fails, a trial is either published and ended, or still there" {
   })
 }
 
-// Unlike `main`, this uses the test's `Arrivals`.
-fn with_chosen_arrivals(scene: fn()) {
-  scenarios.run(() => main(), settings: designer_settings, scene)
-}
-
 fn drift_titled(title: Str, solution: Str = "www") -> Text {
   draft(leaky_beach, solution, "float", title: title)
 }
@@ -1925,24 +1664,4 @@ test "the quota and the daily limit agree with a plain list of what was stored" 
     "the quota",
     "within the limits",
   ]
-}
-
-type Starts = List<starts_model.Start> where it.size <= 4
-
-test "after any starts, a member has just their latest password, and its sessions" (
-  starts: Starts,
-) {
-  set_time_limit(5m)
-  with_server(() => starts_model.compare(["dee"], starts))
-}
-
-test "after any starts on data with two designers, only the latest password has their rights" (
-  starts: Starts,
-) {
-  set_time_limit(5m)
-  scenarios.run(either_main, settings: designer_settings + ["KEEPS_HASH=1"], () => {
-    start(["DESIGNER_NAME=rosalind"])
-    start(["UPGRADED=1", "DESIGNER_PASSWORD="])
-    starts_model.compare(["dee", "rosalind"], starts)
-  })
 }
