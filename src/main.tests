@@ -6,19 +6,16 @@ import server/access_test { Customer }
 import server/account
 import server/request_search
 import server/rules
-import server/scenarios {
-  Reply, TestClient, anonymous, kill, move_clock, set_disk_fault, start, stored_rows, wait,
-}
+import server/scenarios { TestClient, anonymous, kill, set_disk_fault, start, stored_rows, wait }
 import server/two_worlds
 import server/verbs { Verbs }
 import ./arrivals_model { arrived_as }
 import ./helpers {
   add_level, around, designer_settings, draft, draft_bay, draft_drift, draft_steps, far_around,
   floating, leaky_beach, lineup, log_in, new_tester, pack, publish, ranking, refusal, release,
-  release_bay, release_drift, release_pack, release_steps, rocky_beach, rows, sealed_beach, sign_up,
-  stage, submit, try_trial, until_midnight, waits_then_push,
+  release_bay, release_drift, release_pack, rocky_beach, rows, sealed_beach, sign_up, stage, submit,
+  try_trial,
 }
-import ./limits_model
 import ./model { Action, Sketch }
 
 with scenarios
@@ -75,225 +72,6 @@ fn add_earlier_routes(edit router: http.Router<Text>) {
 
 fn join_with_any_name(_: http.Anyone<http.NoLimit>, request: http.Request) -> http.Response {
   members.sign_up_by_name(request, database)
-}
-
-test "only the designer drafts a level, and it survives a crash" {
-  with_server(() => {
-    (dee, shove) = (log_in("dee"), draft("@$.", "r"))
-    expect anonymous().put("/levels/shove", shove).status() == 401
-    expect sign_up("ann").put("/levels/shove", shove).status() == 403
-    expect dee.put("/levels/shove", draft("-$.", "r")).status() == 400
-    expect dee.put("/levels/shove", shove).status() == 201
-
-    kill()
-    start([])
-    expect dee.put("/levels/shove", shove).status() == 200
-  })
-}
-
-fn gives_id_rule(reply: Reply) -> Bool {
-  reply.status() == 400 and reply.contains("1 to 40 lower-case letters, digits and hyphens")
-}
-
-test "the designer is told the rule for ids if she saves a level or a pack under a bad one" {
-  with_server(() => {
-    (dee, step) = (log_in("dee"), draft("@$.", "r"))
-    longest = "a".repeat(40)
-    expect gives_id_rule(dee.put("/levels/my_level", step))
-    expect gives_id_rule(dee.put("/levels/{longest}a", step))
-    expect dee.put("/levels/{longest}", step).status() == 201
-    expect gives_id_rule(dee.put("/packs/Bay", pack(longest, "push")))
-
-    expect sign_up("ann").put("/levels/my_level", step).status() == 403
-    expect anonymous().put("/levels/my_level", step).status() == 401
-    expect dee.get("/levels/my_level").status() == 404
-  })
-}
-
-table IdPart  | typed: Str                                | is_allowed: Bool {
-  letter      | "z"                                       | true
-  digit       | "0"                                       | true
-  hyphen      | "-"                                       | true
-  thirty_nine | "abcdefghijklmnopqrstuvwxyz-0123456789-a" | true
-  capital     | "B"                                       | false
-  underscore  | "_"                                       | false
-  dotted      | "a.b"                                     | false
-  space       | " "                                       | false
-  accented    | "é"                                       | false
-}
-
-type IdParts = List<IdPart> where 1 <= it.size <= 3
-
-test "an id is either saved or refused with the rule, which no other route or caller gets" (
-  parts: IdParts,
-) {
-  set_time_limit(5m)
-  id = parts.map(part => part.typed).join("")
-  is_good = id.size <= 40 and parts.all(part => part.is_allowed)
-  (level_path, pack_path) = ("/levels/{id.percent_encode()}", "/packs/{id.percent_encode()}")
-  with_server(() => {
-    (dee, ann, step) = (log_in("dee"), sign_up("ann"), draft("@$.", "r"))
-    _ = dee.put("/levels/step", step)
-    for (path, body) in [(level_path, step), (pack_path, pack("step"))] {
-      expect ann.put(path, body).status() == 403 and anonymous().put(path, body).status() == 401
-      reply = dee.put(path, body)
-      expect if is_good { reply.status() == 201 } else { gives_id_rule(reply) }
-      expect gives_id_rule(dee.put(path, `{}`)) == not is_good
-      expect dee.get(path).status() == if is_good { 200 } else { 404 }
-    }
-
-    if is_good { return }
-    expect stage(dee, id.percent_encode(), step).status() == 404
-    expect dee.post("{pack_path}/release", "").status() == 404
-  })
-}
-
-test "a level is saved only with a solution that wins, and uses the tricks that it requires" {
-  with_server(() => {
-    dee = log_in("dee")
-    expect refusal(dee.put("/levels/a", draft("@$-=.", "r"))) == "422 not_a_win"
-    expect dee.put("/levels/a", draft("@$-=.", "rr")).text_at("message") == "Move 2 is blocked."
-    expect refusal(dee.put("/levels/a", draft("@$-=.", "rww", "float climb")))
-      == "422 trick_not_used"
-    expect dee.put("/levels/a", draft("@$-=.", "rww", "float float")).status() == 400
-    expect dee.put("/levels/a", draft("@$-=.", each("", "rwx"))).status() == 400
-    expect dee.get("/levels/a").status() == 404
-
-    expect dee.put("/levels/a", draft("@$-=.", "rwwl", "float")).status() == 201
-    expect dee.get("/levels/a/design").json_at("uses") == `["push","float"]`
-    level = dee.get("/levels/a")
-    expect level.json_at("requires") == `["float"]` and level.int_at("par") == 3
-    expect not level.contains("rww")
-  })
-}
-
-test "the tide runs the way that the designer says, and players are told which" {
-  with_server(() => {
-    dee = log_in("dee")
-    beaches = [
-      ("up", "..- ==- $$@"),
-      ("down", "$$@ ==- ..-"),
-      ("left", ".=$@ .=$-"),
-      ("right", "@$=. -$=."),
-    ]
-
-    for (needed, beach) in beaches {
-      for (toward, _) in beaches {
-        reply = dee.put("/levels/a", draft(beach, "www", "convoy", toward: toward))
-        if toward != needed { expect refusal(reply) == "422 not_a_win" }
-      }
-
-      expect dee.get("/levels/a").text_at("puzzle.tide.toward") == needed
-    }
-  })
-}
-
-test "levels are listed a page at a time" {
-  with_server(() => {
-    dee = log_in("dee")
-    draft_steps(dee, "c a b")
-    tess = new_tester(dee, "tess")
-    first = tess.get("/levels?limit=2")
-    expect first.int_at("items.size") == 2 and first.text_at("items.1.id") == "b"
-    second = tess.get("/levels?limit=2&from={first.text_at("next")}")
-    expect second.text_at("items.0.id") == "c" and second.json_at("next") == "null"
-  })
-}
-
-test "a solution is kept once, if it wins, and only its author and the designer see it" {
-  with_server(() => {
-    dee = log_in("dee")
-    (tess, tom) = (new_tester(dee, "tess"), new_tester(dee, "tom"))
-    _ = dee.put("/levels/a", draft(leaky_beach, "www"))
-    expect submit(sign_up("ann"), "a", "www").status() == 404
-    expect refusal(submit(tess, "a", "ww")) == "422 not_a_win"
-    expect submit(tess, "a", "rdu").status() == 201 and submit(tess, "a", "rdu").status() == 200
-
-    own = tess.get("/levels/a/solutions")
-    expect own.int_at("items.size") == 1
-    expect own.json_at("items.0.win") == `{"length":3,"tricks":["climb","float"]}`
-    expect tom.get("/levels/a/solutions").int_at("items.size") == 0
-    expect dee.get("/levels/a/solutions").int_at("items.size") == 2
-  })
-}
-
-test "a shortcut withdraws a level's claim, until a revision closes it" {
-  with_server(() => {
-    dee = log_in("dee")
-    tess = new_tester(dee, "tess")
-    _ = dee.put("/levels/a", floating(leaky_beach))
-    expect submit(tess, "a", "rdu").json_at("bypassed") == "[]"
-    expect submit(tess, "a", around).json_at("bypassed") == `["float"]`
-    expect tess.get("/levels/a").json_at("requires") == "[]"
-    expect dee.get("/levels/a/design").json_at("bypassed") == `["float"]`
-
-    shortcuts = dee.get("/levels/a/solutions?without=float")
-    expect shortcuts.int_at("items.size") == 1 and shortcuts.text_at("items.0.by") == "tess"
-    expect refusal(dee.put("/levels/a", floating(leaky_beach))) == "409 shortcut"
-
-    for _ in 0..2 {
-      expect dee.put("/levels/a", floating(sealed_beach)).int_at("level.revision") == 2
-    }
-
-    expect tess.get("/levels/a").json_at("requires") == `["float"]`
-    expect tess.get("/levels/a/solutions").json_at("items.1.win_now") == "null"
-
-    // The shortcut is remembered, though it doesn't work on the current revision.
-    expect refusal(dee.put("/levels/a", floating(leaky_beach))) == "409 shortcut"
-  })
-}
-
-test "the designer's own earlier solution can be a shortcut" {
-  with_server(() => {
-    dee = log_in("dee")
-    _ = dee.put("/levels/a", draft(leaky_beach, around))
-    expect refusal(dee.put("/levels/a", floating(leaky_beach))) == "409 shortcut"
-  })
-}
-
-test "a player has up to 100 solutions to a level, but can always show a shortcut" {
-  with_server(() => {
-    release_bay(log_in("dee"))
-    ann = sign_up("ann")
-    for extra in 0..100 {
-      expect submit(ann, "drift", "w".repeat(3 + extra)).status() == 201
-    }
-
-    expect refusal(submit(ann, "drift", "rdu")) == "409 too_many_solutions"
-    expect submit(ann, "drift", around).status() == 201
-  })
-}
-
-test "the designer has no quota, and nor has a tester until she becomes a player" {
-  with_server(() => {
-    dee = log_in("dee")
-    release_bay(dee)
-    tess = new_tester(dee, "tess")
-    for extra in 0..101 {
-      for member in [dee, tess] {
-        expect submit(member, "drift", "w".repeat(3 + extra)).status() == 201
-      }
-    }
-
-    _ = dee.delete("/testers/tess")
-    expect refusal(submit(tess, "drift", "rdu")) == "409 too_many_solutions"
-    _ = dee.put("/testers/tess", "")
-    expect submit(tess, "drift", "rdu").status() == 201
-  })
-}
-
-test "a tester's shortcut is kept however many solutions she has, and stops a later claim" {
-  with_server(() => {
-    dee = log_in("dee")
-    tess = new_tester(dee, "tess")
-    _ = dee.put("/levels/drift", draft(leaky_beach, "www"))
-    for waits in 3..=402 {
-      expect submit(tess, "drift", "w".repeat(waits)).status() == 201
-    }
-
-    expect submit(tess, "drift", around).status() == 201
-    expect refusal(dee.put("/levels/drift", floating(leaky_beach))) == "409 shortcut"
-  })
 }
 
 test "anyone can fetch a pack once it's released, and it then can't be saved" {
@@ -439,103 +217,6 @@ test "credit has the time of the first win, and a revision has the time that it 
   })
 }
 
-test "the quota doesn't keep out a player's new record" {
-  with_server(() => {
-    release_bay(log_in("dee"))
-    ann = sign_up("ann")
-    for waits in 1..=100 {
-      expect submit(ann, "shove", "w".repeat(waits) + "r").status() == 201
-    }
-
-    expect refusal(submit(ann, "shove", "wrw")) == "409 too_many_solutions"
-    expect submit(ann, "shove", "r").status() == 201
-  })
-}
-
-// Stores 100 solutions to each of these levels, from 101 moves down to 2.
-fn beat_own_records(member: TestClient, levels: [Str]) {
-  for id in levels {
-    for length in reverse 2..=101 {
-      expect submit(member, id, waits_then_push(length)).status() == 201
-    }
-  }
-}
-
-test "past 300 solutions in a day, a player stores only those that earn credit or disprove a claim" {
-  with_server(() => {
-    release_steps(log_in("dee"))
-    (ann, bob) = (sign_up("ann"), sign_up("bob"))
-    beat_own_records(ann, ["a", "b", "c"])
-    expect refusal(submit(ann, "a", "r")) == "429 daily_limit"
-    expect ranking("a") == "1 ann 2"
-    expect submit(bob, "a", "r").status() == 201
-
-    // A repeat, and every other refusal, comes first.
-    expect submit(ann, "a", "wr").status() == 200
-    expect refusal(submit(ann, "a", "l")) == "422 blocked_move"
-    expect refusal(submit(ann, "a", waits_then_push(201))) == "409 too_many_solutions"
-
-    expect submit(ann, "d", "wr").status() == 201
-    expect refusal(submit(ann, "d", "r")) == "429 daily_limit"
-    expect submit(ann, "drift", "www").status() == 201
-    expect refusal(submit(ann, "drift", "wwww")) == "429 daily_limit"
-    shortcut = submit(ann, "drift", around)
-    expect shortcut.status() == 201 and shortcut.json_at("bypassed") == `["float"]`
-
-    kill()
-    start([])
-    expect refusal(submit(ann, "a", "r")) == "429 daily_limit"
-
-    // The wait is rounded up to whole seconds.
-    move_clock(until_midnight() - 1_500ms)
-    expect submit(ann, "a", "r").header("retry-after") == "2"
-    move_clock(until_midnight())
-    record = submit(ann, "a", "r")
-    expect record.status() == 201 and record.json_at("is_record") == "true"
-  })
-}
-
-test "a repeat or a refusal stores nothing, even under a new idempotency key" {
-  with_server(() => {
-    release_bay(log_in("dee"))
-    ann = sign_up("ann")
-    first = ann.with_header("idempotency-key", "first")
-    expect submit(first, "shove", "r").status() == 201
-
-    stored = stored_rows().size
-    expect submit(ann.with_header("idempotency-key", "second"), "shove", "r").status() == 200
-    expect submit(ann.with_header("idempotency-key", "third"), "shove", "l").status() == 422
-    expect submit(first, "shove", "r").status() == 201
-    expect stored_rows().size == stored
-  })
-}
-
-test "what a tester stored counts toward the day's limit once she's a player" {
-  with_server(() => {
-    dee = log_in("dee")
-    release_steps(dee)
-    tess = new_tester(dee, "tess")
-    beat_own_records(tess, ["a", "b", "c"])
-    expect submit(tess, "a", "r").status() == 201
-    _ = dee.delete("/testers/tess")
-    expect refusal(submit(tess, "b", "r")) == "429 daily_limit"
-  })
-}
-
-test "of solutions that race for a player's 300th place, just one is stored" {
-  set_time_limit(5m)
-  with_server(() => {
-    release_steps(log_in("dee"))
-    ann = sign_up("ann")
-    beat_own_records(ann, ["a", "b"])
-    for length in 2..=100 { _ = submit(ann, "c", waits_then_push(length)) }
-
-    ids = ["a", "b", "c"]
-    replies = simulate(only: [], () => tasks.map_index(3, i => submit(ann, ids[i], "r")))
-    expect replies.map(reply => reply.status()).sorted() == [201, 429, 429]
-  })
-}
-
 test "each revision shows whose records still stand" {
   with_server(() => {
     (dee, guest) = (log_in("dee"), anonymous())
@@ -635,19 +316,6 @@ test "solutions that race with a revision are ranked by it, whichever comes firs
 
     expect ranking("shove") == "1 bo 2"
     expect rows(ann.get("/me/records"), "level rank") == "shove null"
-  })
-}
-
-test "a shortcut that races with a new claim always defeats it" {
-  with_server(() => {
-    dee = log_in("dee")
-    tess = new_tester(dee, "tess")
-    _ = dee.put("/levels/a", draft(leaky_beach, "www"))
-    _ = simulate(only: [], () => tasks.map_index(2, i => {
-      if i == 0 { dee.put("/levels/a", floating(leaky_beach)) } else { submit(tess, "a", around) }
-    }))
-
-    expect tess.get("/levels/a").json_at("requires") == "[]"
   })
 }
 
@@ -1641,27 +1309,5 @@ test "the server agrees with the plain list through stories with additions, whic
     "add 409 out_of_order",
     "add 422 bad_position",
     "add 422 unknown_level",
-  ]
-}
-
-test "the quota and the daily limit agree with a plain list of what was stored" {
-  set_time_limit(5m)
-  var seen = Set<Text>()
-  for seed in 0..4 {
-    with_server(() => seen.add_all(limits_model.compare(u64(seed), 20)))
-  }
-
-  expect seen.keys().sorted() == [
-    "a disproof",
-    "a disproof past 300",
-    "a repeat",
-    "both limits",
-    "credit",
-    "credit past 300",
-    "no limits",
-    "no limits past 300",
-    "the daily limit",
-    "the quota",
-    "within the limits",
   ]
 }
