@@ -62,9 +62,9 @@ pub const far_around = "drddllurrdru"
 pub fn floating(beach: Str) -> Text { draft(beach, "www", "float") }
 
 // Each list is separated by spaces.
-pub fn pack(levels: Str, teaches: Str = "", assumes: Str = "") -> Text {
+pub fn pack(levels: Str, teaches: Str = "", assumes: Str = "", title: Str = "A pack") -> Text {
   json.object()
-    .put("title", "A pack")
+    .put("title", title)
     .put("levels", levels.words().list())
     .put("teaches", teaches.words().list())
     .put("assumes", assumes.words().list())

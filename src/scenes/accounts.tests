@@ -1,6 +1,6 @@
-// Who may join, and who is a tester.
+// Joining, logging out, and who is a tester.
 import json
-import server/scenarios { Reply, anonymous, as_user, start }
+import server/scenarios { Reply, anonymous, as_user, kill, start }
 import /src/helpers { draft, log_in, new_tester, refusal, rows, sign_up, try_password }
 import /src/main { with_earlier_release, with_server }
 
@@ -83,6 +83,18 @@ test "whatever name a member joins with, the designer can let them test, and sto
     }
 
     expect ["a b", "a.b", "a_b", "a%b", "@a", "éa"].all(name => joined.has(name))
+  })
+}
+
+test "logging out ends just that session, even after a restart" {
+  with_server(() => {
+    (first, second) = (sign_up("ann"), log_in("ann"))
+    expect first.post("/logout", "").status() == 204
+    expect first.get("/me/records").status() == 401 and second.get("/me/records").status() == 200
+
+    kill()
+    start([])
+    expect first.get("/me/records").status() == 401 and second.get("/me/records").status() == 200
   })
 }
 

@@ -1,6 +1,6 @@
 // Saving and listing levels, and the ids that levels and packs may have.
 import server/scenarios { Reply, anonymous, kill, start }
-import /src/helpers { draft, draft_steps, log_in, new_tester, pack, refusal, sign_up, stage }
+import /src/helpers { draft, draft_steps, log_in, new_tester, pack, refusal, rows, sign_up, stage }
 import /src/main { with_server }
 
 with scenarios
@@ -68,6 +68,46 @@ test "levels are listed a page at a time" {
     expect first.int_at("items.size") == 2 and first.text_at("items.1.id") == "b"
     second = tess.get("/levels?limit=2&from={first.text_at("next")}")
     expect second.text_at("items.0.id") == "c" and second.json_at("next") == "null"
+  })
+}
+
+test "a page has 50 levels, unless its caller asks for 1 to 200" {
+  with_server(() => {
+    dee = log_in("dee")
+    draft_steps(dee, List.filled_by(51, i => "s{i.zero_pad(2)}").join(" "))
+    first = dee.get("/levels")
+    expect first.int_at("items.size") == 50
+    second = dee.get("/levels?from={first.text_at("next")}")
+    expect rows(second, "id") == "s50" and second.json_at("next") == "null"
+
+    expect dee.get("/levels?limit=200").int_at("items.size") == 51
+    for limit in [0, 201] { expect dee.get("/levels?limit={limit}").status() == 400 }
+  })
+}
+
+test "the title of a level or a pack has 1 to 80 characters, and isn't blank" {
+  with_server(() => {
+    dee = log_in("dee")
+    expect dee.put("/levels/a", draft("@$.", "r", title: "é".repeat(80))).status() == 201
+    for title in ["é".repeat(81), "", "   "] {
+      expect dee.put("/levels/a", draft("@$.", "r", title: title)).status() == 400
+      expect dee.put("/packs/cove", pack("a", title: title)).status() == 400
+    }
+
+    expect dee.get("/levels/a").int_at("revision") == 1
+    expect dee.get("/packs").int_at("items.size") == 0
+  })
+}
+
+test "changing only the order of the tricks that a level requires makes a revision" {
+  with_server(() => {
+    dee = log_in("dee")
+    expect dee.put("/levels/a", draft("@$-=.", "rww", "push float")).status() == 201
+    for _ in 0..2 {
+      saved = dee.put("/levels/a", draft("@$-=.", "rww", "float push"))
+      expect saved.status() == 200 and saved.int_at("level.revision") == 2
+      expect saved.json_at("level.requires") == `["float","push"]`
+    }
   })
 }
 

@@ -2,8 +2,8 @@
 import tasks
 import server/scenarios { stored_rows }
 import /src/helpers {
-  around, draft, floating, leaky_beach, log_in, new_tester, refusal, release_bay, sealed_beach,
-  sign_up, submit,
+  around, draft, floating, leaky_beach, log_in, new_tester, refusal, release_bay, release_drift,
+  release_steps, rows, sealed_beach, sign_up, submit, waits_then_push,
 }
 import /src/main { with_server }
 
@@ -23,6 +23,21 @@ test "a solution is kept once, if it wins, and only its author and the designer 
     expect own.json_at("items.0.win") == `{"length":3,"tricks":["climb","float"]}`
     expect tom.get("/levels/a/solutions").int_at("items.size") == 0
     expect dee.get("/levels/a/solutions").int_at("items.size") == 2
+  })
+}
+
+test "a solution has up to 1,000 lower-case moves, and a search names a real trick" {
+  with_server(() => {
+    release_steps(log_in("dee"))
+    ann = sign_up("ann")
+    for moves in [waits_then_push(1_001), "r" + "w".repeat(1_000), "R"] {
+      expect submit(ann, "a", moves).status() == 400
+    }
+
+    expect ann.get("/me/records").int_at("items.size") == 0
+    longest = submit(ann, "a", waits_then_push(1_000))
+    expect longest.status() == 201 and longest.int_at("win.length") == 1_000
+    expect ann.get("/levels/a/solutions?without=swim").status() == 400
   })
 }
 
@@ -49,6 +64,21 @@ test "a shortcut withdraws a level's claim, until a revision closes it" {
 
     // The shortcut is remembered, though it doesn't work on the current revision.
     expect refusal(dee.put("/levels/a", floating(leaky_beach))) == "409 shortcut"
+  })
+}
+
+test "a late shortcut that no longer works drops no claim, but stops the old design's return" {
+  with_server(() => {
+    (dee, ann) = (log_in("dee"), sign_up("ann"))
+    release_drift(dee)
+    expect dee.put("/levels/drift", floating(sealed_beach)).status() == 200
+    late = ann.post("/levels/drift/solutions", `{"moves":"dldrrdru","revision":1}`)
+    expect late.status() == 201 and late.json_at("win_now") == "null"
+    expect late.json_at("bypassed") == "[]" and late.json_at("is_record") == "false"
+
+    expect ann.get("/levels/drift").json_at("requires") == `["float"]`
+    expect rows(ann.get("/me/records"), "completed.revision rank") == "1 null"
+    expect refusal(dee.put("/levels/drift", floating(leaky_beach))) == "409 shortcut"
   })
 }
 
