@@ -5,6 +5,17 @@ import ./standing { Effect, Standing, Tally }
 import ./state { Best, Level, Levels, Pack, RecordKey, Solution, SolutionKey, Solutions, State }
 import ./teaching
 
+// A change keeps each promise that held before it, whether or not the others did. A new promise
+// goes here and in `a_new_server_keeps_them`. The prover is slow on the five together, so a
+// function that claims this may end with a step that repeats its hardest one.
+pub spec fn are_kept(before: State, after: State) -> Bool {
+  (not history_is_right(before) or history_is_right(after))
+    and (not claims_are_true(before) or claims_are_true(after))
+    and (not claims_are_whole(before) or claims_are_whole(after))
+    and (not records_are_right(before) or records_are_right(after))
+    and (not packs_are_in_order(before) or packs_are_in_order(after))
+}
+
 pub proof fn a_new_server_keeps_them() {
   claim history_is_right(State {})
   claim claims_are_true(State {})
@@ -274,14 +285,29 @@ pub spec fn is_sound_pack(levels: Levels, id: Str, stored: Pack?) -> Bool {
   }
 }
 
+// The packs stay in order if each is either sound now, or unchanged and has kept its levels.
+pub proof fn packs_stay_in_order(before: State, after: State) {
+  claim if packs_are_in_order(before) and every id: Text {
+    is_sound_pack(after.levels, id, after.packs.row(id))
+      or (identical(after.packs.row(id), before.packs.row(id))
+        and keeps_levels_of(before.levels, after.levels, id))
+  } {
+    packs_are_in_order(after)
+  } by {
+    prove every id: Text { is_sound_pack(after.levels, id, after.packs.row(id)) } by {
+      pack_stays_sound(before.levels, after.levels, id, after.packs.row(id))
+    }
+  }
+}
+
 // A pack stays sound if each of its levels stays in it and uses the same tricks.
-pub proof fn pack_stays_sound(before: Levels, after: Levels, id: Str, stored: Pack?) {
+proof fn pack_stays_sound(before: Levels, after: Levels, id: Str, stored: Pack?) {
   claim if is_sound_pack(before, id, stored) and keeps_levels_of(before, after, id) {
     is_sound_pack(after, id, stored)
   }
 }
 
-pub spec fn keeps_levels_of(before: Levels, after: Levels, pack_id: Str) -> Bool {
+spec fn keeps_levels_of(before: Levels, after: Levels, pack_id: Str) -> Bool {
   every id: Text {
     if pack_of(before.row(id)) == pack_id {
       pack_of(after.row(id)) == pack_id and uses_of(after.row(id)) == uses_of(before.row(id))

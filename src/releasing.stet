@@ -26,13 +26,7 @@ pub fn save_draft(edit state: State, id: Str, draft: Pack) {
 
 // Releasing a pack again does nothing.
 pub fn release(edit state: State, id: Str) {
-  claim if succeeds and promises.history_is_right(old state) { promises.history_is_right(state) }
-  claim if succeeds and promises.claims_are_true(old state) { promises.claims_are_true(state) }
-  claim if succeeds and promises.claims_are_whole(old state) { promises.claims_are_whole(state) }
-  claim if succeeds and promises.records_are_right(old state) { promises.records_are_right(state) }
-  claim if succeeds and promises.packs_are_in_order(old state) {
-    promises.packs_are_in_order(state)
-  }
+  claim if succeeds { promises.are_kept(old state, state) }
 
   claim succeeds
     == ((old state).packs.row(id) is some(drafted)
@@ -70,25 +64,13 @@ pub fn release(edit state: State, id: Str) {
   prove promises.uses_in(state.levels, pack) == promises.uses_in((old state).levels, pack)
   state.packs.put(id, Pack { ..pack, is_released: true })
   prove promises.is_sound_pack(state.levels, id, state.packs.row(id))
-  prove if promises.packs_are_in_order(old state) { promises.packs_are_in_order(state) } by {
-    prove every pack_id: Text {
-      promises.is_sound_pack(state.levels, pack_id, state.packs.row(pack_id))
-    } by {
-      promises.pack_stays_sound((old state).levels, state.levels, pack_id, state.packs.row(pack_id))
-    }
-  }
+  proof promises.packs_stay_in_order(old state, state)
 }
 
 // Releases a draft level in a pack that's released already. With no position, it goes last.
 // Returns false, and does nothing, if the pack has it.
 pub fn add_level(edit state: State, id: Str, level_id: Slug, position: Int?) -> Bool {
-  claim if succeeds and promises.history_is_right(old state) { promises.history_is_right(state) }
-  claim if succeeds and promises.claims_are_true(old state) { promises.claims_are_true(state) }
-  claim if succeeds and promises.claims_are_whole(old state) { promises.claims_are_whole(state) }
-  claim if succeeds and promises.records_are_right(old state) { promises.records_are_right(state) }
-  claim if succeeds and promises.packs_are_in_order(old state) {
-    promises.packs_are_in_order(state)
-  }
+  claim if succeeds { promises.are_kept(old state, state) }
 
   // No other level, pack, record or solution changes. A refusal or a repeat changes nothing.
   claim identical(state, State { ..old state, levels: state.levels, packs: state.packs })
@@ -170,14 +152,11 @@ pub fn add_level(edit state: State, id: Str, level_id: Slug, position: Int?) -> 
   prove promises.uses_in(state.levels, grown) == promises.uses_in((old state).levels, grown)
   prove grown.extends(pack) by { insertion_keeps_order(pack.levels, at, level_id) }
   state.packs.put(id, grown)
-  prove if promises.packs_are_in_order(old state) { promises.packs_are_in_order(state) } by {
-    prove promises.is_sound_pack(state.levels, id, state.packs.row(id))
-    prove every pack_id: Text {
-      promises.is_sound_pack(state.levels, pack_id, state.packs.row(pack_id))
-    } by {
-      promises.pack_stays_sound((old state).levels, state.levels, pack_id, state.packs.row(pack_id))
-    }
+  prove if promises.packs_are_in_order(old state) {
+    promises.is_sound_pack(state.levels, id, state.packs.row(id))
   }
+
+  proof promises.packs_stay_in_order(old state, state)
 
   true
 }

@@ -25,14 +25,7 @@ pub fn save(
   // Other writers aren't kept waiting for a replay that's been made already.
   claim before game.replay(_, moves) { not replays.has(moves) }
 
-  claim if succeeds and promises.history_is_right(old state) { promises.history_is_right(state) }
-  claim if succeeds and promises.claims_are_true(old state) { promises.claims_are_true(state) }
-  claim if succeeds and promises.claims_are_whole(old state) { promises.claims_are_whole(state) }
-  claim if succeeds and promises.records_are_right(old state) { promises.records_are_right(state) }
-  claim if succeeds and promises.packs_are_in_order(old state) {
-    promises.packs_are_in_order(state)
-  }
-
+  claim if succeeds { promises.are_kept(old state, state) }
   claim if succeeds { promises.revisions_are_reported(old state, state) }
 
   // The level has the design that was sent.
@@ -104,6 +97,7 @@ pub fn save(
 
   tally = rank_again(edit state, id, revision, replays)
   state.revisions.insert((id, revision), Revision { puzzle: new.puzzle, at: now, tally })
+  prove if promises.claims_are_whole(old state) { promises.claims_are_whole(state) }
   level
 }
 

@@ -11,13 +11,7 @@ import ./game
 // `key` names the level, and is where the designer's solution is filed. Staging the current trial's
 // design again changes nothing.
 pub fn stage(edit state: State, key: SolutionKey, draft: Draft) -> Trial {
-  claim if succeeds and promises.history_is_right(old state) { promises.history_is_right(state) }
-  claim if succeeds and promises.claims_are_true(old state) { promises.claims_are_true(state) }
-  claim if succeeds and promises.claims_are_whole(old state) { promises.claims_are_whole(state) }
-  claim if succeeds and promises.records_are_right(old state) { promises.records_are_right(state) }
-  claim if succeeds and promises.packs_are_in_order(old state) {
-    promises.packs_are_in_order(state)
-  }
+  claim if succeeds { promises.are_kept(old state, state) }
 
   // Neither a shortcut nor the pack refuses a trial.
   claim succeeds
@@ -98,14 +92,7 @@ pub fn publish(
   ahead: Frozen<Replays>?,
   now: Moment,
 ) -> Level {
-  claim if succeeds and promises.history_is_right(old state) { promises.history_is_right(state) }
-  claim if succeeds and promises.claims_are_true(old state) { promises.claims_are_true(state) }
-  claim if succeeds and promises.claims_are_whole(old state) { promises.claims_are_whole(state) }
-  claim if succeeds and promises.records_are_right(old state) { promises.records_are_right(state) }
-  claim if succeeds and promises.packs_are_in_order(old state) {
-    promises.packs_are_in_order(state)
-  }
-
+  claim if succeeds { promises.are_kept(old state, state) }
   claim if succeeds { promises.revisions_are_reported(old state, state) }
 
   // Only the trial that she names is published, and that ends it.

@@ -259,11 +259,7 @@ pub State is saved_state.Stored {
 
     // These are about rows that a change may not touch, so they're proved and never run.
     if not tx.skips_proof {
-      proved require if promises.history_is_right(before) { promises.history_is_right(after) }
-      proved require if promises.claims_are_true(before) { promises.claims_are_true(after) }
-      proved require if promises.claims_are_whole(before) { promises.claims_are_whole(after) }
-      proved require if promises.records_are_right(before) { promises.records_are_right(after) }
-      proved require if promises.packs_are_in_order(before) { promises.packs_are_in_order(after) }
+      proved require promises.are_kept(before, after)
       proved require promises.revisions_are_reported(before, after)
       proved require promises.designs_follow_arrivals(before, after)
     }

@@ -30,13 +30,7 @@ pub data Receipt {
 // Fails unless the moves win the revision that they were played on. A shortcut is kept like any
 // other solution, and the level stops claiming the tricks that it does without.
 pub fn submit(edit state: State, key: SolutionKey, attempt: Attempt, now: Moment) -> Receipt {
-  claim if succeeds and promises.history_is_right(old state) { promises.history_is_right(state) }
-  claim if succeeds and promises.claims_are_true(old state) { promises.claims_are_true(state) }
-  claim if succeeds and promises.claims_are_whole(old state) { promises.claims_are_whole(state) }
-  claim if succeeds and promises.records_are_right(old state) { promises.records_are_right(state) }
-  claim if succeeds and promises.packs_are_in_order(old state) {
-    promises.packs_are_in_order(state)
-  }
+  claim if succeeds { promises.are_kept(old state, state) }
 
   // Moves that are accepted are on file under their sender. They're ranked, and earn credit, if
   // they were played on a released revision.
@@ -84,6 +78,7 @@ pub fn submit(edit state: State, key: SolutionKey, attempt: Attempt, now: Moment
 
   keep(edit state, key, Solution { moves, revision, win, is_ranked }, level, bypassed)
   if earns_something { state.records.put((id, member), record) }
+  prove if promises.records_are_right(old state) { promises.records_are_right(state) }
   Receipt {
     filed_as: key,
     win,
@@ -95,13 +90,7 @@ pub fn submit(edit state: State, key: SolutionKey, attempt: Attempt, now: Moment
 
 // Fails unless the moves win the trial. As on a draft, they're a repeat of any that aren't ranked.
 pub fn submit_to_trial(edit state: State, key: SolutionKey, trial: Trial, moves: Moves) -> Receipt {
-  claim if succeeds and promises.history_is_right(old state) { promises.history_is_right(state) }
-  claim if succeeds and promises.claims_are_true(old state) { promises.claims_are_true(state) }
-  claim if succeeds and promises.claims_are_whole(old state) { promises.claims_are_whole(state) }
-  claim if succeeds and promises.records_are_right(old state) { promises.records_are_right(state) }
-  claim if succeeds and promises.packs_are_in_order(old state) {
-    promises.packs_are_in_order(state)
-  }
+  claim if succeeds { promises.are_kept(old state, state) }
 
   // No limit refuses a win, and it's on file under its sender.
   claim if (old state).levels.row(key.0) is not none {
@@ -134,19 +123,14 @@ pub fn file_for_trial(
   moves: Moves,
   win: Win,
 ) -> Receipt {
-  claim if succeeds and promises.history_is_right(old state) { promises.history_is_right(state) }
-  claim if succeeds and promises.claims_are_true(old state) { promises.claims_are_true(state) }
-  claim if succeeds and promises.claims_are_whole(old state) { promises.claims_are_whole(state) }
-  claim if succeeds and promises.records_are_right(old state) { promises.records_are_right(state) }
-  claim if succeeds and promises.packs_are_in_order(old state) {
-    promises.packs_are_in_order(state)
-  }
+  claim if succeeds { promises.are_kept(old state, state) }
 
   level = error.found(state.levels.get(key.0))
   win_now = game.win_of(level.design.puzzle, moves)
   bypassed = bypassed_by(win_now, level.requires)
   solution = Solution { moves, revision: none, trial, win, is_ranked: false }
   keep(edit state, key, solution, level, bypassed)
+  prove if promises.records_are_right(old state) { promises.records_are_right(state) }
   Receipt { filed_as: key, win, win_now, bypassed, is_record: false }
 }
 
@@ -159,6 +143,7 @@ fn keep(edit state: State, key: SolutionKey, solution: Solution, level: Level, b
         and does_without(game.win_of(level.design.puzzle, solution.moves), trick))
   }
 
+  // This can't claim `are_kept`, since a ranked solution's record is left to the caller.
   claim if promises.claims_are_true(old state) { promises.claims_are_true(state) }
   claim if promises.claims_are_whole(old state) { promises.claims_are_whole(state) }
   claim if promises.packs_are_in_order(old state) { promises.packs_are_in_order(state) }
@@ -172,13 +157,7 @@ fn keep(edit state: State, key: SolutionKey, solution: Solution, level: Level, b
     promises.is_bypassed(state.solutions, id, level.design.puzzle, trick)
   }
 
-  prove if promises.packs_are_in_order(old state) { promises.packs_are_in_order(state) } by {
-    prove every pack_id: Text {
-      promises.is_sound_pack(state.levels, pack_id, state.packs.row(pack_id))
-    } by {
-      promises.pack_stays_sound((old state).levels, state.levels, pack_id, state.packs.row(pack_id))
-    }
-  }
+  proof promises.packs_stay_in_order(old state, state)
 }
 
 // A new record is let past the quota, but not the daily limit.
