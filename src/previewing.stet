@@ -50,7 +50,7 @@ fn shortest_without(solutions: Solutions, id: Str, trick: Trick, replays: Replay
   claim (result is not none) == promises.is_bypassed(solutions, id, puzzle, trick)
   claim if result is some(found) { is_shortcut(solutions, id, puzzle, trick, found) }
   claim every key: SolutionKey {
-    if key.0 == id { is_no_better(solutions, key, puzzle, trick, result) }
+    if key.0 == id { does_not_displace(solutions, key, puzzle, trick, result) }
   }
 
   var shortest: Shortcut? = none
@@ -58,7 +58,7 @@ fn shortest_without(solutions: Solutions, id: Str, trick: Trick, replays: Replay
   for done, key in keys {
     invariant if shortest is some(found) { is_shortcut(solutions, id, puzzle, trick, found) }
     invariant every earlier in keys[..done] {
-      is_no_better(solutions, earlier, puzzle, trick, shortest)
+      does_not_displace(solutions, earlier, puzzle, trick, shortest)
     }
 
     solution = solutions.get(key) else panic("a solution is never removed")
@@ -88,7 +88,7 @@ spec fn is_shortcut(
 
 // If this solution wins without the trick, it's no shorter than `shortest`, nor as short and
 // earlier.
-spec fn is_no_better(
+spec fn does_not_displace(
   solutions: Solutions,
   key: SolutionKey,
   puzzle: Puzzle,

@@ -2,6 +2,7 @@
 import json { Json }
 import server/http { Request, Response, SignedIn, Staff }
 import server/members { Members }
+import server/saved_state { Tx }
 import server/verbs { Verbs }
 import ./access
 import ./accounts
@@ -12,30 +13,58 @@ import ./puzzle { Puzzle }
 import ./state { database, new_solution_key, Slug, Solution, SolutionKey, State }
 import ./submitting { Attempt, Receipt }
 
+// The search for a repeat reads all of the sender's solutions to the level.
+pub const submit_limits = http.Options { cpu: 10s }
+
 pub fn add_routes(edit router: http.Router<Text>) {
-  // The search for a repeat reads all of the sender's solutions to the level.
-  router.with(http.Options { cpu: 10s }, group => group.write("POST /levels/:id/solutions", submit))
+  router.with(submit_limits, group => group.write("POST /levels/:id/solutions", submit))
   router.read("GET /levels/:id/solutions", list)
 }
 
 // A player's game may have fetched the level before its latest revision.
 pub data Submission is Json { moves: Moves, revision: Int? }
 
-data ReceiptView { win: Win, win_now: Win?, bypassed: List<Trick>, is_record: Bool }
-ReceiptView is Json { writes_null = true }
-
 fn submit(caller: SignedIn<Text>, request: Request, id: Slug, sent: Submission) -> Response {
   database.write(request, caller, (state, tx) => {
     attempt = attempt_for(state, tx.role, id, sent)
     key = new_solution_key(edit tx, id)
-    Receipt { filed_as, win, win_now, bypassed, is_record } =
-      submitting.submit(edit state, key, attempt, tx.now)
-
-    // No limit counts a repeat, so it mustn't store even its idempotency key.
-    is_new = filed_as == key
-    if not is_new { tx.rollback() }
-    http.json_of(if is_new { 201 } else { 200 }, ReceiptView { win, win_now, bypassed, is_record })
+    receipt = submitting.submit(edit state, key, attempt, tx.now)
+    acknowledge(edit tx, key, receipt)
   })
+}
+
+// `skips` is the tricks that a trial intends, and that the moves win it without. It's left out of
+// the reply unless they were played on one.
+data ReceiptView {
+  win: Win,
+  win_now: Win?,
+  bypassed: List<Trick>,
+  is_record: Bool,
+  skips: List<Trick>??,
+}
+
+ReceiptView is Json { writes_null = true }
+
+// Ends the change that took in a solution under `key`, whether to a revision or to a trial.
+pub fn acknowledge(
+  edit tx: Tx,
+  key: SolutionKey,
+  receipt: Receipt,
+  skips: List<Trick>? = none,
+) -> Response {
+  Receipt { filed_as, win, win_now, bypassed, is_record } = receipt
+
+  // No limit counts a repeat, so it mustn't store even its idempotency key.
+  is_new = filed_as == key
+  if not is_new { tx.rollback() }
+  reply = ReceiptView { win, win_now, bypassed, is_record, skips: left_out_if_none(skips) }
+  http.json_of(if is_new { 201 } else { 200 }, reply)
+}
+
+// These views write a `T?` that's none as null, so a field that may be left out has to be a `T??`.
+// Its outer none leaves it out.
+fn left_out_if_none<T: Owned>(take value: T?) -> T?? {
+  if value is none { none } else { some(value) }
 }
 
 pub fn attempt_for(state: State, role: Int, id: Slug, sent: Submission) -> Attempt {
@@ -57,7 +86,8 @@ pub fn attempt_for(state: State, role: Int, id: Slug, sent: Submission) -> Attem
 }
 
 // `win` is for the revision or the trial that it was played on, and `win_now` is for the current
-// revision. `trial` is left out unless it was played on one.
+// revision. If it was played on a trial, `revision` is null. Otherwise `trial` is left out, and
+// isn't null, which is why it's an `Int??` (see `left_out_if_none`).
 pub data SolutionView {
   by: Text,
   moves: Text,
@@ -128,7 +158,7 @@ fn view_of(
     by: accounts.name_of(everyone, key.1),
     moves: solution.moves,
     revision: solution.revision,
-    trial: if solution.trial is none { none } else { some(solution.trial) },
+    trial: left_out_if_none(solution.trial),
     win: solution.win,
     win_now,
   }

@@ -67,25 +67,19 @@ pub fn submit(edit state: State, key: SolutionKey, attempt: Attempt, now: Moment
     record.best = Best { solution_id, length: current.length }
   }
 
-  earns_something = is_ranked and was != record
+  earns_credit = is_ranked and was is none
+  is_record = is_ranked and record.best != was?.best
   bypassed = bypassed_by(win_now, level.requires)
 
   // No limit keeps out credit, or a shortcut that disproves the level's claim.
-  earns_credit = is_ranked and was is none
   if access.has_limits(role) and not earns_credit and bypassed.is_empty() {
-    check_limits(state, (id, member), is_record: earns_something, now: now)
+    check_limits(state, (id, member), is_record, now)
   }
 
   keep(edit state, key, Solution { moves, revision, win, is_ranked }, level, bypassed)
-  if earns_something { state.records.put((id, member), record) }
+  if earns_credit or is_record { state.records.put((id, member), record) }
   prove if promises.records_are_right(old state) { promises.records_are_right(state) }
-  Receipt {
-    filed_as: key,
-    win,
-    win_now,
-    bypassed,
-    is_record: is_ranked and record.best != was?.best,
-  }
+  Receipt { filed_as: key, win, win_now, bypassed, is_record }
 }
 
 // Fails unless the moves win the trial. As on a draft, they're a repeat of any that aren't ranked.

@@ -7,17 +7,18 @@ import ./access { Tester }
 import ./accounts
 import ./arrivals { Arrivals }
 import ./design { Draft }
-import ./game { Moves, Trick, Win }
+import ./game { Moves, Trick }
 import ./history { EffectView }
 import ./levels
 import ./paging { Listing, Wanted }
 import ./previewing
 import ./puzzle { Puzzle }
 import ./replays { Replays }
+import ./solutions
 import ./staging
 import ./standing { Tally }
 import ./state { database, new_solution_key, Slug, State, Trial }
-import ./submitting { Receipt }
+import ./submitting
 import ./teaching { Problem }
 
 pub fn add_routes(edit router: http.Router<Text>) {
@@ -25,9 +26,7 @@ pub fn add_routes(edit router: http.Router<Text>) {
   router.write("DELETE /levels/:id/trial", drop)
   router.read("GET /trials", list)
   router.read("GET /levels/:id/trial", show)
-
-  // The search for a repeat reads all of the sender's solutions to the level.
-  router.with(http.Options { cpu: 10s }, group => {
+  router.with(solutions.submit_limits, group => {
     group.write("POST /levels/:id/trial/solutions", submit)
   })
 
@@ -105,31 +104,15 @@ fn drop(designer: Staff<Text>, request: Request, id: Slug) -> Response {
 
 data Submission is Json { moves: Moves, trial: Int }
 
-// `skips` is the tricks that the trial intends, and that the moves win it without.
-data ReceiptView {
-  win: Win,
-  win_now: Win?,
-  bypassed: List<Trick>,
-  is_record: Bool,
-  skips: List<Trick>,
-}
-
-ReceiptView is Json { writes_null = true }
-
 fn submit(tester: Tester, request: Request, id: Slug, sent: Submission) -> Response {
   database.write(request, tester.caller, (state, tx) => {
+    // `Tester` has checked this, but the daily limit's proof can't tell that it's the same role.
     access.check_sees_trials(tx.role)
     trial = staging.named(state, id, sent.trial)
     key = new_solution_key(edit tx, id)
-    Receipt { filed_as, win, win_now, bypassed, is_record } =
-      submitting.submit_to_trial(edit state, key, trial, sent.moves)
-
-    // A repeat doesn't store even its idempotency key.
-    is_new = filed_as == key
-    if not is_new { tx.rollback() }
-    skips = submitting.bypassed_by(win, trial.design.intended)
-    reply = ReceiptView { win, win_now, bypassed, is_record, skips }
-    http.json_of(if is_new { 201 } else { 200 }, reply)
+    receipt = submitting.submit_to_trial(edit state, key, trial, sent.moves)
+    skips = submitting.bypassed_by(receipt.win, trial.design.intended)
+    solutions.acknowledge(edit tx, key, receipt, skips)
   })
 }
 
