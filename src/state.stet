@@ -1,14 +1,14 @@
-// The stored data, and the rules that every change to it has to pass.
+// The stored data. `State.rules` lists the rules that every change to it has to pass.
 import error
 import server/saved_state { Tx }
 import server/store
-import ./access
 import ./arrivals { Arrival }
 import ./design { Design, Title }
 import ./game { Moves, Trick, Win }
 import ./promises
 import ./puzzle { Puzzle }
 import ./standing { Effect, Tally }
+import ./state_rules
 import ./teaching { Syllabus }
 
 const slug_symbols = ascii_set_where(c => c is 'a'..='z' | '0'..='9' | '-')
@@ -120,22 +120,6 @@ pub fn State.stored_today(self, member: Str, now: Moment) -> Int {
 
 pub fn State.trials_staged(self, id: Str) -> Int { @trial_counts.get(id) else 0 }
 
-// Whether players have been given this revision of a level.
-fn State.has_released(self, id: Str, revision: Int) -> Bool {
-  @levels.get(id)?.release is some(release)
-    and release.revision <= revision
-    and @revisions.has((id, revision))
-}
-
-// Whether a level's release starts at its newest revision, in a released pack that lists it.
-fn State.is_release_of(self, id: Str, level: Level) -> Bool {
-  level.release is some(release)
-    and release.revision == level.revision
-    and @packs.get(release.pack) is some(pack)
-    and pack.is_released
-    and pack.levels.any(listed => listed == id)
-}
-
 pub const database = saved_state.Database<State>.new()
 
 pub State is saved_state.Stored {
@@ -151,111 +135,31 @@ pub State is saved_state.Stored {
   }
 
   fn rules(before: State, after: State, edit tx: Tx) {
-    // A new table won't compile until it's listed here.
+    // A new table won't compile until it's listed here, so decide which rules it needs.
     State {
-      levels,
-      solutions,
-      packs,
-      records,
-      revisions,
-      effects,
+      levels: _,
+      solutions: _,
+      packs: _,
+      records: _,
+      revisions: _,
+      effects: _,
       daily_counts: _,
       password_hashes: _,
-      trials,
-      trial_counts,
+      trials: _,
+      trial_counts: _,
       last_accepted: _,
     } = after
 
-    // A proof doesn't know which role a staff route's caller has, so these three are only guarded.
-    // Anyone's shortcut can change what a level requires, but not its design.
-    by_designer = tx.role >= access.designer_role
-    designs_are_safe =
-      levels.all_changes(before.levels, (_, was, now) => by_designer or was?.design == now?.design)
-    tx.guard_rule("only the designer changes a level's design", designs_are_safe)
-
-    packs_are_safe = packs.all_changes(before.packs, (_, _, _) => by_designer)
-    tx.guard_rule("only the designer changes a pack", packs_are_safe)
-
-    trials_are_safe = trials.all_changes(before.trials, (_, _, _) => by_designer)
-    tx.guard_rule("only the designer changes a trial", trials_are_safe)
-
-    // So a number only ever names one design.
-    numbers_are_new = trials.all_changes(before.trials, (id, _, now) => {
-      now is not some(trial) or before.trials_staged(id) < trial.number <= after.trials_staged(id)
-    })
-      and trial_counts.all_changes(before.trial_counts, (id, _, _) => {
-        before.trials_staged(id) <= after.trials_staged(id)
-      })
-
-    kept_numbers = tx.keeps_rule("a trial's number is never reused", numbers_are_new)
-    proved require kept_numbers
-
-    packs_only_grow = packs.all_changes(before.packs, (_, was, now) => {
-      was is not some(earlier)
-        or not earlier.is_released
-        or (now is some(pack) and pack.extends(earlier))
-    })
-
-    kept_packs = tx.keeps_rule("a released pack changes only by gaining levels", packs_only_grow)
-    proved require kept_packs
-
-    releases_are_right = levels.all_changes(before.levels, (id, was, now) => {
-      now is some(level)
-        and (level.release == was?.release
-          or (was?.release is none and after.is_release_of(id, level)))
-    })
-
-    kept_releases =
-      tx.keeps_rule("a level is released with its pack, and for good", releases_are_right)
-    proved require kept_releases
-
-    are_own =
-      solutions.all_changes(before.solutions, ((_, member, _), _, _) => member == tx.user_id)
-    kept_own = tx.keeps_rule("a member submits only their own solutions", are_own)
-    proved require kept_own
-
-    // One that a revision breaks may work again after the next, as a record or as a shortcut.
-    kept_solutions = tx.keeps_rule(
-      "a solution is kept for good",
-      solutions.all_old_rows(before.solutions, _ => false),
-    )
-    proved require kept_solutions
-
-    // A design's solution is for a revision that didn't exist before, so it's never ranked.
-    marks_are_right = solutions.all_changes(before.solutions, ((id, _, _), _, now) => {
-      now is not some(added)
-        or added.is_ranked == (added.revision is some(played) and before.has_released(id, played))
-    })
-
-    kept_marks = tx.keeps_rule(
-      "a solution is ranked just if it was played on a released revision",
-      marks_are_right,
-    )
-    proved require kept_marks
-
-    // A player can change a level only by disproving one of its claims.
-    is_within_limit = solutions.all_changes(before.solutions, ((id, member, _), _, _) => {
-      tx.role >= access.tester_role
-        or after.stored_today(member, tx.now) <= 300
-        or (records.has((id, member)) and not before.records.has((id, member)))
-        or levels.get(id) != before.levels.get(id)
-    })
-
-    kept_limit =
-      tx.keeps_rule("past 300 in a day, a player stores only credit or a disproof", is_within_limit)
-    proved require kept_limit
-
-    keeps_credit = records.all_changes(
-      before.records,
-      (_, was, now) => was is none or was?.completed == now?.completed,
-    )
-    kept_credit = tx.keeps_rule("a player never loses credit for a level", keeps_credit)
-    proved require kept_credit
-
-    keeps_history = revisions.all_old_rows(before.revisions, _ => false)
-      and effects.all_old_rows(before.effects, _ => false)
-    kept_history = tx.keeps_rule("a level's history never changes", keeps_history)
-    proved require kept_history
+    state_rules.only_the_designer_designs(before, after, edit tx)
+    state_rules.trial_numbers_are_never_reused(before, after, edit tx)
+    state_rules.released_packs_only_grow(before, after, edit tx)
+    state_rules.levels_are_released_with_their_packs(before, after, edit tx)
+    state_rules.members_submit_their_own(before, after, edit tx)
+    state_rules.solutions_are_kept(before, after, edit tx)
+    state_rules.only_released_wins_are_ranked(before, after, edit tx)
+    state_rules.players_keep_to_the_daily_limit(before, after, edit tx)
+    state_rules.credit_is_kept(before, after, edit tx)
+    state_rules.history_never_changes(before, after, edit tx)
 
     // These are about rows that a change may not touch, so they're proved and never run.
     if not tx.skips_proof {

@@ -10,7 +10,7 @@ import ./state {
 }
 
 const max_solutions_each = 100
-const max_solutions_a_day = 300
+const max_solutions_a_day = 300  // state_rules.stet checks this against a 300 of its own.
 
 // Some moves, and the revision that they were played on, which may not be the current one. `role`
 // is their sender's, at the time of sending.
