@@ -7,6 +7,7 @@ import ./access
 import ./design { Title, Tricks }
 import ./game { Trick }
 import ./levels { LevelView }
+import ./pack_order
 import ./paging { Listing, Wanted }
 import ./releasing
 import ./state { check_id, database, LevelIds, Pack, Slug, State }
@@ -32,7 +33,7 @@ data CheckView is Json { is_released: Bool, problems: List<Problem> }
 
 fn check_view_of(state: State, id: Str) -> CheckView {
   pack = error.found(state.packs.get(id))
-  CheckView { is_released: pack.is_released, problems: releasing.problems_of(state, pack) }
+  CheckView { is_released: pack.is_released, problems: pack_order.problems_of(state, pack) }
 }
 
 fn save(designer: Staff<Text>, request: Request, id: Str, body: Later<PackDraft>) -> Response {
@@ -121,8 +122,6 @@ fn view_of(state: State, id: Str, pack: Pack) -> PackView {
     is_released: pack.is_released,
     assumes: pack.syllabus.assumes,
     teaches: pack.syllabus.teaches,
-    levels: pack.levels.map(
-      level_id => levels.view_of(level_id, releasing.listed_level(state, level_id))
-    ),
+    levels: pack.levels.map(level_id => levels.view_of(level_id, state.listed_level(level_id))),
   }
 }

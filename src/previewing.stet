@@ -1,6 +1,7 @@
 // What saving a design would do to its level, worked out without changing anything.
 import ./design { Design }
 import ./game { Moves, Trick }
+import ./pack_order
 import ./promises
 import ./puzzle { Puzzle }
 import ./releasing
@@ -26,7 +27,7 @@ pub fn preview(state: State, id: Str, new: Design) -> Preview {
 
   // Saving the live design changes nothing, so its pack isn't checked.
   is_live = state.levels.get(id)?.design == new
-  problems = if is_live { [] } else { releasing.problems_added(state, id, new) }
+  problems = if is_live { [] } else { pack_order.problems_added(state, id, new) }
   Preview { tally: tally_of(state, id, replays), shortcuts, problems }
 }
 

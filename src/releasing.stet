@@ -1,9 +1,9 @@
-// Drafting and releasing a pack, adding to it, and keeping it in order.
+// Drafting and releasing a pack, and adding a level to it.
 import error
-import ./design { Design }
+import ./pack_order
 import ./promises
 import ./state { max_pack_size, Level, Pack, Release, Slug, State }
-import ./teaching { Lesson, Problem }
+import ./teaching
 
 // A draft may have any problems, and may share its levels with other drafts.
 pub fn save_draft(edit state: State, id: Str, draft: Pack) {
@@ -35,7 +35,7 @@ pub fn release(edit state: State, id: Str) {
 
   pack = error.found(state.packs.get(id))
   if pack.is_released { return }
-  if pack.levels.find_where(level_id => listed_level(state, level_id).release is not none)
+  if pack.levels.find_where(level_id => state.listed_level(level_id).release is not none)
       is some(position) {
     fail error.conflict(
       "The level at position {position} is in another released pack.",
@@ -43,7 +43,7 @@ pub fn release(edit state: State, id: Str) {
     )
   }
 
-  refuse_any(problems_of(state, pack))
+  pack_order.refuse_any(pack_order.problems_of(state, pack))
   for done, level_id in pack.levels {
     invariant every other: Text {
       promises.uses_of(state.levels.row(other)) == promises.uses_of((old state).levels.row(other))
@@ -58,7 +58,7 @@ pub fn release(edit state: State, id: Str) {
         }
     }
 
-    state.levels.put(level_id, released_in(id, listed_level(state, level_id)))
+    state.levels.put(level_id, released_in(id, state.listed_level(level_id)))
   }
 
   prove promises.uses_in(state.levels, pack) == promises.uses_in((old state).levels, pack)
@@ -113,12 +113,14 @@ pub fn add_level(edit state: State, id: Str, level_id: Slug, position: Int?) -> 
   // A pack that has no flaws takes a draft that fits just if it would still have none.
   claim if (old state).packs.row(id) is some(was)
       and was.is_released
-      and is_flawless(old state, was)
+      and pack_order.is_flawless(old state, was)
       and (old state).levels.row(level_id) is some(drafted)
       and drafted.release is none
       and not was.levels.has(level_id) {
     every wanted: Pack {
-      if is_added(was, wanted, level_id, position) { succeeds == is_flawless(old state, wanted) }
+      if is_added(was, wanted, level_id, position) {
+        succeeds == pack_order.is_flawless(old state, wanted)
+      }
     }
   }
 
@@ -143,10 +145,13 @@ pub fn add_level(edit state: State, id: Str, level_id: Slug, position: Int?) -> 
     fail error.new(422, "The position must be 0 to {pack.levels.size}.", code: "bad_position")
   }
 
-  // A lesson that a shortcut has made skippable isn't a new problem, wherever its level ends up.
+  // allow(slow-guard): it looks for a repeat among at most 200 ids, once for each addition.
   grown = Pack { ..pack, levels: pack.levels[..at] + [level_id] + pack.levels[at..] }
-  known = problems_of(state, pack).map(problem => problem.moved_along(at))
-  refuse_any(teaching.new_problems(pack.syllabus, lessons_of(state, grown), known))
+
+  // A lesson that a shortcut has made skippable isn't a new problem, wherever its level ends up.
+  known = pack_order.problems_of(state, pack).map(problem => problem.moved_along(at))
+  lessons = pack_order.lessons_of(state, grown)
+  pack_order.refuse_any(teaching.new_problems(pack.syllabus, lessons, known))
 
   state.levels.put(level_id, released_in(id, level))
   prove promises.uses_in(state.levels, grown) == promises.uses_in((old state).levels, grown)
@@ -185,69 +190,6 @@ fn released_in(pack_id: Str, level: Level) -> Level {
 
 // No other pack has released any of its levels, and it has none of the four flaws.
 spec fn is_ready(state: State, pack: Pack) -> Bool {
-  (every id in pack.levels { state.levels.row(id)?.release is none }) and is_flawless(state, pack)
-}
-
-pub spec fn is_flawless(state: State, pack: Pack) -> Bool {
-  teaching.is_in_order(pack.syllabus, promises.uses_in(state.levels, pack))
-    and teaching.has_no_skippable_lesson(pack.syllabus, lessons_in(state, pack))
-}
-
-pub spec fn lessons_in(state: State, pack: Pack) -> [Lesson] {
-  pack.levels.map(id => Lesson {
-    uses: promises.uses_of(state.levels.row(id)),
-    requires: state.levels.row(id)?.requires else [],
-  })
-}
-
-// The same, if one level had this design.
-pub spec fn lessons_with(state: State, pack: Pack, id: Str, new: Design) -> [Lesson] {
-  pack.levels.map(listed => Lesson {
-    uses: if listed == id { new.win.tricks } else { promises.uses_of(state.levels.row(listed)) },
-    requires: if listed == id { new.intended } else { state.levels.row(listed)?.requires else [] },
-  })
-}
-
-// The problems that saving this design would add to its level's released pack. Shortcuts may have
-// made several lessons skippable, and the designer has to be able to mend those one at a time.
-pub fn problems_added(state: State, id: Str, new: Design) -> List<Problem> {
-  release = state.levels.get(id)?.release else return []
-  pack = state.packs.get(release.pack) else panic("a pack is never removed")
-  revised = Lesson { uses: new.win.tricks, requires: new.intended }
-  lessons = pack.levels.map(listed => {
-    if listed == id { revised } else { lesson_of(listed_level(state, listed)) }
-  })
-
-  // A revision's proof reads this body, and needs to know which lessons were checked.
-  prove lessons == lessons_with(state, pack, id, new)
-  teaching.new_problems(pack.syllabus, lessons, known: problems_of(state, pack))
-}
-
-pub fn problems_of(state: State, pack: Pack) -> List<Problem> {
-  claim result.is_empty() == is_flawless(state, pack)
-
-  teaching.problems(pack.syllabus, lessons_of(state, pack))
-}
-
-pub fn listed_level(state: State, id: Str) -> Level {
-  state.levels.get(id) else panic("a level is never removed")
-}
-
-fn lessons_of(state: State, pack: Pack) -> List<Lesson> {
-  claim result == lessons_in(state, pack)
-  claim result.map(lesson => lesson.uses) == promises.uses_in(state.levels, pack)
-
-  pack.levels.map(id => lesson_of(listed_level(state, id)))
-}
-
-fn lesson_of(level: Level) -> Lesson {
-  Lesson { uses: level.design.win.tricks, requires: level.requires }
-}
-
-pub fn refuse_any(problems: [Problem]) {
-  Problem { flaw, trick, .. } = problems.first() else return
-  fail error.conflict(
-    "The trick {trick} is out of place: {flaw.explanation}.",
-    code: "out_of_order",
-  )
+  (every id in pack.levels { state.levels.row(id)?.release is none })
+    and pack_order.is_flawless(state, pack)
 }

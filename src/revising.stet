@@ -2,6 +2,7 @@
 import error
 import ./design { Design }
 import ./game { Moves, Trick }
+import ./pack_order
 import ./promises
 import ./puzzle { Puzzle }
 import ./releasing
@@ -54,7 +55,7 @@ pub fn save(
   claim succeeds
     == (has_no_shortcut(old state, key.0, new)
       and ((old state).levels.row(key.0)?.design == new
-        or releasing.problems_added(old state, key.0, new).is_empty()))
+        or pack_order.problems_added(old state, key.0, new).is_empty()))
 
   // A revision says truly what became of each record, and its tally counts them.
   claim if succeeds and (old state).levels.row(key.0)?.design != new {
@@ -107,7 +108,7 @@ fn replace_level(edit state: State, id: Str, level: Level) {
   proved require level.requires == level.design.intended
   claim identical(state, State { ..old state, levels: state.levels })
   claim if level.release is none { succeeds }
-  claim succeeds == releasing.problems_added(old state, id, level.design).is_empty()
+  claim succeeds == pack_order.problems_added(old state, id, level.design).is_empty()
   claim if succeeds { keeps_pack_flawless(old state, state, id) }
   claim if succeeds {
     state.levels.differs_only_at((old state).levels, id)
@@ -118,12 +119,12 @@ fn replace_level(edit state: State, id: Str, level: Level) {
     promises.packs_are_in_order(state)
   }
 
-  releasing.refuse_any(releasing.problems_added(state, id, level.design))
+  pack_order.refuse_any(pack_order.problems_added(state, id, level.design))
   state.levels.put(id, level)
 
   prove if level.release is some(release) and state.packs.row(release.pack) is some(pack) {
-    checked = releasing.lessons_with(old state, pack, id, level.design)
-    checked == releasing.lessons_in(state, pack)
+    checked = pack_order.lessons_with(old state, pack, id, level.design)
+    checked == pack_order.lessons_in(state, pack)
       and checked.map(lesson => lesson.uses) == promises.uses_in(state.levels, pack)
   }
 
@@ -139,7 +140,7 @@ fn replace_level(edit state: State, id: Str, level: Level) {
 spec fn keeps_pack_flawless(before: State, after: State, id: Str) -> Bool {
   release = before.levels.row(id)?.release else return true
   pack = before.packs.row(release.pack) else return true
-  not releasing.is_flawless(before, pack) or releasing.is_flawless(after, pack)
+  not pack_order.is_flawless(before, pack) or pack_order.is_flawless(after, pack)
 }
 
 pub spec fn has_no_shortcut(state: State, id: Str, new: Design) -> Bool {

@@ -1,5 +1,6 @@
 // The stored data. `State.rules` lists the rules that every change to it has to pass.
 import error
+import json
 import server/saved_state { Tx }
 import server/store
 import ./arrivals { Arrival }
@@ -20,11 +21,10 @@ pub type Slug = Text
 
 // For a route that creates something. A path that's read as a Slug gets 404 if it isn't one.
 pub fn check_id(id: Str) {
-  _ = error.check_field(
-    "id",
-    Slug.of(id),
-    "must have 1 to 40 lower-case letters, digits and hyphens",
-  )
+  // `Slug.of` doesn't say why it refuses a text, but a reader gives the type's own message.
+  _ = json.decode<Slug>(json.quote(id)) catch refusal {
+    fail error.with_field(error.new_with_cause(400, refusal.reason_as_sentence(), :invalid), "id")
+  }
 }
 
 // `requires` is the design's intended tricks, less those that a solution has bypassed.
@@ -119,6 +119,11 @@ pub fn State.stored_today(self, member: Str, now: Moment) -> Int {
 }
 
 pub fn State.trials_staged(self, id: Str) -> Int { @trial_counts.get(id) else 0 }
+
+// A level that a stored pack lists.
+pub fn State.listed_level(self, id: Str) -> Level {
+  @levels.get(id) else panic("a level is never removed")
+}
 
 pub const database = saved_state.Database<State>.new()
 

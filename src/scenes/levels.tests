@@ -119,7 +119,10 @@ test "the designer is told the rule for ids if she saves a level or a pack under
   with_server(() => {
     (dee, step) = (log_in("dee"), draft("@$.", "r"))
     longest = "a".repeat(40)
-    expect gives_id_rule(dee.put("/levels/my_level", step))
+    refused = dee.put("/levels/my_level", step)
+    expect gives_id_rule(refused) and refused.text_at("field") == "id"
+    expect refused.text_at("message")
+      == "id: must have 1 to 40 lower-case letters, digits and hyphens"
     expect gives_id_rule(dee.put("/levels/{longest}a", step))
     expect dee.put("/levels/{longest}", step).status() == 201
     expect gives_id_rule(dee.put("/packs/Bay", pack(longest, "push")))
