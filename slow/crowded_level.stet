@@ -6,10 +6,11 @@ import json
 import settings
 import tasks
 import web
-import /test/built { largest_level, longest_solution, send, signed_in, start }
+import /test/built {
+  crowd, largest_level, longest_solution, max_players, release_pack, send, signed_in,
+  solutions_each, start, submit,
+}
 
-const player_count = 590  // One address may sign up 600 at once.
-const solutions_each = 100
 const longest_wait = 5s
 
 // No two players have the same moves, so each solution needs a replay of its own.
@@ -17,14 +18,10 @@ fn solution_of(player: Int, variant: Int) -> Text {
   "w".repeat(player) + "du" + "w".repeat(variant) + "du" + "w".repeat(995 - player - variant) + "r"
 }
 
-fn submit(player: web.Client, moves: Str) {
-  _ = send(player, "POST", "/levels/crowded/solutions", json.object().put("moves", moves).finish())
-}
-
 fn keep_submitting(player: web.Client) {
   for variant in 0..solutions_each {
     began = Clock.monotonic()
-    submit(player, longest_solution(variant))
+    submit(player, "crowded", longest_solution(variant))
     if Clock.monotonic() - began > longest_wait { panic("a player had to wait for the replays") }
     _ = Timer.sleep(300ms)
   }
@@ -33,9 +30,7 @@ fn keep_submitting(player: web.Client) {
 fn preview_and_publish(dee: web.Client) {
   patient = web.Request { method: "GET", timeout: 10m }
   check = json.parse(dee.request("/levels/crowded/trial/check", patient).body)
-  if check.at("records").at("stands").int() != player_count + 2 {
-    panic("a record isn't previewed")
-  }
+  if check.at("records").at("stands").int() != max_players + 2 { panic("a record isn't previewed") }
 
   previewed = dee.request("/levels/crowded/trial/records?limit=200", patient).body
   publishing = web.Request { method: "POST", body: :json(`{"trial":1}`), timeout: 10m }
@@ -51,26 +46,20 @@ fn main() {
   server = start()
   dee = signed_in(url, "/login", "dee")
   _ = send(dee, "PUT", "/levels/crowded", largest_level(""))
-  pack = `{"title":"Busy","levels":["crowded"],"assumes":["push","block"]}`
-  _ = send(dee, "PUT", "/packs/busy", pack)
-  _ = send(dee, "POST", "/packs/busy/release", `{}`)
-
-  _ = tasks.map_index(player_count, max_tasks: 16, number => {
-    player = signed_in(url, "/join", "player{number}")
-    for variant in 0..solutions_each { submit(player, solution_of(number, variant)) }
-  })
+  release_pack(dee, "busy", ["crowded"])
+  crowd(url, "crowded", 0, max_players, solution_of)
 
   latecomer = signed_in(url, "/join", "latecomer")
-  submit(latecomer, longest_solution(0))
+  submit(latecomer, "crowded", longest_solution(0))
   revision = web.Request { method: "PUT", body: :json(largest_level("#")), timeout: 10m }
   _ = tasks.all(() => dee.request("/levels/crowded", revision), () => keep_submitting(latecomer))
 
   latest = json.parse(dee.get("/levels/crowded/revisions").body).at("items").item(0)
-  if latest.at("records").at("stands").int() != player_count + 1 { panic("a record is lost") }
+  if latest.at("records").at("stands").int() != max_players + 1 { panic("a record is lost") }
 
   _ = send(dee, "PUT", "/levels/crowded/trial", largest_level("##"))
   last_player = signed_in(url, "/join", "last")
-  submit(last_player, longest_solution(0))
+  submit(last_player, "crowded", longest_solution(0))
   _ = tasks.all(() => preview_and_publish(dee), () => keep_submitting(last_player))
   _ = exec.stop(server, :term, 10s)
 }

@@ -5,14 +5,14 @@ import json
 import settings
 import tasks
 import web
-import ./built { largest_level, send, signed_in, start }
+import ./built {
+  crowd, kill_and_restart, largest_level, max_players, release_pack, send, signed_in, start,
+}
 
 const replay_time = 3s
 const head_start = 300ms  // for a request to arrive in
 
 const first_players = 20
-const max_players = 590  // One address may sign up 600 at once.
-const solutions_each = 100
 
 // Three in four begin by walking down to the last row.
 fn solution_of(player: Int, variant: Int) -> Text {
@@ -21,13 +21,11 @@ fn solution_of(player: Int, variant: Int) -> Text {
   (walk + "w".repeat(player) + "du" + "w".repeat(variant) + "du").pad_end(999, 'w') + "r"
 }
 
-fn titled(title: Str, level: Str) -> Text { level.replace("🌊".repeat(80), title) }
-
 // Every solution is replayed to its end.
-fn slow(title: Str) -> Text { titled(title, largest_level("")) }
+fn slow(title: Str) -> Text { largest_level("", title) }
 
 // A rock soon stops three in four.
-fn brisk(title: Str) -> Text { titled(title, largest_level("#")) }
+fn brisk(title: Str) -> Text { largest_level("#", title) }
 
 // Every player's first move is blocked.
 fn quick(title: Str, solution: Str = "r") -> Text {
@@ -66,31 +64,19 @@ fn check(found: Str, wanted: Str) {
   panic("a reply is wrong")
 }
 
-fn add_players(url: Url, first: Int, end: Int) {
-  _ = tasks.map_index(end - first, max_tasks: 16, i => {
-    player = signed_in(url, "/join", "player{first + i}")
-    for variant in 0..solutions_each {
-      moves = json.object().put("moves", solution_of(first + i, variant)).finish()
-      _ = send(player, "POST", "/levels/big/solutions", moves)
-    }
-  })
-}
-
 fn main() {
   url = settings.url("URL") else panic("URL isn't set")
   var server = start()
   dee = signed_in(url, "/login", "dee")
   check(save(dee, slow("Big")), "201 1")
-  pack = `{"title":"Busy","levels":["big"],"assumes":["push","block"]}`
-  _ = send(dee, "PUT", "/packs/busy", pack)
-  _ = send(dee, "POST", "/packs/busy/release", `{}`)
+  release_pack(dee, "busy", ["big"])
 
   // One build replays ten times as fast as another, so the first players show how many it takes.
-  add_players(url, 0, first_players)
+  crowd(url, "big", 0, first_players, solution_of)
   began = Clock.monotonic()
   check(save(dee, slow("Big")), "200 1")
   needed = first_players * replay_time.micros() / (Clock.monotonic() - began).micros()
-  add_players(url, first_players, needed.clamp(first_players, max_players))
+  crowd(url, "big", first_players, needed.clamp(first_players, max_players), solution_of)
 
   // A correction supersedes a save, which she may then send again.
   _ = tasks.all(
@@ -101,8 +87,7 @@ fn main() {
     },
   )
 
-  _ = exec.stop(server, :kill, 0s)
-  server = start()
+  kill_and_restart(edit server)
   check(live(dee), "Corrected 2")
   check(save(dee, slow("Slow")), "200 3")
 
