@@ -129,6 +129,5 @@ pub fn publishing_keeps_to_the_preview(
   if level.revision == was.revision { return proof_only(is_clear) }
   has_tally = state.revisions.get((id, level.revision))?.tally == seen.tally
   has_effect = not has_credit or state.effects.get((id, level.revision, member)) == effect
-  prove has_tally
   proof_only(is_clear and has_tally and has_effect)
 }

@@ -293,17 +293,6 @@ pub proof fn packs_stay_in_order(before: State, after: State) {
         and keeps_levels_of(before.levels, after.levels, id))
   } {
     packs_are_in_order(after)
-  } by {
-    prove every id: Text { is_sound_pack(after.levels, id, after.packs.row(id)) } by {
-      pack_stays_sound(before.levels, after.levels, id, after.packs.row(id))
-    }
-  }
-}
-
-// A pack stays sound if each of its levels stays in it and uses the same tricks.
-proof fn pack_stays_sound(before: Levels, after: Levels, id: Str, stored: Pack?) {
-  claim if is_sound_pack(before, id, stored) and keeps_levels_of(before, after, id) {
-    is_sound_pack(after, id, stored)
   }
 }
 

@@ -61,6 +61,7 @@ pub fn release(edit state: State, id: Str) {
     state.levels.put(level_id, released_in(id, state.listed_level(level_id)))
   }
 
+  // Releasing the levels changed none of their tricks, so the order that was checked still holds.
   prove promises.uses_in(state.levels, pack) == promises.uses_in((old state).levels, pack)
   state.packs.put(id, Pack { ..pack, is_released: true })
   prove promises.is_sound_pack(state.levels, id, state.packs.row(id))
@@ -178,6 +179,7 @@ proof fn insertion_keeps_order(ids: [Slug], at: Int, added: Slug) {
   require 0 <= at <= ids.size, not ids.has(added)
   claim (ids[..at] + [added] + ids[at..]).filter(id => ids.has(id)) == ids
 
+  // The list is filtered in three parts.
   filter_join(ids[..at] + [added], ids[at..], id => ids.has(id))
   filter_join(ids[..at], [added], id => ids.has(id))  // The filter drops the added level,
   filter_all(ids[..at], id => ids.has(id))            // and keeps those on either side.
