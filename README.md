@@ -1,29 +1,24 @@
 # Proven Puzzle Level Packs
 
-An HTTP service for a puzzle about pushing crates across a tidal beach. The designer drafts levels
-with their solutions, testers look for shortcuts, and players fetch released packs and compete for
-the shortest solution. The service replays every solution, and replays them all again when a level
-is revised. She can stage a revision as a trial first, for testers to try and for her to preview.
+This is an HTTP service that publishes the levels of a puzzle about pushing crates across a tidal
+beach. Its designer drafts each level with a solution, and says which tricks the level requires.
+Testers look for shortcuts that do without those tricks, and players fetch released packs of levels
+and compete for the shortest solution.
+
+The service replays every solution. So a level is never released without one that wins, and never
+claims to require a trick that a submitted solution wins without. When the designer revises a level,
+the service replays them all again, and shows whose records still stand.
 
 ## Running it
+
+Build the server, and start it with a name and a password for the designer. The first start makes her
+account, and keeps the data in data/.
 
     stet build
     DESIGNER_NAME=dee DESIGNER_PASSWORD='a long password' tmp/main
 
-That makes the designer's account on the first run. It listens on `HOST` and `PORT` (127.0.0.1 and
-8080), and keeps its data in `DATA` (data/). Set `HOSTS` to its public names when you deploy it.
-
-If her password is stolen, restart with her `DESIGNER_NAME` and a new `DESIGNER_PASSWORD`. That
-replaces it and ends all her sessions, before any request is served. Then check `GET /testers` for any
-that the thief made. If the password is the same or isn't set, her password and sessions stay, except
-that the first start that sets it on an earlier release's data may sign her out.
-
-A start with a password stops, says why and changes no account or session if `/join` would refuse the
-password, if the name is unset or empty, or if the data has a designer and the name isn't a designer's.
-An earlier release's data may have several designers. **A start with a password leaves only the one
-that it names.** The others can never log in again, and what they stored stays.
-
-In another shell, Dee releases a level that's meant to need the tide:
+In another shell, Dee logs in and releases a level. Its crate is meant to float over a low wall on the
+tide, so her solution is to wait three times:
 
     api=127.0.0.1:8080
     token() { curl -s $api/$1 --json '{"name":"'$2'","password":"a long password"}' | sed 's/.*"token":"\([^"]*\).*/\1/'; }
@@ -33,7 +28,8 @@ In another shell, Dee releases a level that's meant to need the tide:
     curl -X PUT $api/packs/bay -H "$dee" --json '{"title":"The Bay","levels":["drift"],"teaches":["float"]}'
     curl -X POST $api/packs/bay/release -H "$dee"
 
-Ann pushes the crate around the wall, so the level stops claiming to require `float`:
+Ann joins, and pushes the crate around the wall. The pack then shows that the level no longer requires
+`float`:
 
     ann="Authorization: Bearer $(token join ann)"
     curl $api/levels/drift/solutions -H "$ann" --json '{"moves":"dldrrdru"}'
@@ -46,12 +42,16 @@ Dee puts a rock in the way. Ann keeps her credit, but her record is broken:
     curl $api/levels/drift/revisions/2/records
     curl $api/me/records -H "$ann"
 
-Next time she stages a trial, sees what publishing it would do, and then publishes it:
+A revision is live at once. So next time she stages it as a trial, which only she and her testers can
+see. She checks what publishing it would do, and then publishes it:
 
     curl -X PUT $api/levels/drift/trial -H "$dee" --json '{"title":"Drift","solution":"www","requires":["float"],
       "puzzle":{"rows":["-@--#","-$=.-","--#--","-----"],"tide":{"period":3,"toward":"right"}}}'
     curl $api/levels/drift/trial/check -H "$dee"
     curl $api/levels/drift/trial/publish -H "$dee" --json '{"trial":1}'
+
+Before you deploy it, read [Operating it](#operating-it) and [Limits](#limits). To see how far you can
+rely on it, read [What's proved](#whats-proved) and [What's only tested](#whats-only-tested).
 
 ## The game
 
@@ -123,13 +123,23 @@ A list is `{"items":[…],"next":…}`. Pass `next` as `?from=`, and up to 200 a
 `pack_full`, `too_many_solutions`, `not_released`, `stale_trial` or `superseded` with 409, and
 `daily_limit` with 429.
 
-A save or a publish goes on replaying even if Dee hangs up. It gets `superseded` if one for the same
-level that arrived later has been accepted meanwhile, even one that made no revision. It then changes
-nothing, and its trial stays. If the earlier one finishes first, both are accepted.
+## Members
+
+Anyone may join as a player, and the designer chooses which members are testers.
 
 Joining gets 400 if the name has letters from more than one of Latin, Greek and Cyrillic. Members who
 already have such a name keep it. **Other look-alikes remain possible,** such as `b0b` for `bob`, or a
 name that's all in Cyrillic.
+
+## Revising a level
+
+Saving a changed design makes a new revision. It's refused with `shortcut` if a stored solution wins
+it without a trick that it requires, and with `out_of_order` if it gives its released pack a new flaw.
+
+Replaying a crowded level takes a while, and a save or a publish goes on even if the designer hangs
+up. It gets `superseded` if one for the same level that arrived later has been accepted meanwhile, even
+one that made no revision. It then changes nothing, and its trial stays. If the earlier one finishes
+first, both are accepted.
 
 ## Adding a level
 
@@ -166,7 +176,35 @@ again once it's live. They're listed with their `trial`, and a `revision` of nul
 A check gives one shortcut for each trick in `intends` that a stored solution wins the trial without:
 the shortest win, and of equals the earliest.
 
+## Operating it
+
+The server listens on `HOST` and `PORT`, which default to 127.0.0.1 and 8080. It keeps its data in the
+folder `DATA`, which defaults to data/. Set `HOSTS` to its public names when you deploy it.
+
+**Never swap the data while it's in use.** `/healthz` says that the server is up, but not whether
+writes work.
+
+### The designer's password
+
+If her password is stolen, restart with her `DESIGNER_NAME` and a new `DESIGNER_PASSWORD`. That
+replaces it and ends all her sessions, before any request is served. Then check `GET /testers` for any
+that the thief made. If the password is the same or isn't set, her password and sessions stay. No other
+member's password can be replaced.
+
+A start with a password stops, says why and changes no account or session if `/join` would refuse the
+password, if the name is unset or empty, or if the data has a designer and the name isn't a designer's.
+
+### Data from an earlier release
+
+The first start that sets her password on an earlier release's data may sign her out, even if the
+password is the same.
+
+That data may also have several designers. **A start with a password leaves only the one that it
+names.** The others can never log in again, and what they stored stays.
+
 ## Limits
+
+### What a player may store
 
 A player has two limits. Neither keeps out a solution that earns completion credit, or that disproves
 a trick that the level claims. Repeats and refusals don't count.
@@ -180,11 +218,14 @@ So in a day one player's account can store 300 solutions, which is about 0.5 MB 
 it can store one for each released level that it hasn't completed, and one for each claim that it
 disproves. **Anyone may join and nothing is removed, so many accounts can still fill a server.** With
 `STET_MEMORY=64M` that takes about 38,000 of the longest solutions, or 130 accounts in a day. New
-solutions then get 507, and logins get 503, until you raise it.
+solutions then get 507, and logins get 503, until you raise it. A full server can also refuse first
+wins, revisions and large fetches.
 
 Testers and the designer have neither limit. The sender's role at the time of sending decides, and
 what a tester stored counts toward both if they become a player. Other writes wait while a solution
 is compared with its sender's others for that level, which takes 0.2 s for 100,000 of the longest.
+
+### Crowded levels
 
 A revision first replays its level's solutions, which keeps nobody waiting. It then ranks them all
 in one change, and other writes wait for that. These were measured on the slowest beach that the
@@ -205,14 +246,12 @@ Publishing a trial is a revision, with the same costs. A preview has the same li
 waiting. With 500,000 of the longest solutions, a check took 93 s. A page of a trial's records replays
 only its own players' solutions, and took 33 s for 200 players with 1,000 each.
 
-These are meant to stay as they are:
-
-- A full server can refuse first wins, revisions and large fetches, until it has more memory.
-- `/healthz` doesn't say whether writes work. **Never swap the data while it's in use.**
-- A ranking that's read in pages can miss a player who moves up meanwhile.
-- Only the designer's password can be replaced.
+A ranking that's read in pages can miss a player who moves up meanwhile.
 
 ## What's proved
+
+`stet prove` proves what's in this section, for every input. The next section has what's only tested,
+including the jobs that these proofs take as given.
 
 The proofs trust the store library. They say nothing of a request that panics or runs out of time,
 which saves nothing. And wherever a rule says that something is accepted, a server whose memory or
@@ -237,21 +276,20 @@ from elsewhere.
 - A revision lists each player who has credit, and nobody else, with the length of their record
   before and after. A record `stands` exactly if it's no longer than before, and the tally counts
   each standing.
-- Past 300 in a day, a player stores a solution only if it earns credit or changes the level, as
-  disproving a claim does. Counting the day's solutions is only tested.
+- A solution that takes a player's stored count for the day past 300 is kept only if it earns credit
+  or changes the level, as disproving a claim does.
 - A level is released only with a pack that lists it, and stays released.
 - A released pack keeps its title, its tricks and all of its levels, which never swap places. It has
   no `unplanned`, `never_used` or `too_early` trick, whichever levels are added or revised. A
   shortcut can still make a lesson `skippable`.
 - A level never reuses a trial's number, and a trial's design never changes under its number.
-- Once a request has changed a level's design, no request that arrived before it can change that
-  design. Finding out which arrived first is only tested, and so is that a request which makes no
-  revision keeps earlier ones out too.
+- Each save and publish carries a number. Once one has changed a level's design, none with an earlier
+  number can change that design.
 
 ### What's accepted
 
-These are proved of the functions that the routes call. That the routes pass on what was sent, and
-report the result, is only tested. A route also refuses a save or a publish that's been superseded.
+These are proved of the functions that the routes call, and not of the routes themselves. A route also
+refuses a save or a publish that's been superseded.
 
 - A win on a revision that its sender may see is accepted and stored. A player's two limits are the
   only exceptions. Neither applies to a tester or the designer, or keeps out credit or a shortcut
@@ -274,11 +312,9 @@ report the result, is only tested. A route also refuses a save or a publish that
 - Only the trial that's named is published, and that ends it.
 - If nothing changes after a preview, publishing succeeds exactly when the preview had no shortcuts
   and no problems. A revision that it makes has the previewed tally, and each player's previewed
-  standing. Being superseded counts as a change. A preview and a save find the pack's problems with
-  one function, and which problems that lists is only tested.
+  standing. Being superseded counts as a change.
 - A preview has a shortcut exactly if a stored solution wins without an intended trick. The search for
-  a trick's shortcut finds the shortest, and of equals the earliest. That the preview lists one for
-  every such trick is only tested.
+  a trick's shortcut finds the shortest, and of equals the earliest.
 
 ### What's private
 
@@ -287,16 +323,15 @@ report the result, is only tested. A route also refuses a save or a publish that
   sends for a draft get the same 404 as for no level.
 - Staging, replacing or dropping a trial makes no difference to those replies either, unless its
   solution disproves a claim. Staging or trying one stores the solution, adds to its sender's count
-  for the day and drops any claim that it disproves, and has no other side effect. That a trial makes
-  no difference to a player's writes is only tested.
+  for the day and drops any claim that it disproves, and has no other side effect.
 - No GET tells a guest, a player or a tester which moves anyone else made, whether in a solution, a
   design or a trial.
 - The routes that the table above gives to the designer, and any that's added without being listed
-  in src/privacy.stet, need the server's staff role. That only the designer has it is only tested.
+  in src/privacy.stet, need the server's staff role.
 
 Less is proved of the lists that have to leave hidden things out: `/levels`, `/packs`, a tester's
 `/trials`, and a level's `revisions` and `solutions`. Each item is one that the caller may see, and a
-refusal doesn't depend on what's hidden. Which items are on which page, and `next`, are only tested.
+refusal doesn't depend on what's hidden.
 
 These proofs trust sign-in, and each route to send the reply that was worked out. They don't cover
 timing, the reply to an accepted solution, or what's meant to be public: a record's length, the
@@ -305,36 +340,46 @@ tricks that a shortcut took out of `requires`, and a revision's number, which co
 ### The game
 
 The player and the crates are read from where they're drawn. No move or tide loses a crate, or puts
-one on a wall, a rock, another crate or the player. Reading the walls, rocks and goals is only tested.
+one on a wall, a rock, another crate or the player.
 
 ## What's only tested
 
-- That the replay follows the game's other rules and names the right tricks, which the proofs above
-  take as given. It's compared with a separate model on 10,000 random beaches.
-- That a fair revision of a released level is accepted, and that once a shortcut has made one lesson
-  `skippable`, a revision can't do so to another. So is saving a draft pack, and which problems its
-  check lists.
-- Which levels a pack takes once a shortcut has made a lesson `skippable`, and which of an addition's
-  refusals comes first.
-- That the replies show what's stored, including a ranking's order and rank numbers, and each
-  revision's records. The whole server is compared with a plain model of two levels, two packs and
-  four members, through late wins, shortcuts, trials, additions, changes of role and crashes.
-- That the quota refuses what it should, which limit's refusal comes first, and `Retry-After`. The
-  limits are compared with a model of their own, through changes of role, crashes and midnights.
-- That a start with a password either stops or leaves just that password with a designer's rights, and
-  signs out no player or tester. That's compared with a model, after random runs of starts.
-- That a save or a publish is superseded exactly when it should be. That's compared with a model, for
-  requests that finish in any order, and tried on the built server with a crowded level.
-- Which names may join, and which ids get 400.
-- That a secret can't be told from any reply, even to a write, by running scenes with and without it.
-- That a stale number is refused before a trial's moves are replayed, and what their reply `skips`.
-- Sign-in and roles, racing requests and disk faults. The built server is run with a pack of 200 of
-  the largest levels.
-- That a crowded level can be revised, previewed and published while people play. The gate doesn't
-  run that script, so after `stet build`, run it with:
+`stet test --scripts` tests the rest. Most tests run the whole server on a simulated network, disk and
+clock, and those in test/ run the built server.
 
-      PROGRAM=$PWD/tmp/main PORT=8090 URL=http://127.0.0.1:8090 DATA=$(mktemp -d) \
-        stet run slow/crowded_level.stet
+- **The game.** Tests check how walls, rocks and goals are read, and that a replay follows the game's
+  other rules and names the right tricks. It's compared with a separate model on 10,000 random beaches.
+- **The routes.** Tests check that each route passes on what was sent, and that its reply shows the
+  result and what's stored. That includes a ranking's order and rank numbers, each revision's records,
+  which items are on which page, and `next`. The whole server is compared with a plain model of two
+  levels, two packs and four members, through late wins, shortcuts, trials, additions, changes of role
+  and crashes.
+- **Packs.** Tests check that a draft pack is saved, and which problems its check lists. They check
+  that a fair revision of a released level is accepted, and which of an addition's refusals comes
+  first. Once a shortcut has made a lesson `skippable`, they check which levels the pack takes, and that
+  a revision can't do the same to another lesson.
+- **Trials.** A preview and a save find the pack's problems with one function, and tests check which
+  problems it lists. They check that a preview has a shortcut for every trick that's skipped, that a
+  stale number is refused before a trial's moves are replayed, and what their reply `skips`.
+- **A player's limits.** Tests check that the day's solutions are counted, that the quota refuses what
+  it should, which limit's refusal comes first, and `Retry-After`. The limits are compared with a model
+  of their own, through changes of role, crashes and midnights.
+- **Overlapping saves.** Tests check that saves and publishes are numbered as they arrive, and that one
+  is superseded exactly when it should be, even by one that makes no revision. That's compared with a
+  model, for requests that finish in any order, and tried on the built server with a crowded level.
+- **Accounts.** Tests check sign-in, roles, which names may join, and that only the designer has the
+  staff role. A start with a password has to either stop or leave just that password with a designer's
+  rights, and sign out no player or tester. That's compared with a model, after random runs of starts.
+- **Secrets.** Scenes are run with and without a secret, to check that it can't be told from any reply,
+  even to a write. That includes whether there's a trial.
+- **Bad input and faults.** Tests check which ids get 400, requests that race and disks that fail. The
+  built server is run with a pack of 200 of the largest levels.
+
+A slower script checks that a crowded level can be revised, previewed and published while people play.
+`stet test` doesn't run it, so after `stet build`, run it with:
+
+    PROGRAM=$PWD/tmp/main PORT=8090 URL=http://127.0.0.1:8090 DATA=$(mktemp -d) \
+      stet run slow/crowded_level.stet
 
 ## What's checked at run time
 
