@@ -1,5 +1,5 @@
 // The rules that `State.rules` holds every change to. Each is checked as the server runs. One with
-// a `proved require` is also proved of every route, and is `inline` to leave that proof to them.
+// a `proved require` is also proved of every route.
 import server/saved_state { Tx }
 import ./access
 import ./state { Level, State }
@@ -23,7 +23,7 @@ pub fn only_the_designer_designs(before: State, after: State, edit tx: Tx) {
 }
 
 // So a number only ever names one design.
-pub inline fn trial_numbers_are_never_reused(before: State, after: State, edit tx: Tx) {
+pub fn trial_numbers_are_never_reused(before: State, after: State, edit tx: Tx) {
   holds = after.trials.all_changes(before.trials, (id, _, now) => {
     now is not some(trial) or before.trials_staged(id) < trial.number <= after.trials_staged(id)
   })
@@ -35,7 +35,7 @@ pub inline fn trial_numbers_are_never_reused(before: State, after: State, edit t
   proved require kept
 }
 
-pub inline fn released_packs_only_grow(before: State, after: State, edit tx: Tx) {
+pub fn released_packs_only_grow(before: State, after: State, edit tx: Tx) {
   holds = after.packs.all_changes(before.packs, (_, was, now) => {
     was is not some(earlier)
       or not earlier.is_released
@@ -46,7 +46,7 @@ pub inline fn released_packs_only_grow(before: State, after: State, edit tx: Tx)
   proved require kept
 }
 
-pub inline fn levels_are_released_with_their_packs(before: State, after: State, edit tx: Tx) {
+pub fn levels_are_released_with_their_packs(before: State, after: State, edit tx: Tx) {
   holds = after.levels.all_changes(before.levels, (id, was, now) => {
     now is some(level)
       and (level.release == was?.release
@@ -66,7 +66,7 @@ fn is_fair_release(state: State, id: Str, level: Level) -> Bool {
     and pack.levels.any(listed => listed == id)
 }
 
-pub inline fn members_submit_their_own(before: State, after: State, edit tx: Tx) {
+pub fn members_submit_their_own(before: State, after: State, edit tx: Tx) {
   holds =
     after.solutions.all_changes(before.solutions, ((_, member, _), _, _) => member == tx.user_id)
   kept = tx.keeps_rule("a member submits only their own solutions", holds)
@@ -74,14 +74,14 @@ pub inline fn members_submit_their_own(before: State, after: State, edit tx: Tx)
 }
 
 // One that a revision breaks may work again after the next, as a record or as a shortcut.
-pub inline fn solutions_are_kept(before: State, after: State, edit tx: Tx) {
+pub fn solutions_are_kept(before: State, after: State, edit tx: Tx) {
   holds = after.solutions.all_old_rows(before.solutions, _ => false)
   kept = tx.keeps_rule("a solution is kept for good", holds)
   proved require kept
 }
 
 // A design's solution is for a revision that didn't exist before, so it's never ranked.
-pub inline fn only_released_wins_are_ranked(before: State, after: State, edit tx: Tx) {
+pub fn only_released_wins_are_ranked(before: State, after: State, edit tx: Tx) {
   holds = after.solutions.all_changes(before.solutions, ((id, _, _), _, now) => {
     now is not some(added)
       or added.is_ranked == (added.revision is some(played) and has_released(before, id, played))
@@ -103,7 +103,7 @@ fn has_released(state: State, id: Str, revision: Int) -> Bool {
 const promised_daily_limit = 300
 
 // A player can change a level only by disproving one of its claims.
-pub inline fn players_keep_to_the_daily_limit(before: State, after: State, edit tx: Tx) {
+pub fn players_keep_to_the_daily_limit(before: State, after: State, edit tx: Tx) {
   holds = after.solutions.all_changes(before.solutions, ((id, member, _), _, _) => {
     tx.role >= access.tester_role
       or after.stored_today(member, tx.now) <= promised_daily_limit
@@ -115,7 +115,7 @@ pub inline fn players_keep_to_the_daily_limit(before: State, after: State, edit 
   proved require kept
 }
 
-pub inline fn credit_is_kept(before: State, after: State, edit tx: Tx) {
+pub fn credit_is_kept(before: State, after: State, edit tx: Tx) {
   holds = after.records.all_changes(before.records, (_, was, now) => {
     was is none or was?.completed == now?.completed
   })
@@ -124,7 +124,7 @@ pub inline fn credit_is_kept(before: State, after: State, edit tx: Tx) {
   proved require kept
 }
 
-pub inline fn history_never_changes(before: State, after: State, edit tx: Tx) {
+pub fn history_never_changes(before: State, after: State, edit tx: Tx) {
   holds = after.revisions.all_old_rows(before.revisions, _ => false)
     and after.effects.all_old_rows(before.effects, _ => false)
   kept = tx.keeps_rule("a level's history never changes", holds)
